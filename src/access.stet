@@ -1,0 +1,84 @@
+// Who is calling, and which rows they may reach. A statement takes each table from one of these
+// functions, and each asks for a caller whose role allows it.
+
+import error
+import json { Json }
+import keys
+import sql { Row }
+import server/auth
+import server/http { SignedIn, Staff }
+import server/tables
+import server/verbs
+
+// ## Callers
+// A handler's first parameter is a SignedIn (any role), a FieldWorker or a Staff (an admin).
+
+// The library knows a role by its position, and counts the last as staff. An admin may do all that
+// the others may.
+pub type Role = editor | field_worker | admin
+pub Role is Json
+pub Role is Row
+
+// Someone who may record people, what they agreed to, and the items that they're in.
+pub check FieldWorker { pub account_id: Int }
+
+pub FieldWorker is verbs.Caller<Text> {
+  checks = ["field_worker"]
+
+  fn admit(take by: SignedIn<Text>, _given: (), edit _tx: verbs.NoDatabase) -> FieldWorker {
+    require_role(by, :field_worker)
+    FieldWorker { account_id: account_id(by) }
+  }
+}
+
+fn require_role(caller: SignedIn<Text>, role: Role) {
+  if caller.role != Int(role) and caller.role != Int(Role.admin) {
+    fail error.forbidden("this needs the role {role}")
+  }
+}
+
+pub fn account_id(caller: SignedIn<Text>) -> Int {
+  caller.id.to_int() else panic("sign_in names each caller by their account's id")
+}
+
+// The first migration adds this account.
+const admin_id: Str = "1"
+
+data TokenOwner is Row { id: Int, role: Role }
+
+// The admin's token is a setting. Every other is stored, as its hash.
+pub fn sign_in(request: http.SignInRequest, admin_token: keys.Key) -> auth.SignIn<Text> {
+  proof = auth.verify_key("ADMIN_TOKEN", request.bearer(), admin_token) catch e {
+    return auth.key_unavailable(e)
+  }
+
+  if proof is not none {
+    return auth.by_proof_lookup(proof, _ => :found(copy admin_id, Int(Role.admin)))
+  }
+
+  auth.by_hash(request.bearer(), hash => {
+    owner = Accounts.whole().find_by_token<TokenOwner>("token_hash", hash) else return :unknown
+    :found("{owner.id}", Int(owner.role))
+  })
+}
+
+// ## Tables
+// The service holds one charity's records, so no row has an owner, and roles decide who reaches it.
+
+pub type Accounts {}
+
+Accounts is tables.OfMember {
+  name = "account"
+  member_column = "id"
+}
+
+pub fn accounts_for_admin(admin: Staff<Text>) -> sql.Writable<Accounts, sql.Everyone> {
+  Accounts.whole().for_staff(admin)
+}
+
+pub type Projects {}
+Projects is tables.Shared { name = "project" }
+
+pub fn projects() -> sql.Rows<Projects> { Projects.rows().read_only() }
+
+pub fn projects_for(_: FieldWorker) -> sql.Writable<Projects, sql.Everyone> { Projects.rows() }

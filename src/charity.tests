@@ -1,0 +1,33 @@
+// Helpers for the tests that run the real server, beside an empty database and on a simulated
+// network and clock. Each scene starts on 2027-03-01.
+import json
+import server/scenarios { Reply, TestClient, as_user }
+
+pub const admin_token: Str = "the admin's token for tests"
+
+fn with_token(name: Str, token: Str) -> TestClient {
+  as_user(name).with_header("authorization", "Bearer {token}")
+}
+
+pub fn admin() -> TestClient { with_token("admin", admin_token) }
+
+pub fn add_account(name: Str, role: Str) -> TestClient {
+  body = json.object().put("name", name).put("role", role).finish()
+  id = added(admin().post("/accounts", body))
+  with_token(name, admin().post("/accounts/{id}/token", "").text_at("token"))
+}
+
+// Returns the id of the row that a request has added.
+pub fn added(reply: Reply) -> Int {
+  expect reply.status() == 201
+  reply.int_at("id")
+}
+
+// A field worker and an editor, who start with one project.
+pub data Charity { worker: TestClient, editor: TestClient, project_id: Int }
+
+pub fn Charity.new() -> Charity {
+  worker = add_account("wanjiru", "field_worker")
+  project_id = added(worker.post("/projects", `{"name":"Wells"}`))
+  Charity { worker, editor: add_account("ed", "editor"), project_id }
+}
