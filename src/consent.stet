@@ -1,0 +1,99 @@
+// What one person has agreed to, and whether that covers a use. Nothing here reads the database or
+// the clock. The spec functions say the rules in the requirements' terms, apart from the code.
+import json { Json }
+import sql { Row }
+import time { Date }
+
+// `name` is the use of the person's name beside the item.
+pub type Use = print | web | fundraising | name
+pub Use is Json
+pub Use is Row
+
+pub data Guardian { id: Int, born_on: Date }
+
+// `last_day` is the last one that's covered.
+pub data Consent { given_by: Int, given_on: Date, last_day: Date, uses: List<Use> }
+
+pub data Withdrawal { withdrawn_on: Date, uses: List<Use> }
+
+// All that decides what may be done with someone's picture or words. The lists have no order.
+pub data Person {
+  id: Int,
+  born_on: Date,
+  guardians: List<Guardian> = [],
+  consents: List<Consent> = [],
+  withdrawals: List<Withdrawal> = [],
+}
+
+// Why a use isn't covered.
+pub type Reason = never_given | ends_too_soon | wrong_giver | withdrawn
+pub Reason is Json
+
+// ## The rules
+
+spec fn age(born_on: Date, day: Date) -> Int {
+  has_had_birthday =
+    day.month > born_on.month or (day.month == born_on.month and day.day >= born_on.day)
+  Int(day.year) - born_on.year - if has_had_birthday { 0 } else { 1 }
+}
+
+// An adult consents for themselves. A child's consent comes from a recorded guardian, who is adult.
+spec fn is_rightful_giver(person: Person, giver: Int, day: Date) -> Bool {
+  if age(person.born_on, day) >= 18 { return giver == person.id }
+  any guardian in person.guardians { guardian.id == giver and age(guardian.born_on, day) >= 18 }
+}
+
+// One consent has to cover the use through that day, and be later than each withdrawal of the use.
+pub spec fn has_consented(person: Person, use: Use, through: Date) -> Bool {
+  any consent in person.consents {
+    consent.uses.has(use)
+      and through <= consent.last_day
+      and is_rightful_giver(person, consent.given_by, consent.given_on)
+      and every withdrawal in person.withdrawals {
+        if withdrawal.uses.has(use) { withdrawal.withdrawn_on < consent.given_on }
+      }
+  }
+}
+
+// ## The code
+
+const age_of_consent = 18
+
+pub fn is_child(born_on: Date, day: Date) -> Bool {
+  claim result == (age(born_on, day) < 18)
+
+  (Int(day.year), day.month, day.day) < (born_on.year + age_of_consent, born_on.month, born_on.day)
+}
+
+pub fn Person.accepts_consent_from(self, giver: Int, day: Date) -> Bool {
+  claim result == is_rightful_giver(self, giver, day)
+
+  if not is_child(@born_on, day) { return giver == @id }
+  @guardians.any(guardian => guardian.id == giver and not is_child(guardian.born_on, day))
+}
+
+// Forms only have a date, so on the same day the withdrawal wins.
+fn Person.has_withdrawn_since(self, use: Use, day: Date) -> Bool {
+  @withdrawals.any(withdrawal => withdrawal.uses.has(use) and withdrawal.withdrawn_on >= day)
+}
+
+// Returns why `use` isn't covered through that day, or none if it is.
+pub fn Person.missing(self, use: Use, through: Date) -> Reason? {
+  claim (result is none) == has_consented(self, use, through)
+
+  // A child is never covered unless a guardian has signed.
+  claim if result is none and (every given in @consents { age(@born_on, given.given_on) < 18 }) {
+    any given in @consents {
+      any guardian in @guardians { guardian.id == given.given_by }
+    }
+  }
+
+  given = @consents.filter(consent => consent.uses.has(use))
+  standing = given.filter(consent => not @has_withdrawn_since(use, consent.given_on))
+  valid = standing.filter(consent => @accepts_consent_from(consent.given_by, consent.given_on))
+
+  if valid.any(consent => through <= consent.last_day) { return none }
+  if not valid.is_empty() { return :ends_too_soon }
+  if not standing.is_empty() { return :wrong_giver }
+  if @withdrawals.any(withdrawal => withdrawal.uses.has(use)) { :withdrawn } else { :never_given }
+}
