@@ -82,3 +82,15 @@ Projects is tables.Shared { name = "project" }
 pub fn projects() -> sql.Rows<Projects> { Projects.rows().read_only() }
 
 pub fn projects_for(_: FieldWorker) -> sql.Writable<Projects, sql.Everyone> { Projects.rows() }
+
+pub type People {}
+People is tables.Shared { name = "person" }
+
+pub fn people_for(_: FieldWorker) -> sql.Writable<People, sql.Everyone> { People.rows() }
+
+pub type Guardianships {}
+Guardianships is tables.Shared { name = "guardianship" }
+
+pub fn guardianships_for(_: FieldWorker) -> sql.Writable<Guardianships, sql.Everyone> {
+  Guardianships.rows()
+}

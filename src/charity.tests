@@ -31,3 +31,11 @@ pub fn Charity.new() -> Charity {
   project_id = added(worker.post("/projects", `{"name":"Wells"}`))
   Charity { worker, editor: add_account("ed", "editor"), project_id }
 }
+
+pub fn Charity.add_person(self, name: Str, born_on: Str = "1990-05-05") -> Int {
+  added(@worker.post("/people", json.object().put("name", name).put("born_on", born_on).finish()))
+}
+
+pub fn Charity.add_guardian(self, child: Int, guardian: Int) -> Reply {
+  @worker.put("/people/{child}/guardians/{guardian}", "")
+}

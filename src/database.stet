@@ -26,5 +26,16 @@ pub Migrations is db.Schema {
       "create_project",
       "create table project (id bigserial primary key, name text not null unique)",
     ),
+    db.step(
+      "create_person",
+      """
+        create table person (id bigserial primary key, name text not null, born_on date not null);
+        create table guardianship (
+          child_id bigint not null references person,
+          guardian_id bigint not null references person,
+          primary key (child_id, guardian_id),
+          constraint guardian_is_another check (guardian_id <> child_id))
+        """,
+    ),
   ]
 }

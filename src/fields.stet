@@ -1,10 +1,16 @@
 // The values that several routes read or reply with.
 import json { Json }
 import sql { Row }
+import time { Date }
 import server/owned
 
 pub type Name = Text
   where not it.is_blank() and it.char_count() <= 200, "must have 1 to 200 characters"
+
+// An earlier year is a slip, and one in a date of birth would turn a child into an adult.
+pub type Day = Date where it.year >= 1900, "must be in 1900 or later"
+
+pub fn today() -> Date { time.date(Clock.now()) }
 
 // The reply to a request that adds a row.
 pub data Added is Json, Row { id: Int }

@@ -13,11 +13,13 @@ import server/http
 import ./access { Role }
 import ./accounts
 import ./database
+import ./people
 import ./projects
 
 fn add_routes(edit router: http.Router<Text>) {
   accounts.add_routes(edit router)
   projects.add_routes(edit router)
+  people.add_routes(edit router)
   router.health("/healthz", () => true)
 }
 

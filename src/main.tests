@@ -1,4 +1,5 @@
 // Scenes that run the real server. Their helpers are in charity.tests.
+import json
 import keys { FakeKeys }
 import server/db { Schema }
 import server/scenarios { anonymous }
@@ -30,5 +31,35 @@ test "field workers add projects, each under its own name" {
     expect team.worker.post("/projects", `{"name":" "}`).status() == 400
     expect team.editor.post("/projects", `{"name":"Schools"}`).status() == 403
     expect team.editor.get("/projects").json_at("items") == `[{"id":1,"name":"Wells"}]`
+  })
+}
+
+test "field workers record people and find them by name, and editors can't" {
+  with_server(() => {
+    team = Charity()
+    (amina, _) = (team.add_person("Amina Yusuf"), team.add_person("Ben"))
+    expect team.worker.get("/people?name=yus").json_at("items")
+      == `[{"id":1,"name":"Amina Yusuf","born_on":"1990-05-05"}]`
+    expect team.editor.get("/people").status() == 403
+    expect team.editor.get("/people/{amina}").status() == 403
+
+    for born_on in ["2027-03-02", "0216-01-01", "2015-02-30"] {
+      body = json.object().put("name", "Cy").put("born_on", born_on).finish()
+      expect team.worker.post("/people", body).status() == 400
+    }
+  })
+}
+
+test "a guardian is another person, who is adult" {
+  with_server(() => {
+    team = Charity()
+    (mother, child) = (team.add_person("Amina"), team.add_person("Zawadi", "2018-01-01"))
+    expect team.add_guardian(mother, mother).text_at("code") == "unfit_guardian"
+    expect team.add_guardian(mother, child).text_at("code") == "unfit_guardian"
+    expect team.add_guardian(child, 99).status() == 404
+
+    for _ in 0..2 { expect team.add_guardian(child, mother).status() == 204 }
+    expect team.worker.get("/people/{child}").json_at("guardians")
+      == `[{"id":1,"name":"Amina","born_on":"1990-05-05"}]`
   })
 }
