@@ -7,4 +7,5 @@ limits src/main.stet
 
   // One file says which rows a statement can reach. Plain SQL can reach any (stet doc POSTGRES).
   only src/access may use server/tables
+  only src/records may use src/access.all_people, src/access.all_guardianships, src/access.all_consents
   nobody may use db.unchecked

@@ -94,3 +94,15 @@ Guardianships is tables.Shared { name = "guardianship" }
 pub fn guardianships_for(_: FieldWorker) -> sql.Writable<Guardianships, sql.Everyone> {
   Guardianships.rows()
 }
+
+pub type Consents {}
+Consents is tables.Shared { name = "consent" }
+
+pub fn consents_for(_: FieldWorker) -> sql.Writable<Consents, sql.Everyone> { Consents.rows() }
+
+// ## Personal records, whoever is calling
+// An editor's search depends on these too. package.stet lets only records.stet read them.
+
+pub fn all_people() -> sql.Rows<People> { People.rows().read_only() }
+pub fn all_guardianships() -> sql.Rows<Guardianships> { Guardianships.rows().read_only() }
+pub fn all_consents() -> sql.Rows<Consents> { Consents.rows().read_only() }

@@ -39,3 +39,20 @@ pub fn Charity.add_person(self, name: Str, born_on: Str = "1990-05-05") -> Int {
 pub fn Charity.add_guardian(self, child: Int, guardian: Int) -> Reply {
   @worker.put("/people/{child}/guardians/{guardian}", "")
 }
+
+pub fn Charity.send_consent(
+  self,
+  person: Int,
+  uses: [Str],
+  given_by: Int? = none,
+  given_on: Str = "2027-02-01",
+  last_day: Str = "2029-12-31",
+) -> Reply {
+  body = json.object()
+    .put("given_by", given_by else person)
+    .put("given_on", given_on)
+    .put("last_day", last_day)
+    .put("uses", uses)
+    .put("evidence", "form 17")
+  @worker.post("/people/{person}/consents", body.finish())
+}

@@ -9,10 +9,13 @@ pub type Use = print | web | fundraising | name
 pub Use is Json
 pub Use is Row
 
-pub data Guardian { id: Int, born_on: Date }
+// Returns the same uses in their declared order, without repeats.
+pub fn each_once(uses: [Use]) -> List<Use> { Use.all.filter(use => uses.has(use)) }
+
+pub data Guardian is Row { id: Int, born_on: Date }
 
 // `last_day` is the last one that's covered.
-pub data Consent { given_by: Int, given_on: Date, last_day: Date, uses: List<Use> }
+pub data Consent is Row { given_by: Int, given_on: Date, last_day: Date, uses: List<Use> }
 
 pub data Withdrawal { withdrawn_on: Date, uses: List<Use> }
 

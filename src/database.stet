@@ -37,5 +37,21 @@ pub Migrations is db.Schema {
           constraint guardian_is_another check (guardian_id <> child_id))
         """,
     ),
+    db.step(
+      "create_consent",
+      """
+        create table consent (
+          id bigserial primary key,
+          person_id bigint not null references person,
+          given_by bigint not null references person,
+          given_on date not null,
+          last_day date not null,
+          uses text[] not null,
+          evidence text not null,
+          recorded_by bigint not null references account,
+          recorded_at timestamptz not null default now());
+        create index consent_by_person on consent (person_id, id)
+        """,
+    ),
   ]
 }

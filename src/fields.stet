@@ -3,9 +3,12 @@ import json { Json }
 import sql { Row }
 import time { Date }
 import server/owned
+import ./consent { Use }
 
 pub type Name = Text
   where not it.is_blank() and it.char_count() <= 200, "must have 1 to 200 characters"
+
+pub type Uses = List<Use> where not it.is_empty(), "must have at least one use"
 
 // An earlier year is a slip, and one in a date of birth would turn a child into an adult.
 pub type Day = Date where it.year >= 1900, "must be in 1900 or later"

@@ -13,6 +13,7 @@ import server/http
 import ./access { Role }
 import ./accounts
 import ./database
+import ./forms
 import ./people
 import ./projects
 
@@ -20,6 +21,7 @@ fn add_routes(edit router: http.Router<Text>) {
   accounts.add_routes(edit router)
   projects.add_routes(edit router)
   people.add_routes(edit router)
+  forms.add_routes(edit router)
   router.health("/healthz", () => true)
 }
 

@@ -63,3 +63,43 @@ test "a guardian is another person, who is adult" {
       == `[{"id":1,"name":"Amina","born_on":"1990-05-05"}]`
   })
 }
+
+test "a consent is recorded with who entered it, and only field workers reach it" {
+  with_server(() => {
+    team = Charity()
+    amina = team.add_person("Amina")
+    expect team.send_consent(amina, ["web", "print", "web"]).status() == 201
+
+    listed = team.worker.get("/people/{amina}/consents")
+    expect listed.json_at("items.0.uses") == `["print","web"]`
+    expect listed.int_at("items.0.recorded_by") == 2
+    expect team.editor.get("/people/{amina}/consents").status() == 403
+    expect Charity { ..team, worker: team.editor }.send_consent(amina, ["web"]).status() == 403
+  })
+}
+
+test "a consent that makes no sense is refused" {
+  with_server(() => {
+    team = Charity()
+    amina = team.add_person("Amina")
+    expect team.send_consent(amina, []).status() == 400
+    expect team.send_consent(amina, ["radio"]).status() == 400
+    expect team.send_consent(amina, ["web"], given_on: "2027-03-02").status() == 400
+    expect team.send_consent(amina, ["web"], given_on: "1990-05-04").status() == 400
+    expect team.send_consent(amina, ["web"], last_day: "2027-01-31").status() == 400
+    expect team.send_consent(99, ["web"]).status() == 404
+  })
+}
+
+test "a child's consent is refused unless it's from a recorded guardian" {
+  with_server(() => {
+    team = Charity()
+    (mother, child) = (team.add_person("Amina"), team.add_person("Zawadi", "2018-01-01"))
+    expect team.send_consent(child, ["web"]).text_at("code") == "wrong_giver"
+    expect team.send_consent(child, ["web"], given_by: mother).text_at("code") == "wrong_giver"
+
+    _ = team.add_guardian(child, mother)
+    expect team.send_consent(child, ["web"], given_by: mother).status() == 201
+    expect team.send_consent(mother, ["web"], given_by: child).text_at("code") == "wrong_giver"
+  })
+}
