@@ -100,6 +100,21 @@ Consents is tables.Shared { name = "consent" }
 
 pub fn consents_for(_: FieldWorker) -> sql.Writable<Consents, sql.Everyone> { Consents.rows() }
 
+pub type Items {}
+Items is tables.Shared { name = "item" }
+
+pub fn items() -> sql.Rows<Items> { Items.rows().read_only() }
+pub fn items_for(_: FieldWorker) -> sql.Writable<Items, sql.Everyone> { Items.rows() }
+
+pub type Appearances {}
+Appearances is tables.Shared { name = "appearance" }
+
+pub fn appearances() -> sql.Rows<Appearances> { Appearances.rows().read_only() }
+
+pub fn appearances_for(_: FieldWorker) -> sql.Writable<Appearances, sql.Everyone> {
+  Appearances.rows()
+}
+
 // ## Personal records, whoever is calling
 // An editor's search depends on these too. package.stet lets only records.stet read them.
 

@@ -56,3 +56,16 @@ pub fn Charity.send_consent(
     .put("evidence", "form 17")
   @worker.post("/people/{person}/consents", body.finish())
 }
+
+pub fn Charity.send_item(self, people: [Int], kind: Str = "photo") -> Reply {
+  body = json.object()
+    .put("kind", kind)
+    .put("title", "At the well")
+    .put("content", "wells/1.jpg")
+    .put("people", people)
+  @worker.post("/projects/{@project_id}/items", body.finish())
+}
+
+pub fn Charity.add_item(self, people: [Int], kind: Str = "photo") -> Int {
+  added(@send_item(people, kind))
+}

@@ -53,5 +53,22 @@ pub Migrations is db.Schema {
         create index consent_by_person on consent (person_id, id)
         """,
     ),
+    db.step(
+      "create_item",
+      """
+        create table item (
+          id bigserial primary key,
+          project_id bigint not null references project,
+          kind text not null,
+          title text not null,
+          content text not null);
+        create index item_by_project on item (project_id, id);
+        create table appearance (
+          item_id bigint not null references item,
+          person_id bigint not null references person,
+          primary key (item_id, person_id));
+        create index appearance_by_person on appearance (person_id, item_id)
+        """,
+    ),
   ]
 }

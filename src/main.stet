@@ -14,6 +14,7 @@ import ./access { Role }
 import ./accounts
 import ./database
 import ./forms
+import ./items
 import ./people
 import ./projects
 
@@ -22,6 +23,7 @@ fn add_routes(edit router: http.Router<Text>) {
   projects.add_routes(edit router)
   people.add_routes(edit router)
   forms.add_routes(edit router)
+  items.add_routes(edit router)
   router.health("/healthz", () => true)
 }
 

@@ -103,3 +103,30 @@ test "a child's consent is refused unless it's from a recorded guardian" {
     expect team.send_consent(mother, ["web"], given_by: child).text_at("code") == "wrong_giver"
   })
 }
+
+test "an item lists each person in it once" {
+  with_server(() => {
+    team = Charity()
+    (amina, ben) = (team.add_person("Amina"), team.add_person("Ben"))
+    _ = (team.add_item([ben, amina, ben]), team.add_item([]))
+
+    listed = team.worker.get("/projects/1/items")
+    expect listed.json_at("items.0.people") == "[1,2]" and listed.json_at("items.1.people") == "[]"
+    expect team.editor.get("/projects/1/items").status() == 403
+    expect team.worker.get("/projects/2/items").status() == 404
+  })
+}
+
+test "an item is refused unless it says who is in it" {
+  with_server(() => {
+    team = Charity()
+    expect team.send_item([team.add_person("Amina"), 99]).text_at("error") == "there's no person 99"
+    expect team.send_item([], "quotation").status() == 400
+
+    unsaid = `{"kind":"photo","title":"Well","content":"1.jpg"}`
+    expect team.worker.post("/projects/1/items", unsaid).status() == 400
+    expect team.worker.post("/projects/1/items", unsaid.replace("}", `,"people":null}`)).status()
+      == 400
+    expect team.worker.get("/projects/1/items").int_at("items.size") == 0
+  })
+}

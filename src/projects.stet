@@ -27,3 +27,8 @@ fn add_project(worker: FieldWorker, edit tx: Tx, new: NewProject) -> Created<Add
 fn list_projects(_: SignedIn<Text>, paging: Paging) -> Page<Project> {
   db.page<Project>(access.projects(), "id", paging.page())
 }
+
+// Fails with 404 if there's no such project.
+pub fn require_known(edit tx: Tx, id: Int) {
+  _ = error.found(tx.find<Project>(access.projects(), id))
+}

@@ -1,0 +1,74 @@
+// Photos and quotations, and who appears in each.
+import error
+import json { Json }
+import sql { Row }
+import server/db { Page, Tx }
+import server/http { Created }
+import server/row
+import server/verbs { Verbs }
+import ./access { FieldWorker }
+import ./fields { Added, Name, Paging }
+import ./projects
+
+pub fn add_routes(edit router: http.Router<Text>) {
+  router.change("POST /projects/:id/items", add_item)
+  router.query("GET /projects/:id/items", list_items)
+}
+
+pub type Kind = photo | quotation
+pub Kind is Json
+pub Kind is Row
+
+// `content` is a quotation's words, or where a photo's file is kept.
+pub data Item is Json, Row {
+  id: Int,
+  project_id: Int,
+  kind: Kind,
+  title: Text,
+  content: Text,
+  people: List<Int>,
+}
+
+pub fn all() -> sql.Rows<Item> {
+  """
+    select id, project_id, kind, title, content,
+      array(select person_id from {access.appearances()} where item_id = item.id order by 1) as people
+    from {access.items()}
+    """
+}
+
+type Content = Text
+  where not it.is_blank() and it.char_count() <= 10_000, "must have 1 to 10,000 characters"
+
+type Cast = List<Int> where it.size <= 1000, "must have at most 1,000 people"
+
+// `people` has no default, since a photo of nobody is cleared for everything.
+data NewItem is Json { kind: Kind, title: Name, content: Content, people: Cast }
+
+fn add_item(worker: FieldWorker, edit tx: Tx, id: Int, new: NewItem) -> Created<Added> {
+  projects.require_known(edit tx, id)
+  added = row.required(tx.execute_one<Added>("""
+    insert into {access.items_for(worker)} (project_id, kind, title, content)
+    values ({id}, {new.kind}, {new.title}, {new.content}) returning id
+    """))
+  add_people(edit tx, worker, added.id, new.kind, new.people)
+  Created(added)
+}
+
+data Appearance is Row { item_id: Int, person_id: Int }
+
+fn add_people(edit tx: Tx, worker: FieldWorker, item_id: Int, kind: Kind, people: [Int]) {
+  error.check(kind != :quotation or not people.is_empty(), "a quotation needs whoever said it")
+
+  known = tx.all<Int>("select id from {access.people_for(worker)} where id = any({people})")
+  for id in people { error.check(known.has(id), "there's no person {id}") }
+
+  appearances = known.map(person_id => Appearance { item_id, person_id })
+  _ = tx.insert_all(access.appearances_for(worker), appearances)
+}
+
+// This has uncleared items too, so editors use the search instead.
+fn list_items(_: FieldWorker, edit tx: Tx, id: Int, paging: Paging) -> Page<Item> {
+  projects.require_known(edit tx, id)
+  tx.page<Item>(all().where("project_id = {id}"), "id", paging.page())
+}
