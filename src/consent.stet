@@ -10,7 +10,11 @@ pub Use is Json
 pub Use is Row
 
 // Returns the same uses in their declared order, without repeats.
-pub fn each_once(uses: [Use]) -> List<Use> { Use.all.filter(use => uses.has(use)) }
+pub fn each_once(uses: [Use]) -> List<Use> {
+  claim every use: Use { result.has(use) == uses.has(use) }
+
+  Use.all.filter(use => uses.has(use))
+}
 
 pub data Guardian is Row { id: Int, born_on: Date }
 
