@@ -69,3 +69,23 @@ pub fn Charity.send_item(self, people: [Int], kind: Str = "photo") -> Reply {
 pub fn Charity.add_item(self, people: [Int], kind: Str = "photo") -> Int {
   added(@send_item(people, kind))
 }
+
+// Adds an adult who has agreed to these uses through 2029.
+pub fn Charity.add_consenting(self, name: Str, uses: [Str]) -> Int {
+  person = @add_person(name)
+  _ = added(@send_consent(person, uses))
+  person
+}
+
+pub fn Charity.search(self, uses: [Str], through: Str = "2027-12-31", more: Str = "") -> Reply {
+  query = uses.map(use => "use={use}&").join("")
+  @editor.get("/projects/{@project_id}/search?{query}through={through}{more}")
+}
+
+// Returns one number from each entry of a list in the reply.
+pub fn ints(reply: Reply, list: Str, field: Str) -> List<Int> {
+  List.filled_by(reply.int_at("{list}.size"), at => reply.int_at("{list}.{at}.{field}"))
+}
+
+pub fn cleared(found: Reply) -> List<Int> { ints(found, "cleared", "item.id") }
+pub fn lacking_one(found: Reply) -> List<Int> { ints(found, "lacking_one", "item.id") }

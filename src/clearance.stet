@@ -44,6 +44,7 @@ fn gaps_of(person: Person, purpose: Purpose) -> List<Gap> {
       and purpose.uses.has(gap.use)
       and not has_consented(person, gap.use, purpose.through)
   }
+
   claim every use in purpose.uses {
     has_consented(person, use, purpose.through) or any gap in result { gap.use == use }
   }

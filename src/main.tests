@@ -4,7 +4,7 @@ import keys { FakeKeys }
 import server/db { Schema }
 import server/scenarios { anonymous }
 import server/test_db
-import ./charity { Charity, add_account, admin, admin_token }
+import ./charity { Charity, add_account, added, admin, admin_token, cleared, lacking_one }
 
 with scenarios
 
@@ -128,5 +128,67 @@ test "an item is refused unless it says who is in it" {
     expect team.worker.post("/projects/1/items", unsaid.replace("}", `,"people":null}`)).status()
       == 400
     expect team.worker.get("/projects/1/items").int_at("items.size") == 0
+  })
+}
+
+test "a search returns what's cleared, and what lacks exactly one consent" {
+  with_server(() => {
+    team = Charity()
+    amina = team.add_consenting("Amina", ["web", "print"])
+    (ben, cy) = (team.add_consenting("Ben", ["web"]), team.add_consenting("Cy", ["web"]))
+    (alone, pair) = (team.add_item([amina]), team.add_item([amina, ben]))
+    group = team.add_item([amina, ben, cy])
+    expect cleared(team.search(["web"])) == [group, pair, alone]
+
+    found = team.search(["web", "print", "print"])
+    expect cleared(found) == [alone] and lacking_one(found) == [pair]
+    expect found.json_at("lacking_one.0.lacks")
+      == `{"person_id":2,"use":"print","reason":"never_given"}`
+
+    expect cleared(team.search(["web"], "2029-12-31")).size == 3
+    too_late = team.search(["web"], "2030-01-01")
+    expect cleared(too_late) == [] and lacking_one(too_late) == [alone]
+    expect too_late.text_at("lacking_one.0.lacks.reason") == "ends_too_soon"
+  })
+}
+
+test "a search keeps to its project and kind, a page at a time" {
+  with_server(() => {
+    team = Charity()
+    (amina, ben) = (team.add_consenting("Amina", ["web", "print"]), team.add_person("Ben"))
+    (photo, quotation) = (team.add_item([amina]), team.add_item([amina], "quotation"))
+    _ = team.add_item([ben])
+    schools = added(team.worker.post("/projects", `{"name":"Schools"}`))
+    _ = Charity { ..team, project_id: schools }.add_item([amina])
+
+    expect cleared(team.search(["web"], more: "&kind=photo")) == [photo]
+    first = team.search(["web", "print"], more: "&limit=1")
+    second = team.search(["web", "print"], more: "&limit=1&after={first.text_at("next")}")
+    expect cleared(first) == [quotation] and cleared(second) == [photo]
+    expect not second.contains(`"next"`)
+  })
+}
+
+test "a search needs a use, and an end date that hasn't passed" {
+  with_server(() => {
+    team = Charity()
+    expect team.search([]).status() == 400
+    expect team.search(["web"], "2027-02-28").status() == 400
+    expect team.search(["web"], "2027-03-01").status() == 200
+    expect Charity { ..team, project_id: 9 }.search(["web"]).status() == 404
+  })
+}
+
+test "an editor gets a name only by asking for one that may be used" {
+  with_server(() => {
+    team = Charity()
+    _ = team.add_item([team.add_consenting("Amina", ["web", "name"])])
+    _ = team.add_item([team.add_consenting("Benedict", ["web"])])
+    expect not team.search(["web"]).contains("Amina")
+    expect not team.search(["name"], "2030-01-01").contains("Amina")
+
+    found = team.search(["web", "name"])
+    expect found.json_at("cleared.0.names") == `[{"person_id":1,"name":"Amina"}]`
+    expect lacking_one(found).size == 1 and not found.contains("Benedict")
   })
 }

@@ -1,11 +1,14 @@
-// Loads what the rules need to know about people, for any caller. It never reads a name, so all
-// that it returns may feed a reply to an editor.
+// Loads what the rules need to know about people, for any caller. It only gives out a name whose
+// owner has agreed to that, so an editor's routes can use it.
 import error
+import json { Json }
 import sql { Row }
 import time { Date }
 import server/db { Tx }
 import ./access
+import ./clearance { Gap, Purpose }
 import ./consent { Consent, Guardian, Person }
+import ./items { Item }
 
 data Birth is Row { id: Int, born_on: Date }
 data GuardianRow is Row { child_id: Int, guardian: Guardian }
@@ -42,4 +45,48 @@ fn load_people(edit tx: Tx, ids: [Int]) -> Map<Int, Person> {
 pub fn person(edit tx: Tx, id: Int) -> Person {
   var people = load_people(edit tx, [id])
   error.found(people.swap_remove(id))
+}
+
+// Everyone who appears in some items.
+pub type People { by_id: Map<Int, Person> }
+
+pub fn people_in(edit tx: Tx, shown: [Item]) -> People {
+  ids = Set.of(shown.flat_map(item => item.people))
+  People { by_id: load_people(edit tx, ids.keys()) }
+}
+
+// The item has to be one of those that these people were loaded for.
+pub fn People.gaps(self, item: Item, purpose: Purpose) -> List<Gap> {
+  people = item.people.map(id => @by_id.get(id) else panic("the item's people were loaded"))
+  clearance.gaps(people, purpose)
+}
+
+pub data Named is Json, Row { person_id: Int, name: Text }
+
+// Returns the names of those who may be named, if the purpose asks for names.
+pub fn People.consented_names(self, edit tx: Tx, purpose: Purpose) -> Map<Int, Named> {
+  if not purpose.uses.has(:name) { return Map() }
+
+  ids = @by_id.filter_map((id, who) => {
+    if who.missing(:name, purpose.through) is none { id } else { none }
+  })
+
+  names =
+    tx.all<Named>("select id as person_id, name from {access.all_people()} where id = any({ids})")
+  Map.of(names, named => (named.person_id, named))
+}
+
+// Skips the items that certainly lack more than `most` consents, so that a search needn't load
+// them. It doesn't look at who gave a consent, so `People.gaps` still has to judge what's left.
+pub fn may_lack_at_most(most: Int, purpose: Purpose) -> sql.Where<Item> {
+  """
+    {most} >= (
+      select count(*)
+      from unnest(item.people) as shown (id), unnest({consent.each_once(purpose.uses)}::text[]) as wanted (use)
+      where not exists (
+        select 1 from {access.all_consents()}
+        where consent.person_id = shown.id
+          and wanted.use = any(consent.uses)
+          and consent.last_day >= {purpose.through}))
+    """
 }

@@ -1,0 +1,48 @@
+// An editor's search of one project, for what's cleared and what lacks just one consent.
+import json { Json }
+import server/db { Tx }
+import server/http { SignedIn }
+import server/verbs { Verbs }
+import ./clearance { Gap, Purpose }
+import ./consent { Use }
+import ./fields { Day, Paging }
+import ./items { Item, Kind }
+import ./projects
+import ./records { Named }
+
+pub fn add_routes(edit router: http.Router<Text>) {
+  router.query("GET /projects/:id/search", search)
+}
+
+// This reads ?use=print&use=web&through=2027-12-31&kind=photo.
+data Wanted is http.Query { use: List<Use>, through: Day, kind: Kind? = none }
+
+// `names` is empty unless `name` is one of the uses.
+data Cleared is Json { item: Item, names: List<Named> }
+data NearMiss is Json { item: Item, lacks: Gap }
+data Found is Json { cleared: List<Cleared>, lacking_one: List<NearMiss>, next: Text? }
+
+fn search(_: SignedIn<Text>, edit tx: Tx, id: Int, wanted: Wanted, paging: Paging) -> Found {
+  projects.require_known(edit tx, id)
+  purpose = fields.purpose(wanted.use, wanted.through)
+
+  var rows = items.all().where("project_id = {id}").where(records.may_lack_at_most(1, purpose))
+  if wanted.kind is some(kind) { rows = rows.where("kind = {kind}") }
+  page = tx.page<Item>(rows, "id desc", paging.page())
+
+  people = records.people_in(edit tx, page.items)
+  names = people.consented_names(edit tx, purpose)
+  var found = Found { cleared: [], lacking_one: [], next: page.next }
+  for item in page.items {
+    match people.gaps(item, purpose) {
+      [] => found.cleared.push(Cleared {
+        item,
+        names: item.people.filter_map(who => names.get(who)),
+      })
+      [gap] => found.lacking_one.push(NearMiss { item, lacks: gap })
+      else => {}
+    }
+  }
+
+  found
+}
