@@ -11,7 +11,8 @@ import server/tables
 import server/verbs
 
 // ## Callers
-// A handler's first parameter is a SignedIn (any role), a FieldWorker or a Staff (an admin).
+// A handler's first parameter is a SignedIn (any role), a FieldWorker, an Editor, or a Staff for
+// an admin.
 
 // The library knows a role by its position, and counts the last as staff. An admin may do all that
 // the others may.
@@ -28,6 +29,18 @@ pub FieldWorker is verbs.Caller<Text> {
   fn admit(take by: SignedIn<Text>, _given: (), edit _tx: verbs.NoDatabase) -> FieldWorker {
     require_role(by, :field_worker)
     FieldWorker { account_id: account_id(by) }
+  }
+}
+
+// Someone who may make publications, and put items on their pages.
+pub check Editor {}
+
+pub Editor is verbs.Caller<Text> {
+  checks = ["editor"]
+
+  fn admit(take by: SignedIn<Text>, _given: (), edit _tx: verbs.NoDatabase) -> Editor {
+    require_role(by, :editor)
+    Editor {}
   }
 }
 
@@ -114,6 +127,26 @@ pub fn appearances() -> sql.Rows<Appearances> { Appearances.rows().read_only() }
 pub fn appearances_for(_: FieldWorker) -> sql.Writable<Appearances, sql.Everyone> {
   Appearances.rows()
 }
+
+pub type Publications {}
+Publications is tables.Shared { name = "publication" }
+
+pub fn publications() -> sql.Rows<Publications> { Publications.rows().read_only() }
+
+pub fn publications_for(_: Editor) -> sql.Writable<Publications, sql.Everyone> {
+  Publications.rows()
+}
+
+pub type Placements {}
+
+// These were cleared together, so to change one, make a new placement.
+Placements is tables.Shared {
+  name = "placement"
+  fixed = ["publication_id", "item_id", "uses"]
+}
+
+pub fn placements() -> sql.Rows<Placements> { Placements.rows().read_only() }
+pub fn placements_for(_: Editor) -> sql.Writable<Placements, sql.Everyone> { Placements.rows() }
 
 // ## Personal records, whoever is calling
 // An editor's search depends on these too. package.stet lets only records.stet read them.

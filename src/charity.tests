@@ -1,7 +1,7 @@
 // Helpers for the tests that run the real server, beside an empty database and on a simulated
 // network and clock. Each scene starts on 2027-03-01.
 import json
-import server/scenarios { Reply, TestClient, as_user }
+import server/scenarios { Reply, TestClient, as_user, day, kill, start, wait }
 
 pub const admin_token: Str = "the admin's token for tests"
 
@@ -89,3 +89,30 @@ pub fn ints(reply: Reply, list: Str, field: Str) -> List<Int> {
 
 pub fn cleared(found: Reply) -> List<Int> { ints(found, "cleared", "item.id") }
 pub fn lacking_one(found: Reply) -> List<Int> { ints(found, "lacking_one", "item.id") }
+
+pub fn Charity.add_publication(self, uses: [Str], ends_on: Str = "2027-12-31") -> Int {
+  body = json.object().put("title", "Impact report").put("uses", uses).put("ends_on", ends_on)
+  added(@editor.post("/publications", body.finish()))
+}
+
+pub fn Charity.place(
+  self,
+  publication: Int,
+  item: Int,
+  page: Str = "1",
+  extra_uses: [Str] = [],
+) -> Reply {
+  body = json.object().put("item_id", item).put("page", page).put("extra_uses", extra_uses)
+  @editor.post("/publications/{publication}/placements", body.finish())
+}
+
+pub fn Charity.placed_items(self, publication: Int) -> List<Int> {
+  ints(@editor.get("/publications/{publication}/placements"), "items", "item_id")
+}
+
+// Time passes quickest while the server is off.
+pub fn skip_days(count: Int) {
+  kill()
+  wait(day * count)
+  start([])
+}

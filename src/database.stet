@@ -70,5 +70,26 @@ pub Migrations is db.Schema {
         create index appearance_by_person on appearance (person_id, item_id)
         """,
     ),
+    db.step(
+      "create_publication",
+      """
+        create table publication (
+          id bigserial primary key,
+          title text not null,
+          uses text[] not null,
+          ends_on date not null);
+        create table placement (
+          id bigserial primary key,
+          publication_id bigint not null references publication,
+          page text not null,
+          item_id bigint not null references item,
+          uses text[] not null,
+          placed_at timestamptz not null default now(),
+          removed_at timestamptz);
+        create unique index placed_once on placement (publication_id, item_id, page)
+          where removed_at is null;
+        create index placement_by_item on placement (item_id)
+        """,
+    ),
   ]
 }

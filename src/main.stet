@@ -17,6 +17,7 @@ import ./forms
 import ./items
 import ./people
 import ./projects
+import ./publications
 import ./search
 
 fn add_routes(edit router: http.Router<Text>) {
@@ -26,6 +27,7 @@ fn add_routes(edit router: http.Router<Text>) {
   forms.add_routes(edit router)
   items.add_routes(edit router)
   search.add_routes(edit router)
+  publications.add_routes(edit router)
   router.health("/healthz", () => true)
 }
 

@@ -4,7 +4,9 @@ import keys { FakeKeys }
 import server/db { Schema }
 import server/scenarios { anonymous }
 import server/test_db
-import ./charity { Charity, add_account, added, admin, admin_token, cleared, lacking_one }
+import ./charity {
+  Charity, add_account, added, admin, admin_token, cleared, lacking_one, skip_days,
+}
 
 with scenarios
 
@@ -190,5 +192,47 @@ test "an editor gets a name only by asking for one that may be used" {
     found = team.search(["web", "name"])
     expect found.json_at("cleared.0.names") == `[{"person_id":1,"name":"Amina"}]`
     expect lacking_one(found).size == 1 and not found.contains("Benedict")
+  })
+}
+
+test "an item is placed only if it's cleared for that page, through the end date" {
+  with_server(() => {
+    team = Charity()
+    item = team.add_item([team.add_consenting("Amina", ["web"])])
+    site = team.add_publication(["web"])
+    expect team.place(site, item, extra_uses: ["name"]).text_at("error")
+      == "person 1 has no consent for name: never_given"
+    expect team.place(team.add_publication(["web", "print"]), item).status() == 409
+    expect team.place(team.add_publication(["web"], "2030-01-01"), item).status() == 409
+    expect team.place(site, 99).status() == 400 and team.place(99, item).status() == 404
+    expect Charity { ..team, editor: team.worker }.place(site, item).status() == 403
+    expect team.placed_items(site) == []
+
+    expect team.place(site, item).status() == 201
+    expect team.placed_items(site) == [item]
+  })
+}
+
+test "an item is on a page once, until it's taken down" {
+  with_server(() => {
+    team = Charity()
+    (site, item) = (team.add_publication(["web"]), team.add_item([]))
+    placement = added(team.place(site, item))
+    expect team.place(site, item).text_at("code") == "already_placed"
+
+    expect team.editor.delete("/placements/{placement}").status() == 204
+    expect team.editor.delete("/placements/{placement}").status() == 404
+    expect team.placed_items(site) == []
+    expect team.place(site, item).status() == 201
+  })
+}
+
+test "nothing is placed in a publication that has ended" {
+  with_server(() => {
+    team = Charity()
+    (site, item) = (team.add_publication(["web"], "2027-03-01"), team.add_item([]))
+    expect team.place(site, item).status() == 201
+    skip_days(1)
+    expect team.place(site, item, "2").text_at("code") == "ended"
   })
 }
