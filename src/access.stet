@@ -148,6 +148,19 @@ Placements is tables.Shared {
 pub fn placements() -> sql.Rows<Placements> { Placements.rows().read_only() }
 pub fn placements_for(_: Editor) -> sql.Writable<Placements, sql.Everyone> { Placements.rows() }
 
+pub type Withdrawals {}
+
+Withdrawals is tables.Shared {
+  name = "withdrawal"
+  fixed = ["person_id", "uses", "withdrawn_on"]
+}
+
+pub fn withdrawals() -> sql.Rows<Withdrawals> { Withdrawals.rows().read_only() }
+
+pub fn withdrawals_for(_: SignedIn<Text>) -> sql.Writable<Withdrawals, sql.Everyone> {
+  Withdrawals.rows()
+}
+
 // ## Personal records, whoever is calling
 // An editor's search depends on these too. package.stet lets only records.stet read them.
 

@@ -116,3 +116,7 @@ pub fn skip_days(count: Int) {
   wait(day * count)
   start([])
 }
+
+pub fn Charity.withdraw(self, person: Int, uses: [Str]) -> Reply {
+  @worker.post("/people/{person}/withdrawals", json.object().put("uses", uses).finish())
+}

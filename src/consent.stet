@@ -21,7 +21,7 @@ pub data Guardian is Row { id: Int, born_on: Date }
 // `last_day` is the last one that's covered.
 pub data Consent is Row { given_by: Int, given_on: Date, last_day: Date, uses: List<Use> }
 
-pub data Withdrawal { withdrawn_on: Date, uses: List<Use> }
+pub data Withdrawal is Row { withdrawn_on: Date, uses: List<Use> }
 
 // All that decides what may be done with someone's picture or words. The lists have no order.
 pub data Person {
@@ -103,4 +103,23 @@ pub fn Person.missing(self, use: Use, through: Date) -> Reason? {
   if not valid.is_empty() { return :ends_too_soon }
   if not standing.is_empty() { return :wrong_giver }
   if @withdrawals.any(withdrawal => withdrawal.uses.has(use)) { :withdrawn } else { :never_given }
+}
+
+// Ends every consent on record for these uses, and returns the withdrawal to save.
+pub fn Person.withdraw(edit self, uses: [Use], today: Date) -> Withdrawal {
+  claim every use: Use { result.uses.has(use) == uses.has(use) }
+  claim every given in @consents { given.given_on <= result.withdrawn_on }
+  claim every use in uses {
+    every through: Date { not has_consented(self, use, through) }
+  }
+
+  // A copy of the server whose clock is ahead may have taken a form that's dated tomorrow.
+  var withdrawn_on = today
+  for given in @consents {
+    if given.given_on > withdrawn_on { withdrawn_on = given.given_on }
+  }
+
+  withdrawal = Withdrawal { withdrawn_on, uses: each_once(uses) }
+  @withdrawals.push(withdrawal)
+  withdrawal
 }

@@ -58,3 +58,9 @@ test "a withdrawal ends the consents of that day and before, for its own uses" {
   person.consents.push(web_consent(1, "2027-03-02"))
   expect person.missing_web() is none
 }
+
+test "a withdrawal ends a consent that another clock dated later" {
+  var person = adult([web_consent(1, "2027-03-02")])
+  expect person.withdraw([:web], day("2027-03-01")).withdrawn_on == day("2027-03-02")
+  expect person.missing_web() == :withdrawn
+}

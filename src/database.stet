@@ -91,5 +91,18 @@ pub Migrations is db.Schema {
         create index placement_by_item on placement (item_id)
         """,
     ),
+    db.step(
+      "create_withdrawal",
+      """
+        create table withdrawal (
+          id bigserial primary key,
+          person_id bigint not null references person,
+          uses text[] not null,
+          withdrawn_on date not null,
+          recorded_by bigint not null references account,
+          recorded_at timestamptz not null default now());
+        create index withdrawal_by_person on withdrawal (person_id, id)
+        """,
+    ),
   ]
 }

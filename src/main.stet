@@ -19,6 +19,7 @@ import ./people
 import ./projects
 import ./publications
 import ./search
+import ./withdrawals
 
 fn add_routes(edit router: http.Router<Text>) {
   accounts.add_routes(edit router)
@@ -28,6 +29,7 @@ fn add_routes(edit router: http.Router<Text>) {
   items.add_routes(edit router)
   search.add_routes(edit router)
   publications.add_routes(edit router)
+  withdrawals.add_routes(edit router)
   router.health("/healthz", () => true)
 }
 

@@ -236,3 +236,37 @@ test "nothing is placed in a publication that has ended" {
     expect team.place(site, item, "2").text_at("code") == "ended"
   })
 }
+
+test "a withdrawal ends consent for its own uses, or for all if it names none" {
+  with_server(() => {
+    team = Charity()
+    amina = team.add_consenting("Amina", ["web", "print"])
+    item = team.add_item([amina])
+    expect team.withdraw(amina, []).status() == 400 and team.withdraw(99, ["web"]).status() == 404
+
+    expect team.withdraw(amina, ["web"]).status() == 201
+    expect team.search(["web"]).text_at("lacking_one.0.lacks.reason") == "withdrawn"
+    expect team.place(team.add_publication(["web"]), item).text_at("code") == "not_cleared"
+    expect cleared(team.search(["print"])) == [item]
+
+    expect team.editor.post("/people/{amina}/withdrawals", `{}`).status() == 201
+    expect cleared(team.search(["print"])) == []
+    expect team.editor.get("/withdrawals?person_id={amina}").json_at("items.0.uses")
+      == `["print","web","fundraising","name"]`
+  })
+}
+
+test "an old form that's entered late doesn't undo a withdrawal, but a new one does" {
+  with_server(() => {
+    team = Charity()
+    amina = team.add_consenting("Amina", ["web"])
+    item = team.add_item([amina])
+    _ = team.withdraw(amina, ["web"])
+    skip_days(1)
+
+    _ = added(team.send_consent(amina, ["web"], given_on: "2027-03-01"))
+    expect cleared(team.search(["web"])) == []
+    _ = added(team.send_consent(amina, ["web"], given_on: "2027-03-02"))
+    expect cleared(team.search(["web"])) == [item]
+  })
+}

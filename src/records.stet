@@ -7,12 +7,13 @@ import time { Date }
 import server/db { Tx }
 import ./access
 import ./clearance { Gap, Purpose }
-import ./consent { Consent, Guardian, Person }
+import ./consent { Consent, Guardian, Person, Withdrawal }
 import ./items { Item }
 
 data Birth is Row { id: Int, born_on: Date }
 data GuardianRow is Row { child_id: Int, guardian: Guardian }
 data ConsentRow is Row { person_id: Int, consent: Consent }
+data WithdrawalRow is Row { person_id: Int, withdrawal: Withdrawal }
 
 // An id that's nobody's is left out.
 fn load_people(edit tx: Tx, ids: [Int]) -> Map<Int, Person> {
@@ -36,6 +37,14 @@ fn load_people(edit tx: Tx, ids: [Int]) -> Map<Int, Person> {
   for found in consents {
     edit person = people.get(found.person_id) else panic("a foreign key keeps the person")
     person.consents.push(found.consent)
+  }
+
+  withdrawals = tx.all<WithdrawalRow>("""
+    select person_id, withdrawn_on, uses from {access.withdrawals()} where person_id = any({ids})
+    """)
+  for found in withdrawals {
+    edit person = people.get(found.person_id) else panic("a foreign key keeps the person")
+    person.withdrawals.push(found.withdrawal)
   }
 
   people
@@ -87,6 +96,11 @@ pub fn may_lack_at_most(most: Int, purpose: Purpose) -> sql.Where<Item> {
         select 1 from {access.all_consents()}
         where consent.person_id = shown.id
           and wanted.use = any(consent.uses)
-          and consent.last_day >= {purpose.through}))
+          and consent.last_day >= {purpose.through}
+          and not exists (
+            select 1 from {access.withdrawals()}
+            where withdrawal.person_id = consent.person_id
+              and wanted.use = any(withdrawal.uses)
+              and withdrawal.withdrawn_on >= consent.given_on)))
     """
 }
