@@ -161,6 +161,12 @@ pub fn withdrawals_for(_: SignedIn<Text>) -> sql.Writable<Withdrawals, sql.Every
   Withdrawals.rows()
 }
 
+// The placements that each withdrawal lists. No caller chooses these rows, so any may add them.
+pub type Affected {}
+Affected is tables.Shared { name = "affected" }
+
+pub fn affected() -> sql.Writable<Affected, sql.Everyone> { Affected.rows() }
+
 // ## Personal records, whoever is calling
 // An editor's search depends on these too. package.stet lets only records.stet read them.
 

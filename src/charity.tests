@@ -120,3 +120,9 @@ pub fn skip_days(count: Int) {
 pub fn Charity.withdraw(self, person: Int, uses: [Str]) -> Reply {
   @worker.post("/people/{person}/withdrawals", json.object().put("uses", uses).finish())
 }
+
+pub fn affected(report: Reply) -> List<Int> { ints(report, "affected", "placement.id") }
+
+pub fn statuses(report: Reply) -> List<Text> {
+  List.filled_by(report.int_at("affected.size"), at => report.text_at("affected.{at}.status"))
+}

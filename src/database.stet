@@ -104,5 +104,14 @@ pub Migrations is db.Schema {
         create index withdrawal_by_person on withdrawal (person_id, id)
         """,
     ),
+    db.step(
+      "create_affected",
+      """
+        create table affected (
+          withdrawal_id bigint not null references withdrawal,
+          placement_id bigint not null references placement,
+          constraint listed_once primary key (withdrawal_id, placement_id))
+        """,
+    ),
   ]
 }

@@ -1,11 +1,13 @@
 // Scenes that run the real server. Their helpers are in charity.tests.
 import json
 import keys { FakeKeys }
+import tasks
 import server/db { Schema }
 import server/scenarios { anonymous }
 import server/test_db
 import ./charity {
-  Charity, add_account, added, admin, admin_token, cleared, lacking_one, skip_days,
+  Charity, add_account, added, admin, admin_token, affected, cleared, lacking_one, skip_days,
+  statuses,
 }
 
 with scenarios
@@ -268,5 +270,80 @@ test "an old form that's entered late doesn't undo a withdrawal, but a new one d
     expect cleared(team.search(["web"])) == []
     _ = added(team.send_consent(amina, ["web"], given_on: "2027-03-02"))
     expect cleared(team.search(["web"])) == [item]
+  })
+}
+
+test "a withdrawal lists each placement that it affects once, and no other" {
+  with_server(() => {
+    team = Charity()
+    uses = ["web", "print", "name"]
+    (amina, ben) = (team.add_consenting("Amina", uses), team.add_consenting("Ben", uses))
+    (pair, ben_alone) = (team.add_item([amina, ben]), team.add_item([ben]))
+    (site, leaflet) = (team.add_publication(["web"]), team.add_publication(["print"]))
+
+    on_home = added(team.place(site, pair, "/", extra_uses: ["name"]))
+    on_about = added(team.place(site, pair, "/about"))
+    named_in_print = added(team.place(leaflet, pair, "1", extra_uses: ["name"]))
+    _ = added(team.place(leaflet, pair, "2"))
+    _ = added(team.place(site, ben_alone))
+    _ = team.editor.delete("/placements/{added(team.place(site, pair, "/old"))}")
+    _ = added(team.place(team.add_publication(["web"], "2027-03-01"), pair))
+    skip_days(1)
+
+    report = team.withdraw(amina, ["web", "name", "web"])
+    expect affected(report) == [on_home, on_about, named_in_print]
+    expect statuses(report) == ["flagged", "flagged", "flagged"]
+    expect report.json_at("affected.2.lacks")
+      == `[{"person_id":1,"use":"name","reason":"withdrawn"}]`
+    expect not report.contains("Amina") and team.editor.get("/withdrawals/1").body == report.body
+  })
+}
+
+test "a withdrawal's list says what became of each placement" {
+  with_server(() => {
+    team = Charity()
+    amina = team.add_consenting("Amina", ["web", "print"])
+    item = team.add_item([amina])
+    taken_down = added(team.place(team.add_publication(["web"]), item))
+    _ = team.place(team.add_publication(["web"], "2027-03-01"), item)
+    for use in ["web", "print"] { _ = team.place(team.add_publication([use]), item) }
+    _ = team.withdraw(amina, ["web", "print"])
+
+    _ = team.editor.delete("/placements/{taken_down}")
+    skip_days(1)
+    _ = team.send_consent(amina, ["web"], given_on: "2027-03-02")
+    expect statuses(team.editor.get("/withdrawals/1")) == ["removed", "ended", "cleared", "flagged"]
+  })
+}
+
+test "a placement that races a withdrawal is either refused or listed" {
+  with_server(() => {
+    team = Charity()
+    amina = team.add_consenting("Amina", ["web"])
+    (site, item) = (team.add_publication(["web"]), team.add_item([amina]))
+    replies = simulate(only: [], () => tasks.map_index(4, at => {
+      if at == 1 { team.withdraw(amina, ["web"]) } else { team.place(site, item, "{at}") }
+    }))
+
+    placed = [0, 2, 3].filter_map(at => {
+      if replies[at].status() == 201 { return replies[at].int_at("id") }
+      expect replies[at].text_at("code") == "not_cleared"
+      none
+    })
+
+    expect affected(replies[1]) == placed.sorted()
+  })
+}
+
+test "a withdrawal that's sent again after a lost reply is recorded once" {
+  with_server(() => {
+    team = Charity()
+    amina = team.add_consenting("Amina", ["web"])
+    placement = added(team.place(team.add_publication(["web"]), team.add_item([amina])))
+    retrying = Charity { ..team, worker: team.worker.with_header("idempotency-key", "k") }
+    _ = simulate(only: [:lost_reply], () => retrying.withdraw(amina, ["web"]))
+
+    expect affected(retrying.withdraw(amina, ["web"])) == [placement]
+    expect team.editor.get("/withdrawals").int_at("items.size") == 1
   })
 }

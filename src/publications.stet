@@ -52,6 +52,8 @@ pub data Placement is Json, Row {
   is_removed: Bool,
 }
 
+pub fn Placement.purpose(self) -> Purpose { Purpose { uses: @uses, through: @ends_on } }
+
 pub fn placements() -> sql.Rows<Placement> {
   """
     select placement.id, publication_id, page, item_id, placement.uses, ends_on,

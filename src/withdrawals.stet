@@ -1,4 +1,5 @@
 // Withdrawals of consent. Whoever hears of one may record it, in any role and with no paperwork.
+import error
 import json { Json }
 import sql { Row }
 import time { Date }
@@ -7,13 +8,17 @@ import server/http { Created, SignedIn }
 import server/row
 import server/verbs { Verbs }
 import ./access
-import ./consent { Use }
+import ./consent { Person, Use, Withdrawal }
 import ./fields { Paging, Uses }
+import ./flags { Standing }
+import ./impact { Showing }
+import ./publications { Placement }
 import ./records
 
 pub fn add_routes(edit router: http.Router<Text>) {
   router.change_then("POST /people/:id/withdrawals", withdraw, show_added)
   router.read("GET /withdrawals", list_withdrawals)
+  router.query("GET /withdrawals/:id", show_withdrawal)
 }
 
 data NewWithdrawal is Json { uses: Uses = copy Use.all }
@@ -39,12 +44,43 @@ fn withdraw(
     values ({id}, {withdrawal.uses}::text[], {withdrawal.withdrawn_on}, {access.account_id(caller)})
     returning id
     """))
+  list_affected(edit tx, withdrawal_id, person, withdrawal)
   http.Noted { note: (), reply: withdrawal_id }
 }
 
-fn show_added(_: SignedIn<Text>, edit tx: Tx, id: Int) -> Created<Recorded>? {
-  Created(try tx.find<Recorded>(access.withdrawals(), id))
+// Adds to the withdrawal's list the placements that it affects today.
+fn list_affected(edit tx: Tx, withdrawal_id: Int, person: Person, withdrawal: Withdrawal) {
+  showings = tx.all<Showing>("""
+    select id, person_id, uses, ends_on
+    from {publications.placements()} join {access.appearances()} using (item_id)
+    where person_id = {person.id} and not is_removed
+    """)
+  ids = impact.affected(person, withdrawal, showings, fields.today()).keys()
+  entries = ids.map(placement_id => Entry { withdrawal_id, placement_id })
+  _ = tx.insert_all(access.affected(), entries)
 }
+
+data Entry is Row { withdrawal_id: Int, placement_id: Int }
+
+// A placement stays in `affected` after it's been dealt with, and its status says how.
+data Report is Json { withdrawal: Recorded, affected: List<Standing> }
+
+fn report(edit tx: Tx, id: Int) -> Report {
+  withdrawal = error.found(tx.find<Recorded>(access.withdrawals(), id))
+  placements = tx.all<Placement>("""
+    select * from {publications.placements()}
+    where id in (select placement_id from {access.affected()} where withdrawal_id = {id})
+    order by id
+    """)
+  Report { withdrawal, affected: flags.assess(edit tx, placements) }
+}
+
+// This runs after the commit, so a withdrawal is saved even if its report can't be made.
+fn show_added(_: SignedIn<Text>, edit tx: Tx, id: Int) -> Created<Report>? {
+  Created(report(edit tx, id))
+}
+
+fn show_withdrawal(_: SignedIn<Text>, edit tx: Tx, id: Int) -> Report { report(edit tx, id) }
 
 data PersonFilter is http.Query { person_id: Int? = none }
 

@@ -1,0 +1,36 @@
+// How placements stand today, which is worked out from the records each time that it's asked.
+import json { Json }
+import server/db { Tx }
+import ./clearance { Gap }
+import ./fields
+import ./items { Item }
+import ./publications { Placement }
+import ./records
+
+// `flagged` means that it's still published and isn't cleared, so an editor has to act.
+pub type Status = flagged | cleared | ended | removed
+
+// `lacks` is empty unless it's flagged.
+pub data Standing is Json { placement: Placement, item: Item, status: Status, lacks: List<Gap> }
+
+pub fn assess(edit tx: Tx, placements: [Placement]) -> List<Standing> {
+  item_ids = placements.map(placement => placement.item_id)
+  shown = tx.all<Item>("select * from {items.all().where("id = any({item_ids})")}")
+  by_id = Map.of(shown, item => (item.id, item))
+  people = records.people_in(edit tx, shown)
+  today = fields.today()
+
+  placements.map(placement => {
+    item = by_id.get(placement.item_id) else panic("a foreign key keeps the item")
+    if placement.is_removed {
+      return Standing { placement, item, status: :removed, lacks: [] }
+    }
+
+    if placement.ends_on < today {
+      return Standing { placement, item, status: :ended, lacks: [] }
+    }
+
+    lacks = people.gaps(item, placement.purpose())
+    Standing { placement, item, status: if lacks.is_empty() { :cleared } else { :flagged }, lacks }
+  })
+}

@@ -1,0 +1,61 @@
+// Which placements a withdrawal affects.
+import sql { Row }
+import time { Date }
+import ./consent { Person, Use, Withdrawal, has_consented }
+
+// A placement that's still on its page, and one person who is in its item.
+pub data Showing is Row { id: Int, person_id: Int, uses: List<Use>, ends_on: Date }
+
+// The person as they'd stand if this were their only withdrawal.
+fn after_only(person: Person, withdrawal: Withdrawal) -> Person {
+  Person { ..person, withdrawals: [withdrawal] }
+}
+
+// It's still published, and it puts them to a withdrawn use that they haven't agreed to again.
+spec fn is_affected(showing: Showing, person: Person, withdrawal: Withdrawal, today: Date) -> Bool {
+  showing.person_id == person.id and today <= showing.ends_on and any use in showing.uses {
+    withdrawal.uses.has(use) and not has_consented(person, use, showing.ends_on)
+  }
+}
+
+// Returns the ids of the affected placements.
+pub fn affected(
+  person: Person,
+  withdrawal: Withdrawal,
+  showings: [Showing],
+  today: Date,
+) -> Set<Int> {
+  claim every id: Int {
+    result.has(id) == any showing in showings {
+      showing.id == id and is_affected(showing, after_only(person, withdrawal), withdrawal, today)
+    }
+  }
+
+  // Whoever has signed nothing since is left on no current page for a use that they withdrew.
+  claim if every given in person.consents { given.given_on <= withdrawal.withdrawn_on } {
+    every showing in showings {
+      every use in withdrawal.uses {
+        if showing.person_id == person.id and showing.uses.has(use) and today <= showing.ends_on {
+          result.has(showing.id)
+        }
+      }
+    }
+  }
+
+  standing = after_only(person, withdrawal)
+  var ids = Set<Int>()
+  for showing in showings {
+    if affects(showing, standing, withdrawal, today) { ids.add(showing.id) }
+  }
+
+  ids
+}
+
+fn affects(showing: Showing, person: Person, withdrawal: Withdrawal, today: Date) -> Bool {
+  claim result == is_affected(showing, person, withdrawal, today)
+
+  if showing.person_id != person.id or showing.ends_on < today { return false }
+  showing.uses.any(use => {
+    withdrawal.uses.has(use) and person.missing(use, showing.ends_on) is not none
+  })
+}
