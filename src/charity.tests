@@ -126,3 +126,7 @@ pub fn affected(report: Reply) -> List<Int> { ints(report, "affected", "placemen
 pub fn statuses(report: Reply) -> List<Text> {
   List.filled_by(report.int_at("affected.size"), at => report.text_at("affected.{at}.status"))
 }
+
+pub fn Charity.replace(self, placement: Int, item: Int) -> Reply {
+  @editor.post("/placements/{placement}/replacement", json.object().put("item_id", item).finish())
+}

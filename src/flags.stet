@@ -6,31 +6,43 @@ import ./fields
 import ./items { Item }
 import ./publications { Placement }
 import ./records
+import ./replacements { Need }
 
 // `flagged` means that it's still published and isn't cleared, so an editor has to act.
 pub type Status = flagged | cleared | ended | removed
 
-// `lacks` is empty unless it's flagged.
-pub data Standing is Json { placement: Placement, item: Item, status: Status, lacks: List<Gap> }
+// `lacks` and `replacements` are empty unless it's flagged.
+pub data Standing is Json {
+  placement: Placement,
+  item: Item,
+  status: Status,
+  lacks: List<Gap> = [],
+  replacements: List<Item> = [],
+}
 
 pub fn assess(edit tx: Tx, placements: [Placement]) -> List<Standing> {
   item_ids = placements.map(placement => placement.item_id)
-  shown = tx.all<Item>("select * from {items.all().where("id = any({item_ids})")}")
+  shown = tx.all<Item>("select * from {items.all()} where id = any({item_ids})")
   by_id = Map.of(shown, item => (item.id, item))
   people = records.people_in(edit tx, shown)
   today = fields.today()
 
   placements.map(placement => {
     item = by_id.get(placement.item_id) else panic("a foreign key keeps the item")
-    if placement.is_removed {
-      return Standing { placement, item, status: :removed, lacks: [] }
-    }
-
-    if placement.ends_on < today {
-      return Standing { placement, item, status: :ended, lacks: [] }
-    }
+    if placement.is_removed { return Standing { placement, item, status: :removed } }
+    if placement.ends_on < today { return Standing { placement, item, status: :ended } }
 
     lacks = people.gaps(item, placement.purpose())
     Standing { placement, item, status: if lacks.is_empty() { :cleared } else { :flagged }, lacks }
   })
+}
+
+pub fn add_replacements(edit tx: Tx, edit standings: List<Standing>) {
+  var proposals = Map<Need, List<Item>>()
+  for edit standing in standings {
+    if standing.status != :flagged { continue }
+    need = replacements.need_of(standing.placement, standing.item)
+    standing.replacements =
+      proposals.get_or_insert_by(need, () => replacements.propose(edit tx, need))
+  }
 }

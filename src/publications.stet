@@ -20,6 +20,7 @@ pub fn add_routes(edit router: http.Router<Text>) {
   router.change("POST /publications/:id/placements", add_placement)
   router.query("GET /publications/:id/placements", list_placements)
   router.change("DELETE /placements/:id", remove_placement)
+  router.change("POST /placements/:id/replacement", replace_item)
 }
 
 data NewPublication is Json { title: Name, uses: Uses, ends_on: Day }
@@ -116,4 +117,16 @@ fn remove_placement(editor: Editor, edit tx: Tx, id: Int) {
     update {access.placements_for(editor)} set removed_at = now()
     where id = {id} and removed_at is null
     """)
+}
+
+data Replacement is Json { item_id: Int }
+
+// A proposal may be out of date by now, so the item is checked again. If it's refused, the old
+// placement stays.
+fn replace_item(editor: Editor, edit tx: Tx, id: Int, new: Replacement) -> Created<Added> {
+  current = error.found(tx.find<Placement>(placements().where("not is_removed"), id))
+  remove_placement(editor, edit tx, id)
+  Created(
+    place(edit tx, editor, current.publication_id, current.page, new.item_id, current.purpose())
+  )
 }

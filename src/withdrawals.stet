@@ -72,7 +72,9 @@ fn report(edit tx: Tx, id: Int) -> Report {
     where id in (select placement_id from {access.affected()} where withdrawal_id = {id})
     order by id
     """)
-  Report { withdrawal, affected: flags.assess(edit tx, placements) }
+  var affected = flags.assess(edit tx, placements)
+  flags.add_replacements(edit tx, edit affected)
+  Report { withdrawal, affected }
 }
 
 // This runs after the commit, so a withdrawal is saved even if its report can't be made.
