@@ -130,3 +130,16 @@ pub fn statuses(report: Reply) -> List<Text> {
 pub fn Charity.replace(self, placement: Int, item: Int) -> Reply {
   @editor.post("/placements/{placement}/replacement", json.object().put("item_id", item).finish())
 }
+
+pub fn Charity.set_people(self, item: Int, people: [Int]) -> Reply {
+  @worker.put("/items/{item}/people", json.object().put("people", people).finish())
+}
+
+pub fn Charity.set_birth(self, person: Int, born_on: Str) -> Reply {
+  @worker.put(
+    "/people/{person}",
+    json.object().put("name", "Someone").put("born_on", born_on).finish(),
+  )
+}
+
+pub fn Charity.flagged(self) -> List<Int> { ints(@editor.get("/flags"), "items", "placement.id") }

@@ -1,12 +1,20 @@
 // How placements stand today, which is worked out from the records each time that it's asked.
+import error
 import json { Json }
-import server/db { Tx }
+import server/db { PageRequest, Tx }
+import server/http { SignedIn }
+import server/verbs { Verbs }
 import ./clearance { Gap }
 import ./fields
 import ./items { Item }
 import ./publications { Placement }
 import ./records
 import ./replacements { Need }
+
+pub fn add_routes(edit router: http.Router<Text>) {
+  router.query("GET /flags", list_flagged)
+  router.query("GET /placements/:id", show_placement)
+}
 
 // `flagged` means that it's still published and isn't cleared, so an editor has to act.
 pub type Status = flagged | cleared | ended | removed
@@ -45,4 +53,28 @@ pub fn add_replacements(edit tx: Tx, edit standings: List<Standing>) {
     standing.replacements =
       proposals.get_or_insert_by(need, () => replacements.propose(edit tx, need))
   }
+}
+
+data Flagged is Json { items: List<Standing> }
+
+// The editors' list of what to act on, whether a withdrawal or a correction is the cause.
+fn list_flagged(_: SignedIn<Text>, edit tx: Tx) -> Flagged {
+  current = publications.placements().where("not is_removed and ends_on >= {fields.today()}")
+  var flagged = List<Standing>(), after: Text? = none
+  loop {
+    page = tx.page<Placement>(current, "id", PageRequest { after, limit: 500 })
+    flagged.append(assess(edit tx, page.items).filter(standing => standing.status == :flagged))
+    after = page.next
+    if after is none { break }
+  }
+
+  add_replacements(edit tx, edit flagged)
+  Flagged { items: flagged }
+}
+
+fn show_placement(_: SignedIn<Text>, edit tx: Tx, id: Int) -> Standing {
+  placement = error.found(tx.find<Placement>(publications.placements(), id))
+  var standings = assess(edit tx, [placement])
+  add_replacements(edit tx, edit standings)
+  standings[0]
 }

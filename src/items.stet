@@ -40,7 +40,7 @@ pub fn all() -> sql.Rows<Item> {
 type Content = Text
   where not it.is_blank() and it.char_count() <= 10_000, "must have 1 to 10,000 characters"
 
-type Cast = List<Int> where it.size <= 1000, "must have at most 1,000 people"
+pub type Cast = List<Int> where it.size <= 1000, "must have at most 1,000 people"
 
 // `people` has no default, since a photo of nobody is cleared for everything.
 data NewItem is Json { kind: Kind, title: Name, content: Content, people: Cast }
@@ -57,7 +57,7 @@ fn add_item(worker: FieldWorker, edit tx: Tx, id: Int, new: NewItem) -> Created<
 
 data Appearance is Row { item_id: Int, person_id: Int }
 
-fn add_people(edit tx: Tx, worker: FieldWorker, item_id: Int, kind: Kind, people: [Int]) {
+pub fn add_people(edit tx: Tx, worker: FieldWorker, item_id: Int, kind: Kind, people: [Int]) {
   error.check(kind != :quotation or not people.is_empty(), "a quotation needs whoever said it")
 
   known = tx.all<Int>("select id from {access.people_for(worker)} where id = any({people})")

@@ -12,7 +12,9 @@ import server/db { Db, Tx }
 import server/http
 import ./access { Role }
 import ./accounts
+import ./corrections
 import ./database
+import ./flags
 import ./forms
 import ./items
 import ./people
@@ -30,6 +32,8 @@ fn add_routes(edit router: http.Router<Text>) {
   search.add_routes(edit router)
   publications.add_routes(edit router)
   withdrawals.add_routes(edit router)
+  flags.add_routes(edit router)
+  corrections.add_routes(edit router)
   router.health("/healthz", () => true)
 }
 

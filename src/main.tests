@@ -388,3 +388,64 @@ test "a replacement takes the old item's place, only if it's still cleared" {
     expect team.replace(placement, photos[2]).status() == 404
   })
 }
+
+test "a placement is flagged once, however many people in it withdraw" {
+  with_server(() => {
+    team = Charity()
+    people = ["Amina", "Ben"].map(name => team.add_consenting(name, ["web"]))
+    (site, spare) = (team.add_publication(["web"]), team.add_item([]))
+    placement = added(team.place(site, team.add_item(people)))
+    expect team.flagged() == []
+
+    for person in people {
+      expect affected(team.withdraw(person, ["web"])) == [placement]
+    }
+
+    expect team.flagged() == [placement]
+    shown = team.editor.get("/placements/{placement}")
+    expect ints(shown, "lacks", "person_id") == people
+      and ints(shown, "replacements", "id") == [spare]
+
+    _ = added(team.replace(placement, spare))
+    expect team.flagged() == []
+  })
+}
+
+test "someone who was overlooked in a photo has it listed under their earlier withdrawal" {
+  with_server(() => {
+    team = Charity()
+    (amina, photo) = (team.add_consenting("Amina", ["web"]), team.add_item([]))
+    placement = added(team.place(team.add_publication(["web"]), photo))
+    expect affected(team.withdraw(amina, ["web"])) == []
+
+    casts: List<List<Int>> = [[amina], [], [amina]]
+    for people in casts {
+      expect team.set_people(photo, people).status() == 204
+      expect affected(team.editor.get("/withdrawals/1")) == [placement]
+    }
+
+    expect team.set_people(photo, [99]).status() == 400
+    expect team.flagged() == [placement]
+  })
+}
+
+test "a consent stops counting if its giver turns out to be a child, or no guardian" {
+  with_server(() => {
+    team = Charity()
+    (teenager, neighbor) = (team.add_consenting("Ben", ["web"]), team.add_person("Cy"))
+    child = team.add_person("Zawadi", "2018-01-01")
+    _ = team.add_guardian(child, neighbor)
+    _ = added(team.send_consent(child, ["web"], given_by: neighbor))
+    (site, oldest) = (team.add_publication(["web"]), team.add_item([]))
+    placements = [teenager, child].map(person => added(team.place(site, team.add_item([person]))))
+    for _ in 0..3 { _ = team.add_item([child]) }
+
+    expect team.set_birth(teenager, "2010-01-01").status() == 204
+    expect team.worker.delete("/people/{child}/guardians/{neighbor}").status() == 204
+    expect team.flagged() == placements and cleared(team.search(["web"])) == [oldest]
+
+    flags = team.editor.get("/flags")
+    expect flags.text_at("items.0.lacks.0.reason") == "wrong_giver"
+    expect ints(flags, "items.0.replacements", "id") == [oldest]
+  })
+}

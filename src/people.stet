@@ -18,11 +18,16 @@ pub fn add_routes(edit router: http.Router<Text>) {
   router.change("PUT /people/:id/guardians/:guardian_id", add_guardian)
 }
 
-data NewPerson is Json { name: Name, born_on: Day }
+pub data NewPerson is Json { name: Name, born_on: Day }
+
+pub fn NewPerson.validate(self) {
+  error.check(@born_on <= fields.today(), "born_on is in the future")
+}
+
 data Identity is Json, Row { id: Int, name: Text, born_on: Date }
 
 fn add_person(worker: FieldWorker, edit tx: Tx, new: NewPerson) -> Created<Added> {
-  error.check(new.born_on <= fields.today(), "born_on is in the future")
+  new.validate()
   Created(row.required(tx.execute_one<Added>("""
     insert into {access.people_for(worker)} (name, born_on) values ({new.name}, {new.born_on})
     returning id

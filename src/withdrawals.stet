@@ -56,11 +56,20 @@ fn list_affected(edit tx: Tx, withdrawal_id: Int, person: Person, withdrawal: Wi
     where person_id = {person.id} and not is_removed
     """)
   ids = impact.affected(person, withdrawal, showings, fields.today()).keys()
-  entries = ids.map(placement_id => Entry { withdrawal_id, placement_id })
-  _ = tx.insert_all(access.affected(), entries)
+  tx.execute("""
+    insert into {access.affected()} (withdrawal_id, placement_id)
+    select {withdrawal_id}, unnest({ids}::bigint[]) on conflict do nothing
+    """)
 }
 
-data Entry is Row { withdrawal_id: Int, placement_id: Int }
+// Call this when these people turn out to be in more items than was known.
+pub fn update_lists(edit tx: Tx, people: [Int]) {
+  earlier = tx.all<Recorded>("select * from {access.withdrawals()} where person_id = any({people})")
+  for recorded in earlier {
+    withdrawal = Withdrawal { withdrawn_on: recorded.withdrawn_on, uses: recorded.uses }
+    list_affected(edit tx, recorded.id, records.person(edit tx, recorded.person_id), withdrawal)
+  }
+}
 
 // A placement stays in `affected` after it's been dealt with, and its status says how.
 data Report is Json { withdrawal: Recorded, affected: List<Standing> }
