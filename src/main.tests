@@ -9,6 +9,7 @@ import ./charity {
   Charity, add_account, added, admin, admin_token, affected, cleared, ints, lacking_one, skip_days,
   statuses,
 }
+import ./model
 
 with scenarios
 
@@ -448,4 +449,9 @@ test "a consent stops counting if its giver turns out to be a child, or no guard
     expect flags.text_at("items.0.lacks.0.reason") == "wrong_giver"
     expect ints(flags, "items.0.replacements", "id") == [oldest]
   })
+}
+
+test "the server agrees with a plain model, over a random history" (seed: u64) {
+  set_time_limit(5m)
+  with_server(() => model.play_history(seed))
 }
