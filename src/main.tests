@@ -2,6 +2,7 @@
 import json
 import keys { FakeKeys }
 import tasks
+import server/access_test { Customer }
 import server/db { Schema }
 import server/scenarios { anonymous }
 import server/test_db
@@ -23,7 +24,11 @@ test "only an admin hands out tokens, and a new token ends the last one" {
   with_server(() => {
     ann = add_account("ann", "field_worker")
     expect ann.get("/projects").status() == 200 and anonymous().get("/projects").status() == 401
-    expect ann.post("/accounts/2/token", "").status() == 403
+    for client in [ann, add_account("ed", "editor")] {
+      expect client.post("/accounts", `{"name":"me","role":"admin"}`).status() == 403
+      expect client.post("/accounts/2/token", "").status() == 403
+    }
+
     expect admin().post("/accounts/2/token", "").status() == 201
     expect ann.get("/projects").status() == 401
   })
@@ -454,4 +459,42 @@ test "a consent stops counting if its giver turns out to be a child, or no guard
 test "the server agrees with a plain model, over a random history" (seed: u64) {
   set_time_limit(5m)
   with_server(() => model.play_history(seed))
+}
+
+// The test has the field worker send forms of its own, which may agree to `name`. So both people
+// withdraw that today, and then no form can make it right to show an editor their names.
+fn set_up_team(name: Str) -> Customer {
+  worker = add_account("{name} worker", "field_worker")
+  project_id = added(worker.post("/projects", json.object().put("name", name).finish()))
+  team = Charity { worker, editor: add_account("{name} editor", "editor"), project_id }
+  (mother, child) =
+    (team.add_consenting("Unnamed mother", ["web"]), team.add_person("Unnamed child", "2018-01-01"))
+  _ = (team.add_guardian(child, mother), team.send_consent(child, ["web"], given_by: mother))
+
+  (site, photo, spare) =
+    (team.add_publication(["web"]), team.add_item([child]), team.add_item([mother]))
+  _ = team.replace(added(team.place(site, photo, "/")), spare)
+  _ = (team.place(site, photo, "/about"), team.withdraw(child, ["web"]))
+  for person in [mother, child] { _ = team.withdraw(person, ["name"]) }
+  _ = (team.search(["web"]), team.search(["web", "name"]))
+
+  Customer {
+    people: [team.worker, team.editor],
+    never_sees: [([team.editor], "select name from person where name like 'Unnamed%'")],
+    never_changes: [
+      ([team.editor], "select * from person"),
+      ([team.editor], "select * from guardianship"),
+      ([team.editor], "select * from consent"),
+      ([team.editor], "select * from item"),
+      ([team.editor], "select * from appearance"),
+      ([team.worker], "select * from placement"),
+    ],
+    refused: [(team.editor, "/accounts/*"), (team.worker, "/accounts/*")],
+  }
+}
+
+// This finds each route by itself, including any that's added later.
+test "each route keeps to its roles" {
+  set_time_limit(5m)
+  access_test.run(with_server, set_up_team, [:shared("/*")], read_rows: test_db.rows)
 }
