@@ -46,13 +46,16 @@ pub fn assess(edit tx: Tx, placements: [Placement]) -> List<Standing> {
 }
 
 pub fn add_replacements(edit tx: Tx, edit standings: List<Standing>) {
-  var proposals = Map<Need, List<Item>>()
+  needs = standings.filter_map(standing => standing.need())
+  proposals = replacements.propose(edit tx, needs)
   for edit standing in standings {
-    if standing.status != :flagged { continue }
-    need = replacements.need_of(standing.placement, standing.item)
-    standing.replacements =
-      proposals.get_or_insert_by(need, () => replacements.propose(edit tx, need))
+    need = standing.need() else continue
+    standing.replacements = proposals.get(need) else panic("each need has an entry")
   }
+}
+
+fn Standing.need(self) -> Need? {
+  if @status == :flagged { replacements.need_of(@placement, @item) } else { none }
 }
 
 data Flagged is Json { items: List<Standing> }

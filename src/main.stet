@@ -47,7 +47,8 @@ fn main() {
     fail config.invalid("ADMIN_TOKEN", "it's under 16 bytes, so it could be guessed")
   }
 
-  http_config = http.Config { max_body: 65_536, staff_role: Int(Role.admin) }
+  // A page of a hundred crowds, or a report of thousands of placements, takes a while to work out.
+  http_config = http.Config { max_body: 262_144, cpu: 5s, staff_role: Int(Role.admin) }
 
   // Check the settings first, since a migration can't be undone.
   http_config.validate(host)

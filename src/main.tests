@@ -376,6 +376,23 @@ test "a withdrawal proposes cleared items of the same project and kind, that are
   })
 }
 
+test "each publication gets its own proposals, however far back they are" {
+  with_server(() => {
+    team = Charity()
+    (amina, ben) = (team.add_consenting("Amina", ["web"]), team.add_person("Ben"))
+    _ = added(team.send_consent(ben, ["web"], last_day: "2027-12-31"))
+    (oldest, photo) = (team.add_item([]), team.add_item([amina]))
+    of_ben = List.filled_by(45, _ => team.add_item([ben]))
+    (short, long) = (team.add_publication(["web"]), team.add_publication(["web"], "2028-01-01"))
+    for item in of_ben[5..] + [photo] { _ = added(team.place(short, item)) }
+    _ = added(team.place(long, photo))
+
+    report = team.withdraw(amina, ["web"])
+    expect ints(report, "affected.0.replacements", "id") == of_ben[2..5].reversed()
+    expect ints(report, "affected.1.replacements", "id") == [oldest]
+  })
+}
+
 test "a replacement takes the old item's place, only if it's still cleared" {
   with_server(() => {
     team = Charity()
@@ -444,7 +461,7 @@ test "a consent stops counting if its giver turns out to be a child, or no guard
     _ = added(team.send_consent(child, ["web"], given_by: neighbor))
     (site, oldest) = (team.add_publication(["web"]), team.add_item([]))
     placements = [teenager, child].map(person => added(team.place(site, team.add_item([person]))))
-    for _ in 0..3 { _ = team.add_item([child]) }
+    for _ in 0..25 { _ = team.add_item([child]) }
 
     expect team.set_birth(teenager, "2010-01-01").status() == 204
     expect team.worker.delete("/people/{child}/guardians/{neighbor}").status() == 204

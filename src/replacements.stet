@@ -1,48 +1,73 @@
-// Proposes items to put in place of one that's no longer cleared.
-import server/db { PageRequest, Tx }
+// Proposes items to put in place of those that are no longer cleared.
+import sql { Row }
+import time { Date }
+import server/db { Tx }
 import ./access
 import ./clearance { Purpose }
+import ./consent { Use }
 import ./items { Item, Kind }
 import ./publications { Placement }
 import ./records
 
 const most_proposed = 3
+const batch_size = 20
+
+// Where replacements are looked for.
+pub data Shelf { project_id: Int, kind: Kind, uses: List<Use> }
 
 // All that a proposal depends on, so placements with equal needs can share one.
-pub data Need { project_id: Int, kind: Kind, publication_id: Int, purpose: Purpose }
+pub data Need { shelf: Shelf, publication_id: Int, ends_on: Date }
 
 pub fn need_of(placement: Placement, item: Item) -> Need {
-  Need {
-    project_id: item.project_id,
-    kind: item.kind,
-    publication_id: placement.publication_id,
-    purpose: placement.purpose(),
+  shelf = Shelf { project_id: item.project_id, kind: item.kind, uses: placement.uses }
+  Need { shelf, publication_id: placement.publication_id, ends_on: placement.ends_on }
+}
+
+// Returns, for each need, the newest items on its shelf that are cleared, and that its publication
+// doesn't have already.
+pub fn propose(edit tx: Tx, needs: [Need]) -> Map<Need, List<Item>> {
+  var proposals = Map.of(needs, need => (need, List<Item>()))
+  for shelf, alike in proposals.keys().group_by(need => need.shelf) {
+    search_shelf(edit tx, shelf, alike, edit proposals)
+  }
+
+  proposals
+}
+
+data InUse is Row { publication_id: Int, item_id: Int }
+
+// A shelf with few cleared items is read to its end, so all of its needs share one pass.
+fn search_shelf(edit tx: Tx, shelf: Shelf, needs: [Need], edit proposals: Map<Need, List<Item>>) {
+  var unmet = copy needs, before = Int.max_value()
+  while unmet.map(need => need.ends_on).min() is some(earliest_end) {
+    batch = candidates(edit tx, shelf, earliest_end, before)
+    people = records.people_in(edit tx, batch)
+    in_use = Set.of(tx.all<InUse>("""
+      select publication_id, item_id from {access.placements()}
+      where item_id = any({batch.map(item => item.id)}) and removed_at is null
+      """))
+
+    unmet.retain(need => {
+      edit proposed = proposals.get(need) else panic("each need has an entry")
+      purpose = Purpose { uses: copy shelf.uses, through: need.ends_on }
+      for item in batch {
+        if in_use.has(InUse { publication_id: need.publication_id, item_id: item.id }) { continue }
+        if people.gaps(item, purpose).is_empty() { proposed.push(item) }
+        if proposed.size == most_proposed { return false }
+      }
+
+      true
+    })
+
+    if batch.size < batch_size { return }
+    before = batch[batch_size - 1].id
   }
 }
 
-// Returns the newest items of the same project and kind that are cleared, and that the publication
-// doesn't have already.
-pub fn propose(edit tx: Tx, need: Need) -> List<Item> {
-  candidates = items.all()
-    .where("project_id = {need.project_id} and kind = {need.kind}")
-    .where(records.may_lack_at_most(0, need.purpose))
-    .where("""
-      not exists (
-        select 1 from {access.placements()}
-        where placement.item_id = item.id
-          and placement.publication_id = {need.publication_id}
-          and placement.removed_at is null)
-      """)
-
-  var proposed = List<Item>(), after: Text? = none
-  loop {
-    page = tx.page<Item>(candidates, "id desc", PageRequest { after, limit: most_proposed })
-    people = records.people_in(edit tx, page.items)
-    proposed.append(page.items.filter(item => people.gaps(item, need.purpose).is_empty()))
-    after = page.next
-    if after is none or proposed.size >= most_proposed { break }
-  }
-
-  proposed.truncate(most_proposed)
-  proposed
+// Returns the next items, newest first, that may be cleared through that day.
+fn candidates(edit tx: Tx, shelf: Shelf, through: Date, before: Int) -> List<Item> {
+  rows = items.all()
+    .where("project_id = {shelf.project_id} and kind = {shelf.kind} and id < {before}")
+    .where(records.may_lack_at_most(0, Purpose { uses: shelf.uses, through }))
+  tx.all<Item>("select * from {rows} order by id desc limit {batch_size}")
 }

@@ -1,0 +1,122 @@
+#!/usr/bin/env python3
+"""Runs the built server on a large archive, with the largest items, and with real races."""
+import json
+import os
+import subprocess
+import time
+import urllib.error
+import urllib.request
+from concurrent.futures import ThreadPoolExecutor
+
+TOKEN = "the-admin-token-for-this-script"
+END = "2999-12-31"
+
+# Project 1 has 50,000 photos, of three people each, and only its oldest is cleared for print.
+# Person 1 is in 2,000 of them, which are placed in 200 publications. Project 2 has 100 crowds, each
+# of 1,000 other people.
+ARCHIVE = f"""
+insert into project (name) values ('Wells'), ('Crowds');
+insert into person (name, born_on) select 'Person ' || n, '1990-01-01' from generate_series(1, 120000) n;
+insert into consent (person_id, given_by, given_on, last_day, uses, evidence, recorded_by)
+  select id, id, '2020-01-01', '{END}',
+    case when id = 1 or id > 20000 then '{{print,web,name}}' else '{{web}}' end::text[], 'form', 1
+  from person;
+insert into item (project_id, kind, title, content)
+  select case when n <= 50000 then 1 else 2 end, 'photo', 'Photo', n || '.jpg'
+  from generate_series(1, 50100) n;
+insert into appearance select n, 1 from generate_series(2, 2001) n;
+insert into appearance
+  select n, 2 + (n * 3 + k) % 19999 from generate_series(2002, 50000) n, generate_series(0, 2) k;
+insert into appearance select 50001 + n / 1000, 20001 + n from generate_series(0, 99999) n;
+insert into publication (title, uses, ends_on)
+  select 'Report', '{{print}}', date '{END}' - n from generate_series(1, 200) n;
+insert into placement (publication_id, page, item_id, uses)
+  select 1 + n % 200, n::text, n, '{{print}}' from generate_series(2, 2001) n;
+analyze person, consent, item, appearance, publication, placement;
+"""
+
+
+def send(method, path, body=None):
+    headers = {"authorization": f"Bearer {TOKEN}", "content-type": "application/json"}
+    data = None if body is None else json.dumps(body, ensure_ascii=False).encode()
+    request = urllib.request.Request(os.environ["URL"] + path, data, headers, method=method)
+    try:
+        reply = urllib.request.urlopen(request, timeout=60)
+    except urllib.error.HTTPError as refusal:
+        reply = refusal
+    return reply.status, json.loads(reply.read() or "null")
+
+
+def call(method, path, body=None):
+    started = time.monotonic()
+    status, reply = send(method, path, body)
+    print(f"{time.monotonic() - started:6.2f} s  {status} {method} {path}", flush=True)
+    assert status < 300, reply
+    return reply
+
+
+def wait_for_server():
+    for _ in range(300):
+        try:
+            return urllib.request.urlopen(os.environ["URL"] + "/healthz")
+        except OSError:
+            time.sleep(0.1)
+    raise SystemExit("the server didn't start")
+
+
+def check_searches():
+    found = call("GET", f"/projects/1/search?use=web&through={END}")
+    assert len(found["cleared"]) == 100 and found["next"]
+
+    found = call("GET", f"/projects/1/search?use=fundraising&use=name&through={END}&limit=1")
+    assert [entry["item"]["id"] for entry in found["lacking_one"]] == [2001]
+
+    found = call("GET", f"/projects/2/search?use=web&use=print&use=name&through={END}")
+    assert [len(entry["names"]) for entry in found["cleared"]] == [1000] * 100
+
+
+def check_withdrawal():
+    affected = call("POST", "/people/1/withdrawals", {})["affected"]
+    assert [entry["placement"]["id"] for entry in affected] == list(range(1, 2001))
+    assert all([item["id"] for item in entry["replacements"]] == [1] for entry in affected)
+    assert call("GET", "/flags")["items"] == affected
+
+
+def check_largest_item():
+    crowd = list(range(20001, 21001))
+    body = {"kind": "quotation", "title": "🌍" * 200, "content": "🌍" * 10_000, "people": crowd}
+    item = call("POST", "/projects/2/items", body)["id"]
+    call("PUT", f"/items/{item}/people", {"people": [person + 1000 for person in crowd]})
+    call("POST", "/publications/1/placements", {"item_id": item, "page": "🌍" * 200})
+    assert len(call("GET", "/projects/2/items")["items"]) == 100
+
+
+def check_races():
+    for person in range(100, 110):
+        body = {"kind": "photo", "title": "Race", "content": "race.jpg", "people": [person]}
+        item = send("POST", "/projects/1/items", body)[1]["id"]
+        site = send("POST", "/publications", {"title": "Site", "uses": ["web"], "ends_on": END})[1]["id"]
+        calls = [(f"/publications/{site}/placements", {"item_id": item, "page": str(n)}) for n in range(8)]
+        calls.insert(4, (f"/people/{person}/withdrawals", {}))
+        with ThreadPoolExecutor(len(calls)) as pool:
+            replies = list(pool.map(lambda each: send("POST", *each), calls))
+
+        status, report = replies.pop(4)
+        assert status == 201, report
+        assert all(status == 201 or reply.get("code") == "not_cleared" for status, reply in replies), replies
+        placed = sorted(reply["id"] for status, reply in replies if status == 201)
+        assert [entry["placement"]["id"] for entry in report["affected"]] == placed
+
+
+server = subprocess.Popen([os.environ["PROGRAM"]], env={**os.environ, "ADMIN_TOKEN": TOKEN})
+try:
+    wait_for_server()
+    subprocess.run(["psql", "-q", "-v", "ON_ERROR_STOP=1", os.environ["DATABASE_URL"]],
+                   input=ARCHIVE, text=True, check=True)
+    check_searches()
+    check_withdrawal()
+    check_largest_item()
+    check_races()
+finally:
+    server.terminate()
+    server.wait()
