@@ -17,3 +17,18 @@ SPEC.md is silent on these. Each says what the program does until the owner deci
 4. My withdrawal lists every placement that it affects, exactly once, and no other.
 5. Nothing is put on a page, or proposed as a replacement, unless it's cleared for that page.
 6. Editors aren't given my name unless I agreed to its use, and can't record consent for me.
+
+## Other rules
+- A person's forms add up. A newer, narrower form doesn't cancel an older one: only a withdrawal does. A form that was entered by mistake is also undone by a withdrawal.
+- One form has to cover a use through the end date. Every form has a last day, so open-ended consent is written as 9999-12-31.
+- A form can't be dated in the future or before the person's birth. No date may be before 1900.
+- A withdrawal takes effect when it's recorded, and can't be backdated or deleted. It's about one person, so a guardian's own withdrawal doesn't cover their child.
+- A guardian has to be 18 or over when they're recorded and when they sign. Removing a guardian ends the consents that they gave.
+- A photo of nobody is cleared for everything. A quotation needs at least one person.
+- An item that lacks one consent because it was withdrawn is still returned, with that reason, so that nobody asks again by mistake.
+- The same item on two pages is two placements. It can't be on one page twice.
+- A placement that's already flagged is listed again by another withdrawal that affects it.
+- If someone is added to an item after they withdrew, its current placements join that withdrawal's list.
+- A publication's uses and end date can't be changed. To run it for longer, make a new one, so that each item is checked again.
+- An item's title and content are shown to editors as they were entered, so field workers have to keep names out of them.
+- Names, titles, pages and evidence have up to 200 characters, an item's content up to 10,000, and an item up to 1,000 people.
