@@ -15,6 +15,19 @@ pub spec fn is_cleared(people: [Person], purpose: Purpose) -> Bool {
   }
 }
 
+// How many of the uses this person hasn't agreed to. A use that's asked for twice counts once.
+pub spec fn count_lacking(person: Person, purpose: Purpose) -> Int {
+  Use.all.count(use => purpose.uses.has(use) and not has_consented(person, use, purpose.through))
+}
+
+spec fn has_no_repeat(found: [Gap]) -> Bool {
+  every j in 0..found.size {
+    every i in 0..j {
+      found[i].person_id != found[j].person_id or found[i].use != found[j].use
+    }
+  }
+}
+
 // Returns the consents that these people lack. An item is cleared if there are none.
 pub fn gaps(people: [Person], purpose: Purpose) -> List<Gap> {
   claim result.is_empty() == is_cleared(people, purpose)
@@ -33,6 +46,16 @@ pub fn gaps(people: [Person], purpose: Purpose) -> List<Gap> {
     }
   }
 
+  // There are just as many gaps as lacking consents, so an item that lacks one has exactly one.
+  claim result.size == people.sum(person => count_lacking(person, purpose))
+
+  // No gap is given twice, unless a person is.
+  claim if every j in 0..people.size {
+    every i in 0..j { people[i].id != people[j].id }
+  } {
+    has_no_repeat(result)
+  }
+
   var found = List<Gap>()
   for person in people { found.append(gaps_of(person, purpose)) }
   found
@@ -48,6 +71,9 @@ fn gaps_of(person: Person, purpose: Purpose) -> List<Gap> {
   claim every use in purpose.uses {
     has_consented(person, use, purpose.through) or any gap in result { gap.use == use }
   }
+
+  claim result.size == count_lacking(person, purpose)
+  claim has_no_repeat(result)
 
   consent.each_once(purpose.uses).filter_map(use => {
     Gap { person_id: person.id, use, reason: try person.missing(use, purpose.through) }
