@@ -6,8 +6,8 @@ import sql { Row }
 import time { Date }
 import server/db { Tx }
 import ./access
-import ./clearance { Gap, Purpose }
-import ./consent { Consent, Guardian, Person, Withdrawal }
+import ./clearance { Gap, Purpose, count_lacking }
+import ./consent { Consent, Guardian, Person, Use, Withdrawal, has_consented }
 import ./items { Item }
 
 data Birth is Row { id: Int, born_on: Date }
@@ -17,6 +17,10 @@ data WithdrawalRow is Row { person_id: Int, withdrawal: Withdrawal }
 
 // An id that's nobody's is left out.
 fn load_people(edit tx: Tx, ids: [Int]) -> Map<Int, Person> {
+  claim if succeeds {
+    every id, person in result { person.id == id }
+  }
+
   births = tx.all<Birth>("select id, born_on from {access.all_people()} where id = any({ids})")
   var people = Map.of(births, birth => (birth.id, Person { id: birth.id, born_on: birth.born_on }))
 
@@ -52,20 +56,52 @@ fn load_people(edit tx: Tx, ids: [Int]) -> Map<Int, Person> {
 
 // Fails with 404 if there's no such person.
 pub fn person(edit tx: Tx, id: Int) -> Person {
+  claim if succeeds { result.id == id }
+
   var people = load_people(edit tx, [id])
   error.found(people.swap_remove(id))
 }
 
 // Everyone who appears in some items.
 pub type People { by_id: Map<Int, Person> }
+  claim every id, person in @by_id { person.id == id }
 
 pub fn people_in(edit tx: Tx, shown: [Item]) -> People {
   ids = Set.of(shown.flat_map(item => item.people))
   People { by_id: load_people(edit tx, ids.keys()) }
 }
 
+// The record of the person with this id is here, and covers the use.
+pub spec fn People.has_consent(self, id: Int, use: Use, through: Date) -> Bool {
+  @by_id.get(id) is some(person) and person.id == id and has_consented(person, use, through)
+}
+
+// Everyone in the item has agreed to every intended use, through the end date.
+pub spec fn People.clears(self, item: Item, purpose: Purpose) -> Bool {
+  every id in item.people {
+    every use in purpose.uses { @has_consent(id, use, purpose.through) }
+  }
+}
+
+// How many consents the item lacks, where one consent is one use from one person.
+pub spec fn People.count_lacking(self, item: Item, purpose: Purpose) -> Int {
+  item.people.sum(id => if @by_id.get(id) is some(person) {
+    count_lacking(person, purpose)
+  } else {
+    0
+  })
+}
+
 // The item has to be one of those that these people were loaded for.
 pub fn People.gaps(self, item: Item, purpose: Purpose) -> List<Gap> {
+  claim result.is_empty() == @clears(item, purpose)
+  claim result.size == @count_lacking(item, purpose)
+  claim every gap in result {
+    item.people.has(gap.person_id)
+      and purpose.uses.has(gap.use)
+      and not @has_consent(gap.person_id, gap.use, purpose.through)
+  }
+
   people = item.people.map(id => @by_id.get(id) else panic("the item's people were loaded"))
   clearance.gaps(people, purpose)
 }

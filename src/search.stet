@@ -1,6 +1,6 @@
 // An editor's search of one project, for what's cleared and what lacks just one consent.
 import json { Json }
-import server/db { Tx }
+import server/db { Page, Tx }
 import server/http { SignedIn }
 import server/verbs { Verbs }
 import ./clearance { Gap, Purpose }
@@ -8,7 +8,7 @@ import ./consent { Use }
 import ./fields { Day, Paging }
 import ./items { Item, Kind }
 import ./projects
-import ./records { Named }
+import ./records { Named, People }
 
 pub fn add_routes(edit router: http.Router<Text>) {
   router.query("GET /projects/:id/search", search)
@@ -32,6 +32,23 @@ fn search(_: SignedIn<Text>, edit tx: Tx, id: Int, wanted: Wanted, paging: Pagin
 
   people = records.people_in(edit tx, page.items)
   names = people.consented_names(edit tx, purpose)
+  sort_out(page, people, purpose, names)
+}
+
+fn sort_out(page: Page<Item>, people: People, purpose: Purpose, names: Map<Int, Named>) -> Found {
+  // Each list has exactly the items that belong in it, in the page's order.
+  claim result.cleared.map(entry => entry.item)
+    == page.items.filter(item => people.clears(item, purpose))
+  claim result.lacking_one.map(entry => entry.item)
+    == page.items.filter(item => people.count_lacking(item, purpose) == 1)
+
+  // The consent that an editor is told to ask for is the one that's lacking.
+  claim every entry in result.lacking_one {
+    entry.item.people.has(entry.lacks.person_id)
+      and purpose.uses.has(entry.lacks.use)
+      and not people.has_consent(entry.lacks.person_id, entry.lacks.use, purpose.through)
+  }
+
   var found = Found { cleared: [], lacking_one: [], next: page.next }
   for item in page.items {
     match people.gaps(item, purpose) {
