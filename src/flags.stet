@@ -1,14 +1,15 @@
 // How placements stand today, which is worked out from the records each time that it's asked.
 import error
 import json { Json }
+import time { Date }
 import server/db { PageRequest, Tx }
 import server/http { SignedIn }
 import server/verbs { Verbs }
-import ./clearance { Gap }
+import ./clearance { Gap, Purpose }
 import ./fields
 import ./items { Item }
 import ./publications { Placement }
-import ./records
+import ./records { People }
 import ./replacements { Need }
 
 pub fn add_routes(edit router: http.Router<Text>) {
@@ -37,12 +38,25 @@ pub fn assess(edit tx: Tx, placements: [Placement]) -> List<Standing> {
 
   placements.map(placement => {
     item = by_id.get(placement.item_id) else panic("a foreign key keeps the item")
-    if placement.is_removed { return Standing { placement, item, status: :removed } }
-    if placement.ends_on < today { return Standing { placement, item, status: :ended } }
-
-    lacks = people.gaps(item, placement.purpose())
-    Standing { placement, item, status: if lacks.is_empty() { :cleared } else { :flagged }, lacks }
+    standing_of(placement, item, people, today)
   })
+}
+
+fn standing_of(placement: Placement, item: Item, people: People, today: Date) -> Standing {
+  claim result.placement == placement and result.item == item
+
+  // A placement is flagged exactly when it's still published and isn't cleared.
+  spec is_current = not placement.is_removed and today <= placement.ends_on
+  spec is_cleared =
+    people.clears(item, Purpose { uses: placement.uses, through: placement.ends_on })
+  claim (result.status == :flagged) == (is_current and not is_cleared)
+  claim (result.status == :cleared) == (is_current and is_cleared)
+
+  if placement.is_removed { return Standing { placement, item, status: :removed } }
+  if placement.ends_on < today { return Standing { placement, item, status: :ended } }
+
+  lacks = people.gaps(item, placement.purpose())
+  Standing { placement, item, status: if lacks.is_empty() { :cleared } else { :flagged }, lacks }
 }
 
 pub fn add_replacements(edit tx: Tx, edit standings: List<Standing>) {

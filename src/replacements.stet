@@ -7,7 +7,7 @@ import ./clearance { Purpose }
 import ./consent { Use }
 import ./items { Item, Kind }
 import ./publications { Placement }
-import ./records
+import ./records { People }
 
 const most_proposed = 3
 const batch_size = 20
@@ -49,18 +49,42 @@ fn search_shelf(edit tx: Tx, shelf: Shelf, needs: [Need], edit proposals: Map<Ne
 
     unmet.retain(need => {
       edit proposed = proposals.get(need) else panic("each need has an entry")
-      purpose = Purpose { uses: copy shelf.uses, through: need.ends_on }
-      for item in batch {
-        if in_use.has(InUse { publication_id: need.publication_id, item_id: item.id }) { continue }
-        if people.gaps(item, purpose).is_empty() { proposed.push(item) }
-        if proposed.size == most_proposed { return false }
-      }
-
-      true
+      top_up(edit proposed, need, batch, people, in_use)
+      proposed.size < most_proposed
     })
 
     if batch.size < batch_size { return }
     before = batch[batch_size - 1].id
+  }
+}
+
+// The item is cleared for the page that's in need, and its publication doesn't have it already.
+spec fn suits(item: Item, need: Need, people: People, in_use: Set<InUse>) -> Bool {
+  people.clears(item, Purpose { uses: need.shelf.uses, through: need.ends_on })
+    and not in_use.has(InUse { publication_id: need.publication_id, item_id: item.id })
+}
+
+// Adds the batch's first suitable items, until there are enough.
+fn top_up(
+  edit proposed: List<Item>,
+  need: Need,
+  batch: [Item],
+  people: People,
+  in_use: Set<InUse>,
+) {
+  claim every item in proposed {
+    (old proposed).has(item) or (batch.has(item) and suits(item, need, people, in_use))
+  }
+
+  claim proposed.size >= most_proposed or every item in batch {
+    if suits(item, need, people, in_use) { proposed.has(item) }
+  }
+
+  purpose = Purpose { uses: copy need.shelf.uses, through: need.ends_on }
+  for item in batch {
+    if proposed.size >= most_proposed { return }
+    if in_use.has(InUse { publication_id: need.publication_id, item_id: item.id }) { continue }
+    if people.gaps(item, purpose).is_empty() { proposed.push(item) }
   }
 }
 
