@@ -12,6 +12,7 @@ import server/db { Db, Tx }
 import server/http
 import ./access { Role }
 import ./accounts
+import ./clearance { Purpose }
 import ./corrections
 import ./database
 import ./flags
@@ -20,8 +21,24 @@ import ./items
 import ./people
 import ./projects
 import ./publications
+import ./records
 import ./search
 import ./withdrawals
+
+// A placement is saved only if it's cleared for its uses, which include all of its publication's,
+// through that publication's end date. All of that is read in the transaction that saves it.
+claim before publications.save_placement(_, _, publication, _, item, uses) inside db.change {
+  last publications.find_publication returned publication
+    and last publications.find_item returned item
+    and (every use in publication.uses { uses.has(use) })
+    and last records.people_in returned people
+    and people.clears(item, Purpose { uses, through: publication.ends_on })
+}
+
+claim never uses access.placements_for except [
+  publications.save_placement,
+  publications.remove_placement,
+]
 
 fn add_routes(edit router: http.Router<Text>) {
   accounts.add_routes(edit router)

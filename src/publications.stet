@@ -68,10 +68,7 @@ pub fn placements() -> sql.Rows<Placement> {
 data NewPlacement is Json { item_id: Int, page: Name, extra_uses: List<Use> = [] }
 
 fn add_placement(editor: Editor, edit tx: Tx, id: Int, new: NewPlacement) -> Created<Added> {
-  publication = find_publication(edit tx, id)
-  uses = consent.each_once(publication.uses + new.extra_uses)
-  purpose = Purpose { uses, through: publication.ends_on }
-  Created(place(edit tx, editor, id, new.page, new.item_id, purpose))
+  Created(place(edit tx, editor, id, new.page, new.item_id, new.extra_uses))
 }
 
 // Every placement is made here. Transactions are serializable, so a withdrawal that's recorded at
@@ -82,14 +79,33 @@ fn place(
   publication_id: Int,
   page: Str,
   item_id: Int,
-  purpose: Purpose,
+  extra_uses: [Use],
 ) -> Added {
-  if purpose.through < fields.today() {
+  // It's saved as it was asked for.
+  claim before save_placement(_, _, publication, saved_page, item, uses) {
+    saved_page == page
+      and find_publication(id: publication_id) returned publication
+      and find_item(id: item_id) returned item
+      and every use: Use {
+        uses.has(use) == (publication.uses.has(use) or extra_uses.has(use))
+      }
+  }
+
+  // If the records show that it's cleared, it isn't held back.
+  claim save_placement called
+    or not (last find_publication returned found
+      and last find_item returned shown
+      and last records.people_in returned people
+      and people.clears(shown, Purpose { uses: found.uses + extra_uses, through: found.ends_on }))
+
+  publication = find_publication(edit tx, publication_id)
+  if publication.ends_on < fields.today() {
     fail error.conflict("the publication has ended", code: "ended")
   }
 
-  item =
-    tx.find<Item>(items.all(), item_id) else fail error.bad_request("there's no item {item_id}")
+  item = find_item(edit tx, item_id)
+  uses = consent.each_once(publication.uses + extra_uses)
+  purpose = Purpose { uses, through: publication.ends_on }
   if records.people_in(edit tx, [item]).gaps(item, purpose).first() is some(gap) {
     fail error.conflict(
       "person {gap.person_id} has no consent for {gap.use}: {gap.reason}",
@@ -97,9 +113,26 @@ fn place(
     )
   }
 
+  save_placement(edit tx, editor, publication, page, item, uses)
+}
+
+fn find_item(edit tx: Tx, id: Int) -> Item {
+  tx.find<Item>(items.all(), id) else fail error.bad_request("there's no item {id}")
+}
+
+// A claim in main.stet says when this may be called. It can't see into the statement, so keep this
+// to one that saves its arguments as they are.
+fn save_placement(
+  edit tx: Tx,
+  editor: Editor,
+  publication: Publication,
+  page: Str,
+  item: Item,
+  uses: [Use],
+) -> Added {
   added = tx.execute_one<Added>("""
     insert into {access.placements_for(editor)} (publication_id, page, item_id, uses)
-    values ({publication_id}, {page}, {item_id}, {purpose.uses}::text[])
+    values ({publication.id}, {page}, {item.id}, {uses}::text[])
     on conflict do nothing returning id
     """)
   added else fail error.conflict("that item is already on that page", code: "already_placed")
@@ -126,7 +159,5 @@ data Replacement is Json { item_id: Int }
 fn replace_item(editor: Editor, edit tx: Tx, id: Int, new: Replacement) -> Created<Added> {
   current = error.found(tx.find<Placement>(placements().where("not is_removed"), id))
   remove_placement(editor, edit tx, id)
-  Created(
-    place(edit tx, editor, current.publication_id, current.page, new.item_id, current.purpose())
-  )
+  Created(place(edit tx, editor, current.publication_id, current.page, new.item_id, current.uses))
 }
