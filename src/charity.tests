@@ -87,6 +87,10 @@ pub fn ints(reply: Reply, list: Str, field: Str) -> List<Int> {
   List.filled_by(reply.int_at("{list}.size"), at => reply.int_at("{list}.{at}.{field}"))
 }
 
+pub fn texts(reply: Reply, list: Str, field: Str) -> List<Text> {
+  List.filled_by(reply.int_at("{list}.size"), at => reply.text_at("{list}.{at}.{field}"))
+}
+
 pub fn cleared(found: Reply) -> List<Int> { ints(found, "cleared", "item.id") }
 pub fn lacking_one(found: Reply) -> List<Int> { ints(found, "lacking_one", "item.id") }
 
@@ -123,9 +127,7 @@ pub fn Charity.withdraw(self, person: Int, uses: [Str]) -> Reply {
 
 pub fn affected(report: Reply) -> List<Int> { ints(report, "affected", "placement.id") }
 
-pub fn statuses(report: Reply) -> List<Text> {
-  List.filled_by(report.int_at("affected.size"), at => report.text_at("affected.{at}.status"))
-}
+pub fn statuses(report: Reply) -> List<Text> { texts(report, "affected", "status") }
 
 pub fn Charity.replace(self, placement: Int, item: Int) -> Reply {
   @editor.post("/placements/{placement}/replacement", json.object().put("item_id", item).finish())
@@ -135,11 +137,12 @@ pub fn Charity.set_people(self, item: Int, people: [Int]) -> Reply {
   @worker.put("/items/{item}/people", json.object().put("people", people).finish())
 }
 
-pub fn Charity.set_birth(self, person: Int, born_on: Str) -> Reply {
-  @worker.put(
-    "/people/{person}",
-    json.object().put("name", "Someone").put("born_on", born_on).finish(),
-  )
+pub fn Charity.set_birth(self, person: Int, born_on: Str, name: Str = "Someone") -> Reply {
+  @worker.put("/people/{person}", json.object().put("name", name).put("born_on", born_on).finish())
+}
+
+pub fn Charity.remove_guardian(self, child: Int, guardian: Int) -> Reply {
+  @worker.delete("/people/{child}/guardians/{guardian}")
 }
 
 pub fn Charity.flagged(self) -> List<Int> { ints(@editor.get("/flags"), "items", "placement.id") }

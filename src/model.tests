@@ -1,52 +1,98 @@
 // A plain model of the requirements, which uses none of the server's code, and a random history
 // that's played on both. A day is its number in March 2027, and an id is a position plus one.
 import random
-import ./charity { Charity, added, affected, cleared, ints, lacking_one, skip_days }
+import server/scenarios { Reply }
+import ./charity { Charity, added, affected, cleared, ints, lacking_one, skip_days, texts }
 
 const all_uses: List<Text> = ["print", "web", "name"]
 
-// The third comes of age on the 3rd. Only the first is ever a guardian.
-const births: List<Text> = ["1980-01-01", "1990-01-01", "2009-03-03", "2018-01-01"]
+table Age  | born_on: Str | adult_from: Int {
+  adult    | "1980-01-01" | 0
+  teenager | "2009-03-03" | 3
+  child    | "2018-01-01" | 99
+}
+
+// Only the first two are ever guardians, and only of the last two.
 const everyone: List<Int> = [1, 2, 3, 4]
 
-fn is_child(person: Int, day: Int) -> Bool { person == 4 or (person == 3 and day < 3) }
+fn name_of(person: Int) -> Text { "Person number {person}" }
 fn date(day: Int) -> Text { "2027-03-{day.zero_pad(2)}" }
 
 data Grant { person: Int, use: Text, giver: Int, given_on: Int, last_day: Int }
-data Placed { id: Int, item: Int, uses: List<Text>, ends_on: Int }
+data Publication { id: Int, uses: List<Text>, ends_on: Int }
+data Placed { id: Int, publication: Publication, page: Text, item: Int, uses: List<Text> }
 
 // A withdrawal deletes the grants that it ends, and `withdrawn_on` keeps older forms out after it.
+// `publications` and `placed` have only those that are current.
 data Model {
   today: Int = 1,
-  wards: Set<Int> = Set(),
+  ages: List<Age> = [:adult, :adult, :teenager, :child],
+  guardians: Set<(Int, Int)> = Set(),  // the child, and then the guardian
   grants: List<Grant> = [],
   withdrawn_on: Map<(Int, Text), Int> = Map(),
   items: List<List<Int>> = [],
+  publications: List<Publication> = [],
   placed: List<Placed> = [],
 }
 
+fn Model.is_child(self, person: Int, day: Int) -> Bool { day < @ages[person - 1].adult_from }
+
 fn Model.may_give(self, giver: Int, person: Int, day: Int) -> Bool {
-  if is_child(person, day) { giver == 1 and @wards.has(person) } else { giver == person }
+  if not @is_child(person, day) { return giver == person }
+  @guardians.has((person, giver)) and not @is_child(giver, day)
 }
 
-fn Model.count_lacking(self, item: Int, uses: [Text], through: Int) -> Int {
-  @items[item - 1].sum(person => uses.count(use => not @grants.any(grant => {
-    grant.person == person
-      and grant.use == use
-      and grant.last_day >= through
-      and @may_give(grant.giver, person, grant.given_on)
-  })))
+fn Model.covers(self, grant: Grant, person: Int, use: Str, through: Int) -> Bool {
+  grant.person == person
+    and grant.use == use
+    and grant.last_day >= through
+    and @may_give(grant.giver, person, grant.given_on)
+}
+
+// Each is a person and a use, as in "3 web".
+fn Model.lacking(self, item: Int, uses: [Text], through: Int) -> List<Text> {
+  @items[item - 1].flat_map(person => {
+    uses
+      .filter(use => not @grants.any(grant => @covers(grant, person, use, through)))
+      .map(use => "{person} {use}")
+  })
+}
+
+fn Model.lacking_for(self, placed: Placed) -> List<Text> {
+  @lacking(placed.item, placed.uses, placed.publication.ends_on)
 }
 
 fn Model.items_lacking(self, count: Int, uses: [Text], through: Int) -> List<Int> {
   ids = List.filled_by(@items.size, at => @items.size - at)
-  ids.filter(item => @count_lacking(item, uses, through) == count)
+  ids.filter(item => @lacking(item, uses, through).size == count)
 }
+
+fn Model.flagged(self) -> List<Placed> { @placed.filter(each => not @lacking_for(each).is_empty()) }
+
+fn Model.replacements(self, placed: Placed) -> List<Int> {
+  beside = @placed.filter(other => other.publication == placed.publication)
+  unused = @items_lacking(0, placed.uses, placed.publication.ends_on)
+    .filter(item => not beside.any(other => other.item == item))
+  copy unused.first_items(3)
+}
+
+// Returns the code that a new placement is refused with, or none if it's allowed.
+fn Model.refusal(self, new: Placed) -> Text? {
+  if not @lacking_for(new).is_empty() { return "not_cleared" }
+  is_there = @placed.any(other => {
+    other.publication == new.publication and other.page == new.page and other.item == new.item
+  })
+
+  if is_there { "already_placed" } else { none }
+}
+
+// ## The steps of a history
 
 type Play { team: Charity, rng: random.Rng, model: Model = Model {} }
 
 fn Play.some_person(edit self) -> Int { 1 + @rng.below(4) }
 fn Play.some_people(edit self) -> List<Int> { everyone.filter(_ => @rng.below(3) == 0) }
+fn Play.some_item(edit self) -> Int { 1 + @rng.below(@model.items.size) }
 fn Play.some_end(edit self) -> Int { @model.today + @rng.below(3) }
 
 fn Play.some_uses(edit self) -> List<Text> {
@@ -56,7 +102,7 @@ fn Play.some_uses(edit self) -> List<Text> {
 
 fn Play.consent(edit self) {
   (person, uses) = (@some_person(), @some_uses())
-  giver = if @rng.below(3) == 0 or person == 4 { 1 } else { person }
+  giver = if @rng.below(3) == 0 or person == 4 { 1 + @rng.below(2) } else { person }
   (given_on, last_day) = (max(@model.today - @rng.below(2), 1), @some_end() + @rng.below(3))
   reply = @team.send_consent(person, uses, giver, date(given_on), date(last_day))
   if not @model.may_give(giver, person, given_on) {
@@ -83,11 +129,7 @@ fn Play.withdraw(edit self) {
 
   report = @team.withdraw(person, uses)
   expect affected(report) == expected.map(placed => placed.id)
-
-  for at, placed in expected {
-    expect ints(report, "affected.{at}.replacements", "id")
-      == @model.items_lacking(0, placed.uses, placed.ends_on).first_items(3)
-  }
+  for at, placed in expected { @compare_standing(report, "affected.{at}", placed) }
 }
 
 fn Play.add_item(edit self) {
@@ -97,30 +139,72 @@ fn Play.add_item(edit self) {
 }
 
 fn Play.correct_item(edit self) {
-  (item, people) = (1 + @rng.below(@model.items.size), @some_people())
+  (item, people) = (@some_item(), @some_people())
   @model.items[item - 1] = people
   expect @team.set_people(item, people).status() == 204
 }
 
-fn Play.toggle_guardian(edit self, child: Int) {
-  if @model.wards.has(child) {
-    @model.wards.retain(ward => ward != child)
-    expect @team.worker.delete("/people/{child}/guardians/1").status() == 204
+fn Play.correct_birth(edit self) {
+  (person, age) = (@some_person(), Age.all[@rng.below(3)])
+  @model.ages[person - 1] = age
+  expect @team.set_birth(person, age.born_on, name_of(person)).status() == 204
+}
+
+fn Play.toggle_guardian(edit self, child: Int, guardian: Int) {
+  if @model.guardians.has((child, guardian)) {
+    @model.guardians.retain(pair => pair != (child, guardian))
+    expect @team.remove_guardian(child, guardian).status() == 204
+  } else if @model.is_child(guardian, @model.today) {
+    expect @team.add_guardian(child, guardian).text_at("code") == "unfit_guardian"
   } else {
-    @model.wards.add(child)
-    expect @team.add_guardian(child, 1).status() == 204
+    @model.guardians.add((child, guardian))
+    expect @team.add_guardian(child, guardian).status() == 204
   }
 }
 
-fn Play.place(edit self) {
-  (item, uses, ends_on) = (1 + @rng.below(@model.items.size), @some_uses(), @some_end())
-  reply = @team.place(@team.add_publication(uses, date(ends_on)), item)
-  if @model.count_lacking(item, uses, ends_on) > 0 {
-    expect reply.text_at("code") == "not_cleared"
-    return
+// It's usually one that's there already, so that publications get several items.
+fn Play.some_publication(edit self) -> Publication {
+  if not @model.publications.is_empty() and @rng.below(3) > 0 {
+    return @model.publications[@rng.below(@model.publications.size)]
   }
 
-  @model.placed.push(Placed { id: added(reply), item, uses, ends_on })
+  (uses, ends_on) = (@some_uses(), @some_end())
+  publication = Publication { id: @team.add_publication(uses, date(ends_on)), uses, ends_on }
+  @model.publications.push(publication)
+  publication
+}
+
+fn Play.place(edit self) {
+  (publication, item, page) = (@some_publication(), @some_item(), "{@rng.below(3)}")
+  extra_uses = if @rng.below(3) == 0 { @some_uses() } else { [] }
+  uses = all_uses.filter(use => publication.uses.has(use) or extra_uses.has(use))
+  reply = @team.place(publication.id, item, page, extra_uses)
+  _ = @follow_placing(reply, Placed { id: 0, publication, page, item, uses })
+}
+
+// Checks the reply to a request for this placement, and returns whether it was made.
+fn Play.follow_placing(edit self, reply: Reply, new: Placed) -> Bool {
+  if @model.refusal(new) is some(code) {
+    expect reply.text_at("code") == code
+    return false
+  }
+
+  @model.placed.push(Placed { ..new, id: added(reply) })
+  true
+}
+
+// An editor usually swaps out one that's flagged, and often for what was proposed.
+fn Play.replace(edit self) {
+  choices = if @rng.below(3) > 0 { @model.flagged() } else { copy @model.placed }
+  current = copy @rng.choice(choices) else return
+  proposed = @model.replacements(current)
+  item = if @rng.below(2) == 0 and proposed.first() is some(first) { first } else { @some_item() }
+
+  before = copy @model.placed
+  @model.placed.retain(placed => placed.id != current.id)
+  if not @follow_placing(@team.replace(current.id, item), Placed { ..current, item }) {
+    @model.placed = before
+  }
 }
 
 fn Play.take_down(edit self) {
@@ -132,38 +216,80 @@ fn Play.next_day(edit self) {
   skip_days(1)
   today = @model.today + 1
   @model.today = today
-  @model.placed.retain(placed => placed.ends_on >= today)
+  @model.publications.retain(publication => publication.ends_on >= today)
+  @model.placed.retain(placed => placed.publication.ends_on >= today)
 }
 
-fn Play.compare(edit self) {
+// ## Comparing the server with the model
+
+fn gap_at(reply: Reply, path: Str) -> Text {
+  "{reply.int_at("{path}.person_id")} {reply.text_at("{path}.use")}"
+}
+
+fn Play.compare_standing(self, reply: Reply, path: Str, placed: Placed) {
+  expect reply.int_at("{path}.placement.publication_id") == placed.publication.id
+  expect reply.text_at("{path}.placement.page") == placed.page
+  expect reply.int_at("{path}.item.id") == placed.item
+
+  lacking = @model.lacking_for(placed)
+  lacks =
+    List.filled_by(reply.int_at("{path}.lacks.size"), at => gap_at(reply, "{path}.lacks.{at}"))
+  expect lacks == lacking
+  expect reply.text_at("{path}.status") == if lacking.is_empty() { "cleared" } else { "flagged" }
+  expect ints(reply, "{path}.replacements", "id")
+    == if lacking.is_empty() { [] } else { @model.replacements(placed) }
+}
+
+fn Play.compare_search(edit self) {
   (uses, through) = (@some_uses(), @some_end())
   found = @team.search(uses, date(through))
   expect cleared(found) == @model.items_lacking(0, uses, through)
   expect lacking_one(found) == @model.items_lacking(1, uses, through)
 
-  flagged = @model.placed.filter(placed => {
-    @model.count_lacking(placed.item, placed.uses, placed.ends_on) > 0
-  })
+  for at, item in lacking_one(found) {
+    expect [gap_at(found, "lacking_one.{at}.lacks")] == @model.lacking(item, uses, through)
+  }
 
-  expect @team.flagged() == flagged.map(placed => placed.id)
+  var named = Set<Int>()
+  for at, item in cleared(found) {
+    people = @model.items[item - 1].filter(_ => uses.has("name"))
+    expect ints(found, "cleared.{at}.names", "person_id") == people
+    expect texts(found, "cleared.{at}.names", "name") == people.map(name_of)
+    named.extend(people)
+  }
+
+  for person in everyone { expect found.contains(name_of(person)) == named.has(person) }
+}
+
+fn Play.compare(edit self) {
+  @compare_search()
+
+  (flags, flagged) = (@team.editor.get("/flags"), @model.flagged())
+  expect ints(flags, "items", "placement.id") == flagged.map(placed => placed.id)
+  for at, placed in flagged { @compare_standing(flags, "items.{at}", placed) }
 }
 
 pub fn play_history(seed: u64) {
   var play = Play { team: Charity(), rng: random.new(seed) }
-  for born_on in births { _ = play.team.add_person("Someone", born_on) }
-  for child in [3, 4] { play.toggle_guardian(child) }
+  for at, age in play.model.ages { _ = play.team.add_person(name_of(at + 1), age.born_on) }
+  for child in [3, 4] {
+    for guardian in [1, 2] { play.toggle_guardian(child, guardian) }
+  }
+
   for _ in 0..5 { play.add_item() }
 
   for _day in 0..4 {
     for _ in 0..8 { play.consent() }
-    for _ in 0..10 {
-      match play.rng.below(12) {
+    for _ in 0..12 {
+      match play.rng.below(15) {
         0..=4 => play.place()
         5..=6 => play.withdraw()
         7 => play.consent()
         8 => play.add_item()
         9 => play.correct_item()
-        10 => play.toggle_guardian(3 + play.rng.below(2))
+        10 => play.correct_birth()
+        11 => play.toggle_guardian(3 + play.rng.below(2), 1 + play.rng.below(2))
+        12..=13 => play.replace()
         else => play.take_down()
       }
 
