@@ -8,6 +8,7 @@ SPEC.md is silent on these. Each says what the program does until the owner deci
 - **What is "one consent" that an item lacks?** One use from one person. An item that lacks both print and web from the same person lacks two.
 - **Does a withdrawal affect a publication that has ended?** No. It affects those whose end date is today or later.
 - **Can someone consent again after withdrawing?** Yes, on a later day. A form that's dated on or before the day of the withdrawal doesn't count, even if it's entered afterward.
+- **Does a withdrawal affect a placement that rested on a later consent, if that turns out not to count?** Yes. If a corrected date of birth or a removed guardian voids the consent, the withdrawal stands again, and the placement joins its list.
 - **Whose day is "today"?** UTC's, everywhere.
 
 ## Rules that must always hold

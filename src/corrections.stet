@@ -1,5 +1,6 @@
 // Field workers' corrections to the records. No clearance is stored, so each takes effect at once,
-// and a placement that's no longer cleared is flagged.
+// and a placement that's no longer cleared is flagged. Withdrawals' lists are stored, so each
+// correction has to update those of the people whom it touches.
 import error
 import json { Json }
 import server/db { Tx }
@@ -33,6 +34,11 @@ fn correct_person(worker: FieldWorker, edit tx: Tx, id: Int, new: NewPerson) {
     update {access.people_for(worker)} set name = {new.name}, born_on = {new.born_on}
     where id = {id}
     """)
+
+  // If they turn out to have been a child, what they signed for others stops counting too.
+  wards =
+    tx.all<Int>("select child_id from {access.guardianships_for(worker)} where guardian_id = {id}")
+  withdrawals.update_lists(edit tx, wards + [id])
 }
 
 // The consents that this guardian gave stop counting.
@@ -41,4 +47,5 @@ fn remove_guardian(worker: FieldWorker, edit tx: Tx, id: Int, guardian_id: Int) 
     delete from {access.guardianships_for(worker)}
     where child_id = {id} and guardian_id = {guardian_id}
     """)
+  withdrawals.update_lists(edit tx, [id])
 }

@@ -113,5 +113,9 @@ pub Migrations is db.Schema {
           constraint listed_once primary key (withdrawal_id, placement_id))
         """,
     ),
+    db.step(
+      "index_guardians",
+      "create index guardianship_by_guardian on guardianship (guardian_id)",
+    ),
   ]
 }

@@ -464,12 +464,44 @@ test "a consent stops counting if its giver turns out to be a child, or no guard
     for _ in 0..25 { _ = team.add_item([child]) }
 
     expect team.set_birth(teenager, "2010-01-01").status() == 204
-    expect team.worker.delete("/people/{child}/guardians/{neighbor}").status() == 204
+    expect team.remove_guardian(child, neighbor).status() == 204
     expect team.flagged() == placements and cleared(team.search(["web"])) == [oldest]
 
     flags = team.editor.get("/flags")
     expect flags.text_at("items.0.lacks.0.reason") == "wrong_giver"
     expect ints(flags, "items.0.replacements", "id") == [oldest]
+  })
+}
+
+// Each correction here shows that the consent which followed the withdrawal wasn't the giver's to
+// give.
+test "a withdrawal lists a placement once the consent that followed it turns out not to count" {
+  with_server(() => {
+    team = Charity()
+    (neighbor, child) = (team.add_person("Cy"), team.add_person("Zawadi", "2018-01-01"))
+    (teenager, site) = (team.add_person("Ben"), team.add_publication(["web"]))
+    _ = team.add_guardian(child, neighbor)
+    correction = each("no guardian", "guardian's age", "own age")
+    (person, giver) = if correction == "own age" { (teenager, teenager) } else { (child, neighbor) }
+
+    _ = team.withdraw(person, ["web"])
+    skip_days(1)
+    _ = added(team.send_consent(person, ["web"], given_by: giver, given_on: "2027-03-02"))
+    placement = added(team.place(site, team.add_item([person])))
+    expect affected(team.editor.get("/withdrawals/1")) == []
+
+    corrected = if correction == "no guardian" {
+      team.remove_guardian(child, neighbor)
+    } else {
+      team.set_birth(giver, "2010-01-01")
+    }
+
+    expect corrected.status() == 204
+    expect affected(team.editor.get("/withdrawals/1")) == [placement]
+
+    // A correction to some other item makes no difference.
+    expect team.set_people(team.add_item([]), [person]).status() == 204
+    expect affected(team.editor.get("/withdrawals/1")) == [placement]
   })
 }
 

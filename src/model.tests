@@ -22,17 +22,22 @@ data Grant { person: Int, use: Text, giver: Int, given_on: Int, last_day: Int }
 data Publication { id: Int, uses: List<Text>, ends_on: Int }
 data Placed { id: Int, publication: Publication, page: Text, item: Int, uses: List<Text> }
 
-// A withdrawal deletes the grants that it ends, and `withdrawn_on` keeps older forms out after it.
-// `publications` and `placed` have only those that are current.
+// `listed` has each placement that it has affected at any time.
+data Withdrawal { person: Int, uses: List<Text>, day: Int, listed: List<Placed> = [] }
+
+// `signed` has every grant. A withdrawal deletes from `grants` those that it ends, and keeps older
+// forms out after it. `publications` and `placed` have only those that are current.
 data Model {
   today: Int = 1,
   ages: List<Age> = [:adult, :adult, :teenager, :child],
   guardians: Set<(Int, Int)> = Set(),  // the child, and then the guardian
+  signed: List<Grant> = [],
   grants: List<Grant> = [],
-  withdrawn_on: Map<(Int, Text), Int> = Map(),
+  withdrawals: List<Withdrawal> = [],
   items: List<List<Int>> = [],
   publications: List<Publication> = [],
   placed: List<Placed> = [],
+  removed: Set<Int> = Set(),
 }
 
 fn Model.is_child(self, person: Int, day: Int) -> Bool { day < @ages[person - 1].adult_from }
@@ -86,6 +91,24 @@ fn Model.refusal(self, new: Placed) -> Text? {
   if is_there { "already_placed" } else { none }
 }
 
+// The placement puts the person to a use that they withdrew, and haven't agreed to since.
+fn Model.affects(self, withdrawal: Withdrawal, placed: Placed) -> Bool {
+  since = @signed.filter(grant => grant.given_on > withdrawal.day)
+  @items[placed.item - 1].has(withdrawal.person) and placed.uses.any(use => {
+    withdrawal.uses.has(use)
+      and not since.any(grant => @covers(grant, withdrawal.person, use, placed.publication.ends_on))
+  })
+}
+
+// This follows every step, so the model needn't know which of them can add to a list.
+fn Model.update_lists(edit self) {
+  for at in 0..@withdrawals.size {
+    hit = @placed.filter(placed => @affects(@withdrawals[at], placed))
+    for placed in hit { @withdrawals[at].listed.push_unique(placed) }
+    @withdrawals[at].listed.sort_by(placed => placed.id)
+  }
+}
+
 // ## The steps of a history
 
 type Play { team: Charity, rng: random.Rng, model: Model = Model {} }
@@ -112,16 +135,17 @@ fn Play.consent(edit self) {
 
   expect reply.status() == 201
   for use in uses {
-    if given_on > (@model.withdrawn_on.get((person, use)) else 0) {
-      @model.grants.push(Grant { person, use, giver, given_on, last_day })
-    }
+    grant = Grant { person, use, giver, given_on, last_day }
+    @model.signed.push(grant)
+    ended = @model.withdrawals.filter(each => each.person == person and each.uses.has(use))
+    if ended.all(withdrawal => withdrawal.day < given_on) { @model.grants.push(grant) }
   }
 }
 
 fn Play.withdraw(edit self) {
   (person, uses) = (@some_person(), @some_uses())
   @model.grants.retain(grant => grant.person != person or not uses.has(grant.use))
-  for use in uses { @model.withdrawn_on[(person, use)] = @model.today }
+  @model.withdrawals.push(Withdrawal { person, uses, day: @model.today })
 
   expected = @model.placed.filter(placed => {
     @model.items[placed.item - 1].has(person) and placed.uses.any(use => uses.has(use))
@@ -202,13 +226,16 @@ fn Play.replace(edit self) {
 
   before = copy @model.placed
   @model.placed.retain(placed => placed.id != current.id)
-  if not @follow_placing(@team.replace(current.id, item), Placed { ..current, item }) {
+  if @follow_placing(@team.replace(current.id, item), Placed { ..current, item }) {
+    @model.removed.add(current.id)
+  } else {
     @model.placed = before
   }
 }
 
 fn Play.take_down(edit self) {
   placed = @model.placed.pop() else return
+  @model.removed.add(placed.id)
   expect @team.editor.delete("/placements/{placed.id}").status() == 204
 }
 
@@ -230,6 +257,12 @@ fn Play.compare_standing(self, reply: Reply, path: Str, placed: Placed) {
   expect reply.int_at("{path}.placement.publication_id") == placed.publication.id
   expect reply.text_at("{path}.placement.page") == placed.page
   expect reply.int_at("{path}.item.id") == placed.item
+
+  if not @model.placed.has(placed) {
+    expect reply.text_at("{path}.status")
+      == if @model.removed.has(placed.id) { "removed" } else { "ended" }
+    return
+  }
 
   lacking = @model.lacking_for(placed)
   lacks =
@@ -261,8 +294,18 @@ fn Play.compare_search(edit self) {
   for person in everyone { expect found.contains(name_of(person)) == named.has(person) }
 }
 
+fn Play.compare_lists(edit self) {
+  @model.update_lists()
+  for number, withdrawal in @model.withdrawals {
+    report = @team.editor.get("/withdrawals/{number + 1}")
+    expect affected(report) == withdrawal.listed.map(placed => placed.id)
+    for at, placed in withdrawal.listed { @compare_standing(report, "affected.{at}", placed) }
+  }
+}
+
 fn Play.compare(edit self) {
   @compare_search()
+  @compare_lists()
 
   (flags, flagged) = (@team.editor.get("/flags"), @model.flagged())
   expect ints(flags, "items", "placement.id") == flagged.map(placed => placed.id)
@@ -297,5 +340,6 @@ pub fn play_history(seed: u64) {
     }
 
     play.next_day()
+    play.compare()
   }
 }

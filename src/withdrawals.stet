@@ -62,7 +62,8 @@ fn list_affected(edit tx: Tx, withdrawal_id: Int, person: Person, withdrawal: Wi
     """)
 }
 
-// Call this when these people turn out to be in more items than was known.
+// Call this when these people turn out to be in more items than was known, or to have fewer
+// consents that count.
 pub fn update_lists(edit tx: Tx, people: [Int]) {
   earlier = tx.all<Recorded>("select * from {access.withdrawals()} where person_id = any({people})")
   for recorded in earlier {
