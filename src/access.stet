@@ -165,7 +165,8 @@ pub fn withdrawals_for(_: SignedIn<Text>) -> sql.Writable<Withdrawals, sql.Every
 pub type Affected {}
 Affected is tables.Shared { name = "affected" }
 
-pub fn affected() -> sql.Writable<Affected, sql.Everyone> { Affected.rows() }
+pub fn affected() -> sql.Rows<Affected> { Affected.rows().read_only() }
+pub fn affected_for_listing() -> sql.Writable<Affected, sql.Everyone> { Affected.rows() }
 
 // ## Personal records, whoever is calling
 // An editor's search depends on these too. package.stet lets only records.stet read them.

@@ -18,6 +18,19 @@ spec fn is_affected(showing: Showing, person: Person, withdrawal: Withdrawal, to
   }
 }
 
+// The placement with this id belongs on the withdrawal's list.
+pub spec fn is_listed(
+  id: Int,
+  person: Person,
+  withdrawal: Withdrawal,
+  showings: [Showing],
+  today: Date,
+) -> Bool {
+  any showing in showings {
+    showing.id == id and is_affected(showing, after_only(person, withdrawal), withdrawal, today)
+  }
+}
+
 // Returns the ids of the affected placements.
 pub fn affected(
   person: Person,
@@ -26,9 +39,7 @@ pub fn affected(
   today: Date,
 ) -> Set<Int> {
   claim every id: Int {
-    result.has(id) == any showing in showings {
-      showing.id == id and is_affected(showing, after_only(person, withdrawal), withdrawal, today)
-    }
+    result.has(id) == is_listed(id, person, withdrawal, showings, today)
   }
 
   // Whoever has signed nothing since is left on no current page for a use that they withdrew.
@@ -38,6 +49,17 @@ pub fn affected(
         if showing.person_id == person.id and showing.uses.has(use) and today <= showing.ends_on {
           result.has(showing.id)
         }
+      }
+    }
+  }
+
+  // A placement that the person's records do allow is never listed, once the withdrawal is among
+  // them.
+  claim if person.withdrawals.has(withdrawal) {
+    every id in result {
+      any showing in showings {
+        showing.id == id
+          and any use in showing.uses { not has_consented(person, use, showing.ends_on) }
       }
     }
   }

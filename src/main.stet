@@ -40,6 +40,13 @@ claim never uses access.placements_for except [
   publications.remove_placement,
 ]
 
+// Withdrawals and their lists are only written by the functions whose claims say what's saved.
+claim never uses access.withdrawals_for except [withdrawals.save_withdrawal]
+claim never uses withdrawals.save_withdrawal except [withdrawals.withdraw]
+claim never uses access.affected_for_listing except [withdrawals.save_list]
+claim never uses withdrawals.save_list except [withdrawals.list_affected]
+claim never uses withdrawals.list_affected except [withdrawals.withdraw, withdrawals.update_lists]
+
 fn add_routes(edit router: http.Router<Text>) {
   accounts.add_routes(edit router)
   projects.add_routes(edit router)

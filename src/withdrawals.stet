@@ -37,40 +37,117 @@ fn withdraw(
   id: Int,
   new: NewWithdrawal,
 ) -> http.Noted<db.NoNote, Int> {
+  // It's saved for this person and these uses, and no consent on record is dated after it.
+  claim before save_withdrawal(_, _, person_id, saved) {
+    person_id == id
+      and (every use: Use { saved.uses.has(use) == new.uses.has(use) })
+      and last records.person(id: id) returned signer
+      and every given in signer.consents { given.given_on <= saved.withdrawn_on }
+  }
+
+  // Its list is worked out from that person's records.
+  claim before list_affected(_, _, listed_person, _) {
+    last records.person returned loaded
+      and identical(listed_person, Person { ..loaded, withdrawals: listed_person.withdrawals })
+  }
+
+  // The reply is about the withdrawal that was saved, whose list has been worked out.
+  claim if succeeds {
+    last save_withdrawal(withdrawal: saved) returned saved_id
+      and result.reply == saved_id
+      and any list_affected(_, listed_id, listed_person, listed) returned _ {
+        listed_id == saved_id and listed_person.id == id and listed == saved
+      }
+  }
+
   var person = records.person(edit tx, id)
   withdrawal = person.withdraw(new.uses, fields.today())
-  withdrawal_id = row.required(tx.execute_one<Int>("""
-    insert into {access.withdrawals_for(caller)} (person_id, uses, withdrawn_on, recorded_by)
-    values ({id}, {withdrawal.uses}::text[], {withdrawal.withdrawn_on}, {access.account_id(caller)})
-    returning id
-    """))
+  withdrawal_id = save_withdrawal(edit tx, caller, id, withdrawal)
   list_affected(edit tx, withdrawal_id, person, withdrawal)
   http.Noted { note: (), reply: withdrawal_id }
 }
 
 // Adds to the withdrawal's list the placements that it affects today.
 fn list_affected(edit tx: Tx, withdrawal_id: Int, person: Person, withdrawal: Withdrawal) {
-  showings = tx.all<Showing>("""
-    select id, person_id, uses, ends_on
-    from {publications.placements()} join {access.appearances()} using (item_id)
-    where person_id = {person.id} and not is_removed
-    """)
-  ids = impact.affected(person, withdrawal, showings, fields.today()).keys()
-  tx.execute("""
-    insert into {access.affected()} (withdrawal_id, placement_id)
-    select {withdrawal_id}, unnest({ids}::bigint[]) on conflict do nothing
-    """)
+  // What's saved is exactly the affected placements, among those that were found to show the
+  // person.
+  claim before save_list(_, saved_id, ids) {
+    saved_id == withdrawal_id
+      and last find_showings(person_id: person.id) returned showings
+      and last fields.today returned today
+      and every id: Int {
+        ids.has(id) == impact.is_listed(id, person, withdrawal, showings, today)
+      }
+  }
+
+  claim if succeeds { save_list returned _ }
+
+  showings = find_showings(edit tx, person.id)
+  save_list(edit tx, withdrawal_id, impact.affected(person, withdrawal, showings, fields.today()))
 }
 
 // Call this when these people turn out to be in more items than was known, or to have fewer
 // consents that count.
 pub fn update_lists(edit tx: Tx, people: [Int]) {
-  earlier = tx.all<Recorded>("select * from {access.withdrawals()} where person_id = any({people})")
-  for recorded in earlier {
+  claim before list_affected(_, withdrawal_id, person, withdrawal) {
+    last find_withdrawals(people: people) returned earlier
+      and last records.person returned person
+      and any recorded in earlier {
+        recorded.id == withdrawal_id
+          and recorded.person_id == person.id
+          and recorded.uses == withdrawal.uses
+          and recorded.withdrawn_on == withdrawal.withdrawn_on
+      }
+  }
+
+  claim if succeeds {
+    last find_withdrawals(people: people) returned earlier
+      and every recorded in earlier { list_affected(withdrawal_id: recorded.id) returned _ }
+  }
+
+  for recorded in find_withdrawals(edit tx, people) {
     withdrawal = Withdrawal { withdrawn_on: recorded.withdrawn_on, uses: recorded.uses }
     list_affected(edit tx, recorded.id, records.person(edit tx, recorded.person_id), withdrawal)
   }
 }
+
+// ## Statements
+// The claims above can't see into these, so keep each to one that does just what its name says.
+
+fn save_withdrawal(
+  edit tx: Tx,
+  caller: SignedIn<Text>,
+  person_id: Int,
+  withdrawal: Withdrawal,
+) -> Int {
+  row.required(tx.execute_one<Int>("""
+    insert into {access.withdrawals_for(caller)} (person_id, uses, withdrawn_on, recorded_by)
+    values ({person_id}, {withdrawal.uses}::text[], {withdrawal.withdrawn_on},
+      {access.account_id(caller)})
+    returning id
+    """))
+}
+
+fn find_withdrawals(edit tx: Tx, people: [Int]) -> List<Recorded> {
+  tx.all<Recorded>("select * from {access.withdrawals()} where person_id = any({people})")
+}
+
+fn find_showings(edit tx: Tx, person_id: Int) -> List<Showing> {
+  tx.all<Showing>("""
+    select id, person_id, uses, ends_on
+    from {publications.placements()} join {access.appearances()} using (item_id)
+    where person_id = {person_id} and not is_removed
+    """)
+}
+
+fn save_list(edit tx: Tx, withdrawal_id: Int, ids: Set<Int>) {
+  tx.execute("""
+    insert into {access.affected_for_listing()} (withdrawal_id, placement_id)
+    select {withdrawal_id}, unnest({ids.keys()}::bigint[]) on conflict do nothing
+    """)
+}
+
+// ## Reports
 
 // A placement stays in `affected` after it's been dealt with, and its status says how.
 data Report is Json { withdrawal: Recorded, affected: List<Standing> }
