@@ -15,6 +15,7 @@ import ./accounts
 import ./clearance { Purpose }
 import ./corrections
 import ./database
+import ./fields
 import ./flags
 import ./forms
 import ./items
@@ -46,6 +47,13 @@ claim never uses withdrawals.save_withdrawal except [withdrawals.withdraw]
 claim never uses access.affected_for_listing except [withdrawals.save_list]
 claim never uses withdrawals.save_list except [withdrawals.list_affected]
 claim never uses withdrawals.list_affected except [withdrawals.withdraw, withdrawals.update_lists]
+
+// A search only reads the names of people whose consent to be named stands today.
+claim before records.find_names(_, ids) inside search.search {
+  last fields.today returned today
+    and last records.people_in returned people
+    and every id in ids { people.has_consent(id, :name, today) }
+}
 
 fn add_routes(edit router: http.Router<Text>) {
   accounts.add_routes(edit router)

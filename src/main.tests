@@ -4,8 +4,9 @@ import keys { FakeKeys }
 import tasks
 import server/access_test { Customer }
 import server/db { Schema }
-import server/scenarios { anonymous }
+import server/scenarios { Reply, anonymous }
 import server/test_db
+import server/two_worlds
 import ./charity {
   Charity, add_account, added, admin, admin_token, affected, cleared, ints, lacking_one, skip_days,
   statuses,
@@ -546,4 +547,42 @@ fn set_up_team(name: Str) -> Customer {
 test "each route keeps to its roles" {
   set_time_limit(5m)
   access_test.run(with_server, set_up_team, [:shared("/*")], read_rows: test_db.rows)
+}
+
+// The two worlds differ only in two people's names, so a count, an order or a refusal that depends
+// on those shows up as a difference. Each id and word here is tried in every input, so keep it
+// small.
+test "an editor can't tell what someone is called, unless they agree to be named" {
+  set_time_limit(20m)
+  two_worlds.run(with_server, worlds => {
+    team = Charity()
+    (never_asked, withdrew) =
+      (team.add_consenting("A", ["web"]), team.add_consenting("A", ["web", "name"]))
+    (site, pair) = (team.add_publication(["web"]), team.add_item([never_asked, withdrew]))
+    alone = team.add_item([withdrew])
+    placement = added(team.place(site, pair))
+    _ = team.withdraw(withdrew, ["name"])
+
+    _ = worlds.secretly_either(
+      owner: team.worker,
+      outsiders: [team.editor],
+      () => team.rename([(never_asked, "Abeni"), (withdrew, "Zawadi")]),
+      () => team.rename([(never_asked, "Yetunde"), (withdrew, "Bo")]),
+    )
+
+    for item in [pair, alone] {
+      expect team.place(site, item, extra_uses: ["name"]).text_at("code") == "not_cleared"
+    }
+
+    expect cleared(team.search(["web"])) == [alone, pair]
+    expect lacking_one(team.search(["name"])) == [alone]
+    expect affected(team.withdraw(never_asked, ["web"])) == [placement]
+    expect team.replace(placement, pair).text_at("code") == "not_cleared"
+  })
+}
+
+// Returns the last reply.
+fn Charity.rename(self, names: [(Int, Str)]) -> Reply {
+  replies = names.map(((person, name)) => @set_birth(person, "1990-05-05", name))
+  replies[replies.size - 1]
 }

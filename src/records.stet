@@ -116,9 +116,13 @@ pub fn People.consented_names(self, edit tx: Tx, purpose: Purpose) -> Map<Int, N
     if who.missing(:name, purpose.through) is none { id } else { none }
   })
 
-  names =
-    tx.all<Named>("select id as person_id, name from {access.all_people()} where id = any({ids})")
-  Map.of(names, named => (named.person_id, named))
+  Map.of(find_names(edit tx, ids), named => (named.person_id, named))
+}
+
+// A claim in main.stet says whose names this may be asked for, so no other statement here should
+// read one.
+fn find_names(edit tx: Tx, ids: [Int]) -> List<Named> {
+  tx.all<Named>("select id as person_id, name from {access.all_people()} where id = any({ids})")
 }
 
 // Skips the items that certainly lack more than `most` consents, so that a search needn't load
