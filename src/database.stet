@@ -1,5 +1,6 @@
-// The tables.
+// The tables, and the rules that Postgres checks at each commit.
 import server/db
+import server/db_rules
 import server/idempotency_sql
 
 pub type Migrations {}
@@ -116,6 +117,26 @@ pub Migrations is db.Schema {
     db.step(
       "index_guardians",
       "create index guardianship_by_guardian on guardianship (guardian_id)",
+    ),
+
+    // The claims say what's true when a row is added. These stop it from being changed afterward.
+    db_rules.on_update("consent_is_final", "consent", "false"),
+    db_rules.on_update("withdrawal_is_final", "withdrawal", "false"),
+    db_rules.on_delete("withdrawal_is_kept", "withdrawal", "false"),
+    db_rules.on_update("listing_is_final", "affected", "false"),
+    db_rules.on_delete("listing_is_kept", "affected", "false"),
+    db_rules.on_update(
+      "purpose_is_final",
+      "publication",
+      "new.uses = old.uses and new.ends_on = old.ends_on",
+    ),
+    db_rules.on_update(
+      "placement_stays_as_cleared",
+      "placement",
+      """
+        new.publication_id = old.publication_id and new.item_id = old.item_id and new.uses = old.uses
+          and (old.removed_at is null or new.removed_at is not null)
+        """,
     ),
   ]
 }

@@ -1,9 +1,10 @@
 // Scenes that run the real server. Their helpers are in charity.tests.
 import json
 import keys { FakeKeys }
+import sql
 import tasks
 import server/access_test { Customer }
-import server/db { Schema }
+import server/db { Db, Schema }
 import server/scenarios { Reply, anonymous }
 import server/test_db
 import server/two_worlds
@@ -503,6 +504,47 @@ test "a withdrawal lists a placement once the consent that followed it turns out
     // A correction to some other item makes no difference.
     expect team.set_people(team.add_item([]), [person]).status() == 204
     expect affected(team.editor.get("/withdrawals/1")) == [placement]
+  })
+}
+
+// Sends a statement that no route does, and returns why the database refused it, if it did.
+fn refusal_of(statement: sql.Statement) -> Text? {
+  with db.Pool = db.new_pool(), Db = test_db.of_scene() {
+    db.transaction(tx => tx.must_change(statement)) catch e { return "{e}" }
+  }
+
+  none
+}
+
+fn expect_breaks(rule: Str, statement: sql.Statement) {
+  expect refusal_of(statement) is some(refusal) and refusal.contains(rule)
+}
+
+test "the database refuses to change what a placement or a withdrawal's list rests on" {
+  with_server(() => {
+    team = Charity()
+    amina = team.add_consenting("Amina", ["web"])
+    (site, item) = (team.add_publication(["web"]), team.add_item([amina]))
+    _ = (team.add_publication(["print"]), team.add_item([]))
+    _ = team.editor.delete("/placements/{added(team.place(site, item))}")
+    _ = added(team.place(site, item, "2"))
+    _ = (team.withdraw(amina, ["web"]), team.withdraw(amina, ["print"]))
+
+    expect refusal_of("update publication set title = 'Annual report'") is none
+    expect refusal_of("update placement set page = '3' where id = 2") is none
+
+    expect_breaks("consent_is_final", "update consent set given_on = '2027-03-02'")
+    expect_breaks("withdrawal_is_final", "update withdrawal set withdrawn_on = '2027-01-01'")
+    expect_breaks("withdrawal_is_kept", "delete from withdrawal where id = 2")
+    expect_breaks("listing_is_final", "update affected set placement_id = 1")
+    expect_breaks("listing_is_kept", "delete from affected")
+    expect refusal_of("insert into affected select * from affected") == "it already exists"
+    expect_breaks("purpose_is_final", "update publication set ends_on = '2035-01-01'")
+    expect_breaks("purpose_is_final", "update publication set uses = array['name']")
+    expect_breaks("placement_stays_as_cleared", "update placement set publication_id = 2")
+    expect_breaks("placement_stays_as_cleared", "update placement set item_id = 2")
+    expect_breaks("placement_stays_as_cleared", "update placement set uses = array['name']")
+    expect_breaks("placement_stays_as_cleared", "update placement set removed_at = null")
   })
 }
 
