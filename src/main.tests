@@ -507,6 +507,43 @@ test "a withdrawal lists a placement once the consent that followed it turns out
   })
 }
 
+// Sends both requests at once, and returns their replies.
+fn race(first: concurrent fn() -> Reply, second: concurrent fn() -> Reply) -> List<Reply> {
+  simulate(only: [], () => tasks.map_index(2, at => if at == 0 { first() } else { second() }))
+}
+
+test "a withdrawal lists a photo that the person is added to at the same moment" {
+  with_server(() => {
+    team = Charity()
+    (amina, photo) = (team.add_person("Amina"), team.add_item([]))
+    placement = added(team.place(team.add_publication(["web"]), photo))
+    replies = race(() => team.set_people(photo, [amina]), () => team.withdraw(amina, ["web"]))
+    expect replies.map(reply => reply.status()) == [204, 201]
+
+    // A transaction that's run again uses up an id, so this needn't be 1.
+    id = replies[1].int_at("withdrawal.id")
+    expect affected(team.editor.get("/withdrawals/{id}")) == [placement]
+  })
+}
+
+test "a placement that races a correction is either refused or listed" {
+  with_server(() => {
+    team = Charity()
+    (amina, photo) = (team.add_person("Amina"), team.add_item([]))
+    site = team.add_publication(["web"])
+    _ = team.withdraw(amina, ["web"])
+    replies = race(() => team.set_people(photo, [amina]), () => team.place(site, photo))
+    expect replies[0].status() == 204
+
+    listed = affected(team.editor.get("/withdrawals/1"))
+    if replies[1].status() == 201 {
+      expect listed == [replies[1].int_at("id")]
+    } else {
+      expect replies[1].text_at("code") == "not_cleared" and listed == []
+    }
+  })
+}
+
 // Sends a statement that no route does, and returns why the database refused it, if it did.
 fn refusal_of(statement: sql.Statement) -> Text? {
   with db.Pool = db.new_pool(), Db = test_db.of_scene() {

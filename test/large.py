@@ -91,6 +91,36 @@ def check_largest_item():
     assert len(call("GET", "/projects/2/items")["items"]) == 100
 
 
+def withdraw(person):
+    status, report = send("POST", f"/people/{person}/withdrawals", {})
+    assert status == 201, report
+    return report["withdrawal"]["id"]
+
+
+def check_corrections():
+    """A correction works out again the lists of everyone whom it touches."""
+    call("PUT", "/people/1", {"name": "Person 1", "born_on": "1991-01-01"})
+    affected = call("GET", "/withdrawals/1")["affected"]
+    assert [entry["placement"]["id"] for entry in affected] == list(range(1, 2001))
+
+    crowd = list(range(30001, 31001))
+    body = {"kind": "photo", "title": "Overlooked", "content": "crowd.jpg", "people": []}
+    item = call("POST", "/projects/2/items", body)["id"]
+    placement = call("POST", "/publications/1/placements", {"item_id": item, "page": "crowd"})["id"]
+    earlier = [withdraw(person) for person in crowd[3:]]
+
+    # This correction takes long enough for the last three withdrawals to arrive in the middle of it.
+    with ThreadPoolExecutor(4) as pool:
+        correction = pool.submit(call, "PUT", f"/items/{item}/people", {"people": crowd})
+        time.sleep(0.1)
+        meanwhile = list(pool.map(withdraw, crowd[:3]))
+        correction.result()
+
+    for withdrawal in [earlier[0], earlier[-1]] + meanwhile:
+        affected = call("GET", f"/withdrawals/{withdrawal}")["affected"]
+        assert [entry["placement"]["id"] for entry in affected] == [placement]
+
+
 def check_races():
     for person in range(100, 110):
         body = {"kind": "photo", "title": "Race", "content": "race.jpg", "people": [person]}
@@ -116,6 +146,7 @@ try:
     check_searches()
     check_withdrawal()
     check_largest_item()
+    check_corrections()
     check_races()
 finally:
     server.terminate()
