@@ -9,6 +9,7 @@ SPEC.md is silent on these. Each says what the program does until the owner deci
 - **Does a withdrawal affect a publication that has ended?** No. It affects those whose end date is today or later.
 - **Can someone consent again after withdrawing?** Yes, on a later day. A form that's dated on or before the day of the withdrawal doesn't count, even if it's entered afterward.
 - **Does a withdrawal affect a placement that rested on a later consent, if that turns out not to count?** Yes. If a corrected date of birth or a removed guardian voids the consent, the withdrawal stands again, and the placement joins its list.
+- **If a guardian is removed and then recorded again, do their earlier consents count again?** Yes, so that a removal by mistake can be undone. Only a withdrawal ends them for good.
 - **Whose day is "today"?** UTC's, everywhere.
 
 ## Rules that must always hold
@@ -29,7 +30,8 @@ SPEC.md is silent on these. Each says what the program does until the owner deci
 - An item that lacks one consent because it was withdrawn is still returned, with that reason, so that nobody asks again by mistake.
 - The same item on two pages is two placements. It can't be on one page twice.
 - A placement that's already flagged is listed again by another withdrawal that affects it.
-- If someone is added to an item after they withdrew, its current placements join that withdrawal's list.
+- If someone is added to an item after they withdrew, its current placements join that withdrawal's list if it affects them.
+- A placement stays on a withdrawal's list once it's there, whatever happens later, and its status says how it stands.
 - A publication's uses and end date can't be changed. To run it for longer, make a new one, so that each item is checked again.
 - An item's title and content are shown to editors as they were entered, so field workers have to keep names out of them.
 - Names, titles, pages and evidence have up to 200 characters, an item's content up to 10,000, and an item up to 1,000 people.

@@ -36,6 +36,7 @@ claim before publications.save_placement(_, _, publication, _, item, uses) insid
     and people.clears(item, Purpose { uses, through: publication.ends_on })
 }
 
+// Nothing else writes a placement, apart from taking one down.
 claim never uses access.placements_for except [
   publications.save_placement,
   publications.remove_placement,
