@@ -36,6 +36,14 @@ test "only an admin hands out tokens, and a new token ends the last one" {
   })
 }
 
+test "the first admin can't be given a token beside the one in the settings" {
+  with_server(() => {
+    refused = admin().post("/accounts/1/token", "")
+    expect refused.status() == 409 and refused.text_at("code") == "token_is_a_setting"
+    expect admin().get("/projects").status() == 200
+  })
+}
+
 test "field workers add projects, each under its own name" {
   with_server(() => {
     team = Charity()
