@@ -138,5 +138,14 @@ pub Migrations is db.Schema {
           and (old.removed_at is null or new.removed_at is not null)
         """,
     ),
+
+    // The first admin's token is the setting ADMIN_TOKEN. A stored one would outlast a change to it.
+    db.step(
+      "first_admin_has_one_token",
+      """
+        update account set token_hash = null where id = 1;
+        alter table account add constraint one_token check (id <> 1 or token_hash is null)
+        """,
+    ),
   ]
 }

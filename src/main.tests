@@ -44,6 +44,18 @@ test "the first admin can't be given a token beside the one in the settings" {
   })
 }
 
+test "an upgrade ends a token that was stored for the first admin, and no other" {
+  steps = database.Migrations.steps[..18]
+  inserts: List<Sql> = [
+    "update account set token_hash = 'first'",
+    "insert into account (name, role, token_hash) values ('ann', 'admin', 'second')",
+  ]
+
+  test_db.run(main, steps, inserts: inserts, () => {
+    expect test_db.rows("select id from account where token_hash is not null") == [["2"]]
+  })
+}
+
 test "field workers add projects, each under its own name" {
   with_server(() => {
     team = Charity()
