@@ -34,7 +34,7 @@ Each request has a bearer token. An admin may call every route.
 | Route | Who | What it does |
 |-|-|-|
 | `POST /accounts` | admin | Takes a `name`, and a `role` of `field_worker`, `editor` or `admin` |
-| `POST /accounts/:id/token` | admin | Returns a new token, and ends the last one |
+| `POST /accounts/:id/token` | admin | Returns a new token, and ends the last one. It's 409 for account 1, whose token is replaced by changing `ADMIN_TOKEN` |
 | `POST /projects` | field worker | Takes a `name` |
 | `GET /projects` | any | |
 | `POST /people`, `PUT /people/:id` | field worker | Adds or corrects a `name` and `born_on` |
