@@ -64,3 +64,9 @@ test "a withdrawal ends a consent that another clock dated later" {
   expect person.withdraw([:web], day("2027-03-01")).withdrawn_on == day("2027-03-02")
   expect person.missing_web() == :withdrawn
 }
+
+test "the reason is still the withdrawal, if the only form since then doesn't count" {
+  var person = child([web_consent(2, "2027-01-01"), web_consent(3, "2027-03-02")])
+  person.withdrawals.push(Withdrawal { withdrawn_on: day("2027-03-01"), uses: [:web] })
+  expect person.missing_web() == :withdrawn
+}
