@@ -62,6 +62,12 @@ pub spec fn has_consented(person: Person, use: Use, through: Date) -> Bool {
   }
 }
 
+// They've withdrawn the use, and no consent to it has counted since, even for a day.
+spec fn has_withdrawn(person: Person, use: Use) -> Bool {
+  (any withdrawal in person.withdrawals { withdrawal.uses.has(use) })
+    and every consent in person.consents { not has_consented(person, use, consent.last_day) }
+}
+
 // ## The code
 
 const age_of_consent = 18
@@ -94,6 +100,10 @@ pub fn Person.missing(self, use: Use, through: Date) -> Reason? {
       any guardian in @guardians { guardian.id == given.given_by }
     }
   }
+
+  // Editors are told of a withdrawal exactly when it's the person's last word, so that nobody asks
+  // them again by mistake.
+  claim (result == :withdrawn) == has_withdrawn(self, use)
 
   given = @consents.filter(consent => consent.uses.has(use))
   standing = given.filter(consent => not @has_withdrawn_since(use, consent.given_on))
