@@ -27,7 +27,7 @@ SPEC.md is silent on these. Each says what the program does until the owner deci
 - A withdrawal takes effect when it's recorded, and can't be backdated or deleted. It's about one person, so a guardian's own withdrawal doesn't cover their child.
 - A guardian has to be 18 or over when they're recorded and when they sign. Removing a guardian ends the consents that they gave.
 - A photo of nobody is cleared for everything. A quotation needs at least one person.
-- An item that lacks one consent because it was withdrawn is still returned, with that reason, so that nobody asks again by mistake.
+- An item that lacks one consent because it was withdrawn is still returned, with that reason, so that nobody asks again by mistake. A later form that doesn't count leaves the reason as it is.
 - The same item on two pages is two placements. It can't be on one page twice.
 - A placement that's already flagged is listed again by another withdrawal that affects it.
 - If someone is added to an item after they withdrew, its current placements join that withdrawal's list if it affects them.

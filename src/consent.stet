@@ -62,10 +62,16 @@ pub spec fn has_consented(person: Person, use: Use, through: Date) -> Bool {
   }
 }
 
-// They've withdrawn the use, and no consent to it has counted since, even for a day.
+// They've withdrawn the use, and nobody with the right to has agreed to it since.
 spec fn has_withdrawn(person: Person, use: Use) -> Bool {
   (any withdrawal in person.withdrawals { withdrawal.uses.has(use) })
-    and every consent in person.consents { not has_consented(person, use, consent.last_day) }
+    and every consent in person.consents {
+      if consent.uses.has(use) and is_rightful_giver(person, consent.given_by, consent.given_on) {
+        any withdrawal in person.withdrawals {
+          withdrawal.uses.has(use) and consent.given_on <= withdrawal.withdrawn_on
+        }
+      }
+    }
 }
 
 // ## The code
@@ -111,8 +117,8 @@ pub fn Person.missing(self, use: Use, through: Date) -> Reason? {
 
   if valid.any(consent => through <= consent.last_day) { return none }
   if not valid.is_empty() { return :ends_too_soon }
-  if not standing.is_empty() { return :wrong_giver }
-  if @withdrawals.any(withdrawal => withdrawal.uses.has(use)) { :withdrawn } else { :never_given }
+  if @withdrawals.any(withdrawal => withdrawal.uses.has(use)) { return :withdrawn }
+  if given.is_empty() { :never_given } else { :wrong_giver }
 }
 
 // Ends every consent on record for these uses, and returns the withdrawal to save.
