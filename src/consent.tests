@@ -70,3 +70,9 @@ test "the reason is still the withdrawal, if the only form since then doesn't co
   person.withdrawals.push(Withdrawal { withdrawn_on: day("2027-03-01"), uses: [:web] })
   expect person.missing_web() == :withdrawn
 }
+
+// A corrected date of birth can leave such a form on record.
+test "a form that's dated before the child was born doesn't count" {
+  expect child([web_consent(2, "2010-06-14")]).missing_web() == :wrong_giver
+  expect child([web_consent(2, "2010-06-15")]).missing_web() is none
+}
