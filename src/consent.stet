@@ -107,6 +107,11 @@ pub fn Person.missing(self, use: Use, through: Date) -> Reason? {
     }
   }
 
+  // Nobody is covered by what was signed before they were born.
+  claim if result is none {
+    any given in @consents { given.uses.has(use) and @born_on <= given.given_on }
+  }
+
   // Editors are told of a withdrawal exactly when it's the person's last word, so that nobody asks
   // them again by mistake.
   claim (result == :withdrawn) == has_withdrawn(self, use)
