@@ -23,7 +23,7 @@ SPEC.md is silent on these. Each says what the program does until the owner deci
 ## Other rules
 - A person's forms add up. A newer, narrower form doesn't cancel an older one: only a withdrawal does. A form that was entered by mistake is also undone by a withdrawal.
 - One form has to cover a use through the end date. Every form has a last day, so open-ended consent is written as 9999-12-31.
-- A form can't be dated in the future or before the person's birth. No date may be before 1900.
+- A form can't be dated in the future or before the person's birth. If a corrected date of birth puts it there, it stops counting, as if it had the wrong giver. No date may be before 1900.
 - A withdrawal takes effect when it's recorded, and can't be backdated or deleted. It's about one person, so a guardian's own withdrawal doesn't cover their child.
 - A guardian has to be 18 or over when they're recorded and when they sign. Removing a guardian ends the consents that they gave.
 - A photo of nobody is cleared for everything. A quotation needs at least one person.

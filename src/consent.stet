@@ -45,7 +45,9 @@ spec fn age(born_on: Date, day: Date) -> Int {
 }
 
 // An adult consents for themselves. A child's consent comes from a recorded guardian, who is adult.
+// Nobody can consent for someone who isn't born yet.
 spec fn is_rightful_giver(person: Person, giver: Int, day: Date) -> Bool {
+  if day < person.born_on { return false }
   if age(person.born_on, day) >= 18 { return giver == person.id }
   any guardian in person.guardians { guardian.id == giver and age(guardian.born_on, day) >= 18 }
 }
@@ -87,6 +89,7 @@ pub fn is_child(born_on: Date, day: Date) -> Bool {
 pub fn Person.accepts_consent_from(self, giver: Int, day: Date) -> Bool {
   claim result == is_rightful_giver(self, giver, day)
 
+  if day < @born_on { return false }
   if not is_child(@born_on, day) { return giver == @id }
   @guardians.any(guardian => guardian.id == giver and not is_child(guardian.born_on, day))
 }
