@@ -55,6 +55,11 @@ def call(method, path, body=None):
     return reply
 
 
+def insert(statements):
+    subprocess.run(["psql", "-q", "-v", "ON_ERROR_STOP=1", os.environ["DATABASE_URL"]],
+                   input=statements, text=True, check=True)
+
+
 def wait_for_server():
     for _ in range(300):
         try:
@@ -138,16 +143,23 @@ def check_races():
         assert [entry["placement"]["id"] for entry in report["affected"]] == placed
 
 
+def check_repeated_withdrawals():
+    """Any role can add withdrawals, and none is ever deleted, so they mustn't block a correction."""
+    insert("""insert into withdrawal (person_id, uses, withdrawn_on, recorded_by)
+      select 50, '{web}', '2021-01-01', 1 from generate_series(1, 8000)""")
+    call("PUT", "/people/50", {"name": "Person 50", "born_on": "2015-01-01"})
+
+
 server = subprocess.Popen([os.environ["PROGRAM"]], env={**os.environ, "ADMIN_TOKEN": TOKEN})
 try:
     wait_for_server()
-    subprocess.run(["psql", "-q", "-v", "ON_ERROR_STOP=1", os.environ["DATABASE_URL"]],
-                   input=ARCHIVE, text=True, check=True)
+    insert(ARCHIVE)
     check_searches()
     check_withdrawal()
     check_largest_item()
     check_corrections()
     check_races()
+    check_repeated_withdrawals()
 finally:
     server.terminate()
     server.wait()
