@@ -16,7 +16,7 @@ data ConsentRow is Row { person_id: Int, consent: Consent }
 data WithdrawalRow is Row { person_id: Int, withdrawal: Withdrawal }
 
 // An id that's nobody's is left out.
-fn load_people(edit tx: Tx, ids: [Int]) -> Map<Int, Person> {
+pub fn load_people(edit tx: Tx, ids: [Int]) -> Map<Int, Person> {
   claim if succeeds {
     every id, person in result { person.id == id }
   }

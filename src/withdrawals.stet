@@ -91,7 +91,9 @@ fn list_affected(edit tx: Tx, withdrawal_id: Int, person: Person, withdrawal: Wi
 pub fn update_lists(edit tx: Tx, people: [Int]) {
   claim before list_affected(_, withdrawal_id, person, withdrawal) {
     last find_withdrawals(people: people) returned earlier
-      and last records.person returned person
+      and last records.load_people returned loaded
+      and loaded.get(person.id) is some(found)
+      and identical(found, person)
       and any recorded in earlier {
         recorded.id == withdrawal_id
           and recorded.person_id == person.id
@@ -105,9 +107,12 @@ pub fn update_lists(edit tx: Tx, people: [Int]) {
       and every recorded in earlier { list_affected(withdrawal_id: recorded.id) returned _ }
   }
 
-  for recorded in find_withdrawals(edit tx, people) {
+  earlier = find_withdrawals(edit tx, people)
+  loaded = records.load_people(edit tx, people)
+  for recorded in earlier {
+    person = loaded.get(recorded.person_id) else panic("a foreign key keeps the person")
     withdrawal = Withdrawal { withdrawn_on: recorded.withdrawn_on, uses: recorded.uses }
-    list_affected(edit tx, recorded.id, records.person(edit tx, recorded.person_id), withdrawal)
+    list_affected(edit tx, recorded.id, person, withdrawal)
   }
 }
 
