@@ -7,9 +7,11 @@ import time
 import urllib.error
 import urllib.request
 from concurrent.futures import ThreadPoolExecutor
+from itertools import combinations
 
 TOKEN = "the-admin-token-for-this-script"
 END = "2999-12-31"
+USES = ["print", "web", "fundraising", "name"]
 
 # Project 1 has 50,000 photos, of three people each, and only its oldest is cleared for print.
 # Person 1 is in 2,000 of them, which are placed in 200 publications. Project 2 has 100 crowds, each
@@ -150,6 +152,37 @@ def check_repeated_withdrawals():
     call("PUT", "/people/50", {"name": "Person 50", "born_on": "2015-01-01"})
 
 
+def add_consenting():
+    person = call("POST", "/people", {"name": "Amina", "born_on": "1990-01-01"})["id"]
+    form = {"given_by": person, "given_on": "2020-01-01", "last_day": END, "uses": USES, "evidence": "form"}
+    call("POST", f"/people/{person}/consents", form)
+    return person
+
+
+def check_every_set_of_uses():
+    """Replacements are looked for once for each set of uses, here among crowds that suit none."""
+    project, person = call("POST", "/projects", {"name": "Rallies"})["id"], add_consenting()
+    insert(f"""
+      with crowd as (
+        insert into person (name, born_on)
+        select 'Unasked', '1990-01-01' from generate_series(1, 1000) returning id
+      ), photo as (
+        insert into item (project_id, kind, title, content)
+        select {project}, 'photo', 'Rally', n || '.jpg' from generate_series(1, 800) n returning id
+      )
+      insert into appearance select photo.id, crowd.id from photo, crowd;
+      analyze person, item, appearance""")
+    body = {"kind": "photo", "title": "Speaker", "content": "speaker.jpg", "people": [person]}
+    item = call("POST", f"/projects/{project}/items", body)["id"]
+    placed = []
+    for uses in [uses for size in range(1, 5) for uses in combinations(USES, size)]:
+        site = send("POST", "/publications", {"title": "Site", "uses": uses, "ends_on": END})[1]["id"]
+        placed.append(send("POST", f"/publications/{site}/placements", {"item_id": item, "page": "1"})[1]["id"])
+
+    affected = call("POST", f"/people/{person}/withdrawals", {})["affected"]
+    assert [(entry["placement"]["id"], entry["replacements"]) for entry in affected] == [(id, []) for id in placed]
+
+
 server = subprocess.Popen([os.environ["PROGRAM"]], env={**os.environ, "ADMIN_TOKEN": TOKEN})
 try:
     wait_for_server()
@@ -160,6 +193,7 @@ try:
     check_corrections()
     check_races()
     check_repeated_withdrawals()
+    check_every_set_of_uses()
 finally:
     server.terminate()
     server.wait()
