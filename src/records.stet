@@ -127,20 +127,22 @@ fn find_names(edit tx: Tx, ids: [Int]) -> List<Named> {
 
 // Skips the items that certainly lack more than `most` consents, so that a search needn't load
 // them. It doesn't look at who gave a consent, so `People.gaps` still has to judge what's left.
+// The offset stops at the first lacking consent too many, where a count would read a whole crowd.
 pub fn may_lack_at_most(most: Int, purpose: Purpose) -> sql.Where<Item> {
   """
-    {most} >= (
-      select count(*)
-      from unnest(item.people) as shown (id), unnest({consent.each_once(purpose.uses)}::text[]) as wanted (use)
-      where not exists (
+    not exists (
+      select 1
+      from {access.appearances()}, unnest({consent.each_once(purpose.uses)}::text[]) as wanted (use)
+      where appearance.item_id = item.id and not exists (
         select 1 from {access.all_consents()}
-        where consent.person_id = shown.id
+        where consent.person_id = appearance.person_id
           and wanted.use = any(consent.uses)
           and consent.last_day >= {purpose.through}
           and not exists (
             select 1 from {access.withdrawals()}
             where withdrawal.person_id = consent.person_id
               and wanted.use = any(withdrawal.uses)
-              and withdrawal.withdrawn_on >= consent.given_on)))
+              and withdrawal.withdrawn_on >= consent.given_on))
+      offset {most})
     """
 }
