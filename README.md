@@ -55,7 +55,8 @@ Each request has a bearer token. An admin may call every route.
 
 - A placement's `status` is `flagged`, `cleared`, `ended` or `removed`. A flagged one says what it `lacks`, and has up to three `replacements`: the newest cleared items of the same project and kind that the publication doesn't already have.
 - A lacking consent's `reason` is `never_given`, `ends_too_soon`, `wrong_giver` or `withdrawn`.
-- Lists and searches come in pages of up to 100 (`limit`). Pass a reply's `next` as `after` until there's none, even if a page is short. `/flags` and a withdrawal's placements come whole.
+- Lists and searches come in pages of up to 100 (`limit`). Pass a reply's `next` as `after` until there's none, even if a page is short. `/flags` and a withdrawal's placements come whole, unless a GET passes `limit`.
+- If one of those two is too large or too slow for one reply, it gets a 5xx, so ask for it in pages. A new withdrawal is saved even then, and `GET /withdrawals?person_id=` finds it.
 - A write that's repeated under the same `Idempotency-Key` header is done once.
 
 ## What's proved, and what's tested

@@ -1,8 +1,9 @@
 // How placements stand today, which is worked out from the records each time that it's asked.
 import error
 import json { Json }
+import sql
 import time { Date }
-import server/db { PageRequest, Tx }
+import server/db { Page, PageRequest, Tx }
 import server/http { SignedIn }
 import server/verbs { Verbs }
 import ./clearance { Gap, Purpose }
@@ -29,7 +30,7 @@ pub data Standing is Json {
   replacements: List<Item> = [],
 }
 
-pub fn assess(edit tx: Tx, placements: [Placement]) -> List<Standing> {
+fn assess(edit tx: Tx, placements: [Placement]) -> List<Standing> {
   item_ids = placements.map(placement => placement.item_id)
   shown = tx.all<Item>("select * from {items.all()} where id = any({item_ids})")
   by_id = Map.of(shown, item => (item.id, item))
@@ -59,7 +60,7 @@ fn standing_of(placement: Placement, item: Item, people: People, today: Date) ->
   Standing { placement, item, status: if lacks.is_empty() { :cleared } else { :flagged }, lacks }
 }
 
-pub fn add_replacements(edit tx: Tx, edit standings: List<Standing>) {
+fn add_replacements(edit tx: Tx, edit standings: List<Standing>) {
   needs = standings.filter_map(standing => standing.need())
   proposals = replacements.propose(edit tx, needs)
   for edit standing in standings {
@@ -72,21 +73,34 @@ fn Standing.need(self) -> Need? {
   if @status == :flagged { replacements.need_of(@placement, @item) } else { none }
 }
 
-data Flagged is Json { items: List<Standing> }
+pub type PageSize = Int where 1 <= it <= 100
 
-// The editors' list of what to act on, whether a withdrawal or a correction is the cause.
-fn list_flagged(_: SignedIn<Text>, edit tx: Tx) -> Flagged {
-  current = publications.placements().where("not is_removed and ends_on >= {fields.today()}")
-  var flagged = List<Standing>(), after: Text? = none
+// With no `limit` a list comes whole, so that a client who doesn't follow `next` misses nothing.
+pub data Portion is http.Query { after: Text? = none, limit: PageSize? = none }
+
+// Returns how the wanted placements stand, in the order of their ids.
+pub fn list(
+  edit tx: Tx,
+  placements: sql.Rows<Placement>,
+  portion: Portion,
+  is_wanted: fn(Standing) -> Bool,
+) -> Page<Standing> {
+  var found = List<Standing>(), after = copy portion.after
   loop {
-    page = tx.page<Placement>(current, "id", PageRequest { after, limit: 500 })
-    flagged.append(assess(edit tx, page.items).filter(standing => standing.status == :flagged))
+    page = tx.page<Placement>(placements, "id", PageRequest { after, limit: portion.limit else 100 })
+    found.append(assess(edit tx, page.items).filter(standing => is_wanted(standing)))
     after = page.next
-    if after is none { break }
+    if after is none or portion.limit is not none { break }
   }
 
-  add_replacements(edit tx, edit flagged)
-  Flagged { items: flagged }
+  add_replacements(edit tx, edit found)
+  Page { items: found, next: after }
+}
+
+// The editors' list of what to act on, whether a withdrawal or a correction is the cause.
+fn list_flagged(_: SignedIn<Text>, edit tx: Tx, portion: Portion) -> Page<Standing> {
+  current = publications.placements().where("not is_removed and ends_on >= {fields.today()}")
+  list(edit tx, current, portion, standing => standing.status == :flagged)
 }
 
 fn show_placement(_: SignedIn<Text>, edit tx: Tx, id: Int) -> Standing {

@@ -344,6 +344,24 @@ test "a withdrawal's list says what became of each placement" {
   })
 }
 
+test "a withdrawal's list and the flags can be read in pages" {
+  with_server(() => {
+    team = Charity()
+    amina = team.add_consenting("Amina", ["web"])
+    (site, item) = (team.add_publication(["web"]), team.add_item([amina]))
+    placements = List.filled_by(3, at => added(team.place(site, item, "{at}")))
+    _ = team.withdraw(amina, ["web"])
+
+    for (path, list) in [("/withdrawals/1", "affected"), ("/flags", "items")] {
+      first = team.editor.get("{path}?limit=2")
+      second = team.editor.get("{path}?limit=2&after={first.text_at("next")}")
+      expect ints(first, list, "placement.id") == placements[..2]
+      expect ints(second, list, "placement.id") == placements[2..]
+      expect not second.contains(`"next"`)
+    }
+  })
+}
+
 test "a placement that races a withdrawal is either refused or listed" {
   with_server(() => {
     team = Charity()

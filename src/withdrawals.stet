@@ -10,9 +10,9 @@ import server/verbs { Verbs }
 import ./access
 import ./consent { Person, Use, Withdrawal }
 import ./fields { Paging, Uses }
-import ./flags { Standing }
+import ./flags { Portion, Standing }
 import ./impact { Showing }
-import ./publications { Placement }
+import ./publications
 import ./records
 
 pub fn add_routes(edit router: http.Router<Text>) {
@@ -155,26 +155,25 @@ fn save_list(edit tx: Tx, withdrawal_id: Int, ids: Set<Int>) {
 // ## Reports
 
 // A placement stays in `affected` after it's been dealt with, and its status says how.
-data Report is Json { withdrawal: Recorded, affected: List<Standing> }
+data Report is Json { withdrawal: Recorded, affected: List<Standing>, next: Text? }
 
-fn report(edit tx: Tx, id: Int) -> Report {
+fn report(edit tx: Tx, id: Int, portion: Portion) -> Report {
   withdrawal = error.found(tx.find<Recorded>(access.withdrawals(), id))
-  placements = tx.all<Placement>("""
-    select * from {publications.placements()}
-    where id in (select placement_id from {access.affected()} where withdrawal_id = {id})
-    order by id
+  placements = publications.placements().where("""
+    id in (select affected.placement_id from {access.affected()} where affected.withdrawal_id = {id})
     """)
-  var affected = flags.assess(edit tx, placements)
-  flags.add_replacements(edit tx, edit affected)
-  Report { withdrawal, affected }
+  page = flags.list(edit tx, placements, portion, _ => true)
+  Report { withdrawal, affected: page.items, next: page.next }
 }
 
 // This runs after the commit, so a withdrawal is saved even if its report can't be made.
 fn show_added(_: SignedIn<Text>, edit tx: Tx, id: Int) -> Created<Report>? {
-  Created(report(edit tx, id))
+  Created(report(edit tx, id, Portion {}))
 }
 
-fn show_withdrawal(_: SignedIn<Text>, edit tx: Tx, id: Int) -> Report { report(edit tx, id) }
+fn show_withdrawal(_: SignedIn<Text>, edit tx: Tx, id: Int, portion: Portion) -> Report {
+  report(edit tx, id, portion)
+}
 
 data PersonFilter is http.Query { person_id: Int? = none }
 

@@ -57,7 +57,7 @@ def call(method, path, body=None):
     return reply
 
 
-def insert(statements):
+def run_sql(statements):
     subprocess.run(["psql", "-q", "-v", "ON_ERROR_STOP=1", os.environ["DATABASE_URL"]],
                    input=statements, text=True, check=True)
 
@@ -134,7 +134,7 @@ def check_races():
         item = send("POST", "/projects/1/items", body)[1]["id"]
         site = send("POST", "/publications", {"title": "Site", "uses": ["web"], "ends_on": END})[1]["id"]
         calls = [(f"/publications/{site}/placements", {"item_id": item, "page": str(n)}) for n in range(8)]
-        calls.insert(4, (f"/people/{person}/withdrawals", {}))
+        calls.run_sql(4, (f"/people/{person}/withdrawals", {}))
         with ThreadPoolExecutor(len(calls)) as pool:
             replies = list(pool.map(lambda each: send("POST", *each), calls))
 
@@ -147,7 +147,7 @@ def check_races():
 
 def check_repeated_withdrawals():
     """Any role can add withdrawals, and none is ever deleted, so they mustn't block a correction."""
-    insert("""insert into withdrawal (person_id, uses, withdrawn_on, recorded_by)
+    run_sql("""insert into withdrawal (person_id, uses, withdrawn_on, recorded_by)
       select 50, '{web}', '2021-01-01', 1 from generate_series(1, 8000)""")
     call("PUT", "/people/50", {"name": "Person 50", "born_on": "2015-01-01"})
 
@@ -162,7 +162,7 @@ def add_consenting():
 def check_every_set_of_uses():
     """Replacements are looked for once for each set of uses, here among crowds that suit none."""
     project, person = call("POST", "/projects", {"name": "Rallies"})["id"], add_consenting()
-    insert(f"""
+    run_sql(f"""
       with crowd as (
         insert into person (name, born_on)
         select 'Unasked', '1990-01-01' from generate_series(1, 1000) returning id
@@ -183,10 +183,36 @@ def check_every_set_of_uses():
     assert [(entry["placement"]["id"], entry["replacements"]) for entry in affected] == [(id, []) for id in placed]
 
 
+def read_in_pages(path, field):
+    ids, after = [], ""
+    while after is not None:
+        page = call("GET", f"{path}?limit=100&after={after}")
+        ids += [entry["placement"]["id"] for entry in page[field]]
+        after = page.get("next")
+    return ids
+
+
+def check_longest_quotations():
+    """Each entry has four of the longest quotations, so the list is too large for one reply."""
+    project, person = call("POST", "/projects", {"name": "Stories"})["id"], add_consenting()
+    body = {"kind": "quotation", "title": "Story", "content": "🌍" * 10_000}
+    for people in [[20001], [20002], [20003], [person]]:
+        item = call("POST", f"/projects/{project}/items", {**body, "people": people})["id"]
+    run_sql("update placement set removed_at = now() where removed_at is null")
+    placed = [send("POST", "/publications/1/placements", {"item_id": item, "page": str(n)})[1]["id"]
+              for n in range(650)]
+
+    # It's saved even though its reply can't be made.
+    send("POST", f"/people/{person}/withdrawals", {})
+    [withdrawal] = call("GET", f"/withdrawals?person_id={person}")["items"]
+    assert read_in_pages(f"/withdrawals/{withdrawal['id']}", "affected") == placed
+    assert read_in_pages("/flags", "items") == placed
+
+
 server = subprocess.Popen([os.environ["PROGRAM"]], env={**os.environ, "ADMIN_TOKEN": TOKEN})
 try:
     wait_for_server()
-    insert(ARCHIVE)
+    run_sql(ARCHIVE)
     check_searches()
     check_withdrawal()
     check_largest_item()
@@ -194,6 +220,7 @@ try:
     check_races()
     check_repeated_withdrawals()
     check_every_set_of_uses()
+    check_longest_quotations()
 finally:
     server.terminate()
     server.wait()
