@@ -133,6 +133,12 @@ pub fn Person.missing(self, use: Use, through: Date) -> Reason? {
 pub fn Person.withdraw(edit self, uses: [Use], today: Date) -> Withdrawal {
   claim every use: Use { result.uses.has(use) == uses.has(use) }
   claim every given in @consents { given.given_on <= result.withdrawn_on }
+
+  // An earlier date would let in an old form that's entered late, and a later one would keep out
+  // a new one.
+  claim today <= result.withdrawn_on
+  claim if every given in @consents { given.given_on <= today } { result.withdrawn_on == today }
+
   claim every use in uses {
     every through: Date { not has_consented(self, use, through) }
   }

@@ -139,7 +139,8 @@ pub Migrations is db.Schema {
         """,
     ),
 
-    // The first admin's token is the setting ADMIN_TOKEN. A stored one would outlast a change to it.
+    // The first admin's token is the setting ADMIN_TOKEN. A stored one would outlast a change to
+    // it.
     db.step(
       "first_admin_has_one_token",
       """

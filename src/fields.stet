@@ -20,6 +20,10 @@ pub fn today() -> Date { time.date(Clock.now()) }
 // With no use, everything would be cleared, and for a day that's past, a lapsed consent would
 // count.
 pub fn purpose(uses: [Use], through: Date) -> Purpose {
+  claim if succeeds {
+    result.through == through and every use: Use { result.uses.has(use) == uses.has(use) }
+  }
+
   error.check(not uses.is_empty(), "name at least one use")
   error.check(through >= today(), "the publication's end date has passed")
   Purpose { uses: consent.each_once(uses), through }

@@ -87,7 +87,8 @@ pub fn list(
 ) -> Page<Standing> {
   var found = List<Standing>(), after = copy portion.after
   loop {
-    page = tx.page<Placement>(placements, "id", PageRequest { after, limit: portion.limit else 100 })
+    page =
+      tx.page<Placement>(placements, "id", PageRequest { after, limit: portion.limit else 100 })
     found.append(assess(edit tx, page.items).filter(standing => is_wanted(standing)))
     after = page.next
     if after is none or portion.limit is not none { break }

@@ -19,6 +19,8 @@ pub data Shelf { project_id: Int, kind: Kind, uses: List<Use> }
 pub data Need { shelf: Shelf, publication_id: Int, ends_on: Date }
 
 pub fn need_of(placement: Placement, item: Item) -> Need {
+  claim result.shelf.uses == placement.uses and result.ends_on == placement.ends_on
+
   shelf = Shelf { project_id: item.project_id, kind: item.kind, uses: placement.uses }
   Need { shelf, publication_id: placement.publication_id, ends_on: placement.ends_on }
 }

@@ -37,10 +37,13 @@ fn withdraw(
   id: Int,
   new: NewWithdrawal,
 ) -> http.Noted<db.NoNote, Int> {
-  // It's saved for this person and these uses, and no consent on record is dated after it.
+  // It's saved for this person and these uses. It isn't backdated, and no consent on record is
+  // dated after it.
   claim before save_withdrawal(_, _, person_id, saved) {
     person_id == id
       and (every use: Use { saved.uses.has(use) == new.uses.has(use) })
+      and last fields.today returned today
+      and today <= saved.withdrawn_on
       and last records.person(id: id) returned signer
       and every given in signer.consents { given.given_on <= saved.withdrawn_on }
   }
