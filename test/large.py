@@ -199,8 +199,9 @@ def check_longest_quotations():
     for people in [[20001], [20002], [20003], [person]]:
         item = call("POST", f"/projects/{project}/items", {**body, "people": people})["id"]
     run_sql("update placement set removed_at = now() where removed_at is null")
-    placed = [send("POST", "/publications/1/placements", {"item_id": item, "page": str(n)})[1]["id"]
-              for n in range(650)]
+    run_sql(f"""insert into placement (id, publication_id, page, item_id, uses)
+      select n, 1, n::text, {item}, '{{print}}' from generate_series(10001, 11500) n""")
+    placed = list(range(10001, 11501))
 
     # It's saved even though its reply can't be made.
     send("POST", f"/people/{person}/withdrawals", {})
