@@ -17,9 +17,15 @@ pub fn add_routes(edit router: http.Router<Text>) {
   router.change("DELETE /people/:id/guardians/:guardian_id", remove_guardian)
 }
 
+spec fn has_updated_lists_of(person: Int) -> Bool {
+  any withdrawals.update_lists(_, updated) returned _ { updated.has(person) }
+}
+
 data NewCast is Json { people: Cast }
 
 fn correct_cast(worker: FieldWorker, edit tx: Tx, id: Int, new: NewCast) {
+  claim if succeeds { withdrawals.update_lists returned _ }
+
   item = error.found(tx.find<Item>(items.all(), id))
   tx.execute("delete from {access.appearances_for(worker)} where item_id = {id}")
   items.add_people(edit tx, worker, id, item.kind, new.people)
@@ -29,6 +35,8 @@ fn correct_cast(worker: FieldWorker, edit tx: Tx, id: Int, new: NewCast) {
 }
 
 fn correct_person(worker: FieldWorker, edit tx: Tx, id: Int, new: NewPerson) {
+  claim if succeeds { has_updated_lists_of(id) }
+
   new.validate()
   tx.must_change("""
     update {access.people_for(worker)} set name = {new.name}, born_on = {new.born_on}
@@ -43,6 +51,8 @@ fn correct_person(worker: FieldWorker, edit tx: Tx, id: Int, new: NewPerson) {
 
 // The consents that this guardian gave stop counting.
 fn remove_guardian(worker: FieldWorker, edit tx: Tx, id: Int, guardian_id: Int) {
+  claim if succeeds { has_updated_lists_of(id) }
+
   tx.must_change("""
     delete from {access.guardianships_for(worker)}
     where child_id = {id} and guardian_id = {guardian_id}
