@@ -10,7 +10,10 @@ SPEC.md is silent on these. Each says what the program does until the owner deci
 - **Can someone consent again after withdrawing?** Yes, on a later day. A form that's dated on or before the day of the withdrawal doesn't count, even if it's entered afterward.
 - **Does a withdrawal affect a placement that rested on a later consent, if that turns out not to count?** Yes. If a corrected date of birth or a removed guardian voids the consent, the withdrawal stands again, and the placement joins its list.
 - **If a guardian is removed and then recorded again, do their earlier consents count again?** Yes, so that a removal by mistake can be undone. Only a withdrawal ends them for good.
-- **Whose day is "today"?** UTC's, everywhere.
+- **Whose day is "today"?** UTC's, everywhere. So where the local date is ahead of UTC, a form that's signed just before a withdrawal can bear the next day's date, and counts as a new consent if it's entered afterward. The alternative is to ignore forms of that next day too.
+- **Can one guardian consent again after another has withdrawn?** Yes. A withdrawal doesn't record who asked for it.
+- **Should a withdrawal's list and the flags always come in pages?** No, only if they're asked for that way, so that no client misses a placement unawares. The cost is that a very large list gets an error first.
+- **Should editors see the title and content of an item that isn't cleared?** They do, even for a withdrawn quotation, and nothing checks those for names.
 
 ## Rules that must always hold
 1. My photo or my words are cleared only if I, and everyone else in them, agreed to every intended use, through the publication's end date.

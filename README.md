@@ -63,7 +63,8 @@ Each request has a bearer token. An admin may call every route.
 ### Proved of the functions that decide, for any records that they're given
 - An item is judged cleared exactly when everyone in it has, for every intended use, a consent that comes from the right person, lasts through the end date, and is later than each withdrawal of that use.
 - Each consent that's judged lacking really is, none is left out, and none is given twice unless the item has a person twice, which the database's keys prevent.
-- A consent that was given under the age of 18 counts only if it's from a recorded guardian, who was adult. Any other counts only if it's the person's own.
+- A consent that was given under the age of 18 counts only if it's from a recorded guardian, who was adult. Any other counts only if it's the person's own. None counts if it's dated before the person's birth.
+- The reason for a lacking consent is `withdrawn` exactly when the person withdrew that use, and nobody with the right to has agreed to it since.
 - A withdrawal leaves none of the person's consents standing for its uses.
 - The set of placements that a withdrawal affects has exactly those that are current and put the person to a withdrawn use that they haven't agreed to again. Once the withdrawal is on record, it has none that the person's records allow.
 - Of the items that a search loads, `cleared` has exactly those that are cleared, and `lacking_one` exactly those that lack one consent, each with that consent.
@@ -72,8 +73,10 @@ Each request has a bearer token. An admin may call every route.
 
 ### Proved of what the server saves and reads
 - No route saves a placement unless it's cleared for its uses, which include all of its publication's, through that publication's end date, on records that were read in the same transaction. If those records show that it's cleared, the server goes on to save it.
-- A withdrawal is saved for the person and the uses that were asked for, and none of the consents on record is dated after it. The request doesn't succeed unless its list is saved too.
+- A withdrawal is saved for the person and the uses that were asked for, it isn't backdated, and none of the consents on record is dated after it. The request doesn't succeed unless its list is saved too.
 - What any route adds to a withdrawal's list is exactly the set that it affects that day, among the placements that were found to show the person. When someone's lists are updated, that's done for each of their withdrawals that was found.
+- No correction of a person, a guardian or an item's people succeeds without updating lists. For the first two, those include the person's own.
+- The database is opened with serializable transactions.
 - A search looks up the names only of people whose consent to be named stands that day.
 
 These proofs stop at the SQL. They know what each statement's function is given and what it returns, but not which rows it reads or writes. They don't cover another program that writes to the database.
@@ -86,7 +89,7 @@ All but "at most once" are triggers, so the role that runs the migrations has to
 
 ### Only tested
 - The SQL, including the part that narrows a search, how its rows are put together for the functions that decide, and how their answers get into a reply. Also that each correction updates the right people's lists, and which batches replacements are taken from. These are compared with a plain model, over random histories of consents, withdrawals, placements, replacements and corrections. After each step, the test compares a search with its names, the flags, and every withdrawal's list.
-- The reason that's given for a lacking consent, refusing a form or a placement for its dates, and each role's rights.
+- The other reasons for a lacking consent, refusing a form or a placement for its dates, and each role's rights.
 - That no other reply gives a name away. An editor's replies are compared in two worlds that differ only in two people's names.
 - That a placement which races a withdrawal or a change to who is in its item is either refused or listed, that a withdrawal which races such a change lists the placement, and that a retried withdrawal is recorded once.
-- Size: test/large.py runs the built server on 50,000 photos, 120,000 people, a withdrawal of 2,000 placements, and a correction that touches 1,000 withdrawals. Its slowest request takes one or two seconds.
+- Size: test/large.py runs the built server on 50,000 photos, 120,000 people, a withdrawal of 2,000 placements, and a correction that touches 1,000 withdrawals. It then adds 800 crowds that aren't cleared, 8,000 withdrawals by one person, and a list that's too large for one reply. Its slowest request takes a few seconds. Looking for replacements can read a whole project once for each set of uses, which takes about half a second for 50,000 photos.
