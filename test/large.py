@@ -134,7 +134,7 @@ def check_races():
         item = send("POST", "/projects/1/items", body)[1]["id"]
         site = send("POST", "/publications", {"title": "Site", "uses": ["web"], "ends_on": END})[1]["id"]
         calls = [(f"/publications/{site}/placements", {"item_id": item, "page": str(n)}) for n in range(8)]
-        calls.run_sql(4, (f"/people/{person}/withdrawals", {}))
+        calls.insert(4, (f"/people/{person}/withdrawals", {}))
         with ThreadPoolExecutor(len(calls)) as pool:
             replies = list(pool.map(lambda each: send("POST", *each), calls))
 
