@@ -3,16 +3,8 @@
 ## Open questions
 SPEC.md is silent on these. Each says what the program does until the owner decides otherwise.
 
-- **Who is a child?** Anyone under 18 on the day that the consent is given. Someone born on 29 February comes of age on 1 March.
-- **Does a guardian's consent end when the child turns 18?** No. It runs to its own last day, unless it's withdrawn. From 18, only the person can give a new one.
-- **What is "one consent" that an item lacks?** One use from one person. An item that lacks both print and web from the same person lacks two.
-- **Does a withdrawal affect a publication that has ended?** No. It affects those whose end date is today or later.
 - **Can someone consent again after withdrawing?** Yes, on a later day. A form that's dated on or before the day of the withdrawal doesn't count, even if it's entered afterward.
-- **Does a withdrawal affect a placement that rested on a later consent, if that turns out not to count?** Yes. If a corrected date of birth or a removed guardian voids the consent, the withdrawal stands again, and the placement joins its list.
-- **If a guardian is removed and then recorded again, do their earlier consents count again?** Yes, so that a removal by mistake can be undone. Only a withdrawal ends them for good.
-- **Whose day is "today"?** UTC's, everywhere. So where the local date is ahead of UTC, a form that's signed just before a withdrawal can bear the next day's date, and counts as a new consent if it's entered afterward. The alternative is to ignore forms of that next day too.
-- **Can one guardian consent again after another has withdrawn?** Yes. A withdrawal doesn't record who asked for it.
-- **Should a withdrawal's list and the flags always come in pages?** No, only if they're asked for that way, so that no client misses a placement unawares. The cost is that a very large list gets an error first.
+- **Can a form that was signed before a withdrawal undo it?** Where the local date is ahead of UTC, a form that's signed just before a withdrawal can bear the next day's date, and counts as a new consent if it's entered afterward. The alternative is to ignore forms of that next day too.
 - **Should editors see the title and content of an item that isn't cleared?** They do, even for a withdrawn quotation, and nothing checks those for names.
 
 ## Rules that must always hold
@@ -24,17 +16,25 @@ SPEC.md is silent on these. Each says what the program does until the owner deci
 6. Editors aren't given my name unless I agreed to its use, and can't record consent for me.
 
 ## Other rules
+- Days are UTC's.
+- A child is anyone under 18 on the day of signing. Someone born on 29 February comes of age on 1 March.
+- A guardian's consent runs to its own last day, unless it's withdrawn. From 18, only the person can give a new one.
+- "One consent" is one use from one person. An item that lacks both print and web from the same person lacks two.
 - A person's forms add up. A newer, narrower form doesn't cancel an older one: only a withdrawal does. A form that was entered by mistake is also undone by a withdrawal.
 - One form has to cover a use through the end date. Every form has a last day, so open-ended consent is written as 9999-12-31.
 - A form can't be dated in the future or before the person's birth. If a corrected date of birth puts it there, it stops counting, as if it had the wrong giver. No date may be before 1900.
 - A withdrawal takes effect when it's recorded, and can't be backdated or deleted. It's about one person, so a guardian's own withdrawal doesn't cover their child.
-- A guardian has to be 18 or over when they're recorded and when they sign. Removing a guardian ends the consents that they gave.
+- A guardian has to be 18 or over when they're recorded and when they sign. Removing a guardian ends the consents that they gave, and recording them again revives those.
+- After a withdrawal, any recorded guardian may sign again for a child.
 - A photo of nobody is cleared for everything. A quotation needs at least one person.
 - An item that lacks one consent because it was withdrawn is still returned, with that reason, so that nobody asks again by mistake. A later form that doesn't count leaves the reason as it is.
 - The same item on two pages is two placements. It can't be on one page twice.
+- A withdrawal doesn't affect a publication that has ended. It affects those whose end date is today or later.
+- If a later consent turns out not to count, as after a corrected date of birth or a removed guardian, the placements that rested on it join the earlier withdrawal's list.
 - A placement that's already flagged is listed again by another withdrawal that affects it.
 - If someone is added to an item after they withdrew, its current placements join that withdrawal's list if it affects them.
 - A placement stays on a withdrawal's list once it's there, whatever happens later, and its status says how it stands.
+- The flags and a withdrawal's list come whole, unless they're asked for in pages.
 - A publication's uses and end date can't be changed. To run it for longer, make a new one, so that each item is checked again.
 - An item's title and content are shown to editors as they were entered, so field workers have to keep names out of them.
 - Names, titles, pages and evidence have up to 200 characters, an item's content up to 10,000, and an item up to 1,000 people.
