@@ -57,11 +57,25 @@ pub fn Charity.send_consent(
   @worker.post("/people/{person}/consents", body.finish())
 }
 
-pub fn Charity.send_item(self, people: [Int], kind: Str = "photo") -> Reply {
+// An item's title and content.
+pub data Wording { title: Text = "At the well", content: Text = "wells/1.jpg" }
+
+pub const withheld = Wording { title: "", content: "" }
+
+pub fn wording_at(reply: Reply, item: Str) -> Wording {
+  Wording { title: reply.text_at("{item}.title"), content: reply.text_at("{item}.content") }
+}
+
+pub fn Charity.send_item(
+  self,
+  people: [Int],
+  kind: Str = "photo",
+  wording: Wording = Wording {},
+) -> Reply {
   body = json.object()
     .put("kind", kind)
-    .put("title", "At the well")
-    .put("content", "wells/1.jpg")
+    .put("title", wording.title)
+    .put("content", wording.content)
     .put("people", people)
   @worker.post("/projects/{@project_id}/items", body.finish())
 }
@@ -123,6 +137,10 @@ pub fn skip_days(count: Int) {
 
 pub fn Charity.withdraw(self, person: Int, uses: [Str]) -> Reply {
   @worker.post("/people/{person}/withdrawals", json.object().put("uses", uses).finish())
+}
+
+pub fn Charity.withdraw_all(self, person: Int) -> Reply {
+  @worker.post("/people/{person}/withdrawals", `{}`)
 }
 
 pub fn affected(report: Reply) -> List<Int> { ints(report, "affected", "placement.id") }

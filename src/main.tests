@@ -9,8 +9,8 @@ import server/scenarios { Reply, anonymous }
 import server/test_db
 import server/two_worlds
 import ./charity {
-  Charity, add_account, added, admin, admin_token, affected, cleared, ints, lacking_one, skip_days,
-  statuses,
+  Charity, Wording, add_account, added, admin, admin_token, affected, cleared, ints, lacking_one,
+  skip_days, statuses, withheld, wording_at,
 }
 import ./model
 
@@ -283,6 +283,77 @@ test "a withdrawal ends consent for its own uses, or for all if it names none" {
     expect cleared(team.search(["print"])) == []
     expect team.editor.get("/withdrawals?person_id={amina}").json_at("items.0.uses")
       == `["print","web","fundraising","name"]`
+  })
+}
+
+const form_end: Str = "2035-12-31"
+const report_end: Str = "2030-12-31"
+const story = Wording { title: "Amina's story", content: "I, Amina, was ill" }
+
+// Amina agrees to print and web, and is alone in a quotation. Returns her id and the item's.
+fn Charity.add_story(self) -> (Int, Int) {
+  amina = @add_person("Amina")
+  _ = added(@send_consent(amina, ["print", "web"], last_day: form_end))
+  (amina, added(@send_item([amina], "quotation", story)))
+}
+
+// Checks that a search found just one item, which lacks a consent for this reason.
+fn expect_lacking(found: Reply, reason: Str, wording: Wording) {
+  expect cleared(found) == [] and lacking_one(found).size == 1
+  expect found.text_at("lacking_one.0.lacks.reason") == reason
+  expect wording_at(found, "lacking_one.0.item") == wording
+}
+
+test "a search withholds the text of what was withdrawn, whoever searches" {
+  with_server(() => {
+    team = Charity()
+    (amina, _) = team.add_story()
+    _ = team.withdraw_all(amina)
+
+    for searcher in [team.editor, team.worker, admin()] {
+      found = Charity { ..team, editor: searcher }.search(["print"], report_end)
+      expect_lacking(found, "withdrawn", withheld)
+      expect found.json_at("lacking_one.0.item")
+        == `{"id":1,"project_id":1,"kind":"quotation","title":"","content":"","people":[1]}`
+      expect found.json_at("lacking_one.0.lacks")
+        == `{"person_id":1,"use":"print","reason":"withdrawn"}`
+    }
+
+    expect wording_at(team.worker.get("/projects/1/items"), "items.0") == story
+  })
+}
+
+test "a search withholds an item's text only if it's for a withdrawn use" {
+  with_server(() => {
+    team = Charity()
+    (amina, item) = team.add_story()
+    _ = team.withdraw(amina, ["web"])
+
+    found = team.search(["print"], report_end)
+    expect cleared(found) == [item] and wording_at(found, "cleared.0.item") == story
+    expect_lacking(team.search(["fundraising"], report_end), "never_given", story)
+    expect_lacking(team.search(["print"], "2036-01-01"), "ends_too_soon", story)
+    expect_lacking(team.search(["web"], report_end), "withdrawn", withheld)
+    expect_lacking(team.search(["print", "web"], report_end), "withdrawn", withheld)
+  })
+}
+
+test "a withdrawn item keeps its text where an editor has to find it on a page" {
+  with_server(() => {
+    team = Charity()
+    (amina, item) = team.add_story()
+    placement = added(team.place(team.add_publication(["print"], report_end), item, "12"))
+    report = team.withdraw_all(amina)
+
+    for (reply, entry) in [
+      (report, "affected.0."),
+      (team.editor.get("/withdrawals/1"), "affected.0."),
+      (team.editor.get("/flags"), "items.0."),
+      (team.editor.get("/placements/{placement}"), ""),
+    ] {
+      expect reply.text_at("{entry}status") == "flagged"
+      expect wording_at(reply, "{entry}item") == story
+    }
   })
 }
 
