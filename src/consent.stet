@@ -65,7 +65,7 @@ pub spec fn has_consented(person: Person, use: Use, through: Date) -> Bool {
 }
 
 // They've withdrawn the use, and nobody with the right to has agreed to it since.
-spec fn has_withdrawn(person: Person, use: Use) -> Bool {
+pub spec fn has_withdrawn(person: Person, use: Use) -> Bool {
   (any withdrawal in person.withdrawals { withdrawal.uses.has(use) })
     and every consent in person.consents {
       if consent.uses.has(use) and is_rightful_giver(person, consent.given_by, consent.given_on) {

@@ -2,7 +2,10 @@
 // that's played on both. A day is its number in March 2027, and an id is a position plus one.
 import random
 import server/scenarios { Reply }
-import ./charity { Charity, added, affected, cleared, ints, lacking_one, skip_days, texts }
+import ./charity {
+  Charity, Wording, added, affected, cleared, ints, lacking_one, skip_days, texts, withheld,
+  wording_at,
+}
 
 const all_uses: List<Text> = ["print", "web", "name"]
 
@@ -61,6 +64,17 @@ fn Model.lacking(self, item: Int, uses: [Text], through: Int) -> List<Text> {
       .filter(use => not @grants.any(grant => @covers(grant, person, use, through)))
       .map(use => "{person} {use}")
   })
+}
+
+// They've withdrawn the use, and no grant since then counts, however short it is.
+fn Model.has_withdrawn(self, person: Int, use: Text) -> Bool {
+  @withdrawals.any(withdrawal => withdrawal.person == person and withdrawal.uses.has(use))
+    and not @grants.any(grant => @covers(grant, person, use, grant.last_day))
+}
+
+fn Model.wording_in_search(self, item: Int, uses: [Text]) -> Wording {
+  is_withdrawn = @items[item - 1].any(person => uses.any(use => @has_withdrawn(person, use)))
+  if is_withdrawn { withheld } else { Wording {} }
 }
 
 fn Model.lacking_for(self, placed: Placed) -> List<Text> {
@@ -257,6 +271,7 @@ fn Play.compare_standing(self, reply: Reply, path: Str, placed: Placed) {
   expect reply.int_at("{path}.placement.publication_id") == placed.publication.id
   expect reply.text_at("{path}.placement.page") == placed.page
   expect reply.int_at("{path}.item.id") == placed.item
+  expect wording_at(reply, "{path}.item") == Wording {}
 
   if not @model.placed.has(placed) {
     expect reply.text_at("{path}.status")
@@ -281,10 +296,12 @@ fn Play.compare_search(edit self) {
 
   for at, item in lacking_one(found) {
     expect [gap_at(found, "lacking_one.{at}.lacks")] == @model.lacking(item, uses, through)
+    expect wording_at(found, "lacking_one.{at}.item") == @model.wording_in_search(item, uses)
   }
 
   var named = Set<Int>()
   for at, item in cleared(found) {
+    expect wording_at(found, "cleared.{at}.item") == @model.wording_in_search(item, uses)
     people = @model.items[item - 1].filter(_ => uses.has("name"))
     expect ints(found, "cleared.{at}.names", "person_id") == people
     expect texts(found, "cleared.{at}.names", "name") == people.map(name_of)

@@ -7,7 +7,7 @@ import time { Date }
 import server/db { Tx }
 import ./access
 import ./clearance { Gap, Purpose, count_lacking }
-import ./consent { Consent, Guardian, Person, Use, Withdrawal, has_consented }
+import ./consent { Consent, Guardian, Person, Use, Withdrawal, has_consented, has_withdrawn }
 import ./items { Item }
 
 data Birth is Row { id: Int, born_on: Date }
@@ -80,6 +80,13 @@ pub spec fn People.has_consent(self, id: Int, use: Use, through: Date) -> Bool {
 pub spec fn People.clears(self, item: Item, purpose: Purpose) -> Bool {
   every id in item.people {
     every use in purpose.uses { @has_consent(id, use, purpose.through) }
+  }
+}
+
+// Someone in the item has withdrawn an intended use, and hasn't agreed to it again.
+pub spec fn People.has_withdrawn_from(self, item: Item, purpose: Purpose) -> Bool {
+  any id in item.people {
+    @by_id.get(id) is some(person) and any use in purpose.uses { has_withdrawn(person, use) }
   }
 }
 

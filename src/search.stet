@@ -22,7 +22,20 @@ data Cleared is Json { item: Item, names: List<Named> }
 data NearMiss is Json { item: Item, lacks: Gap }
 data Found is Json { cleared: List<Cleared>, lacking_one: List<NearMiss>, next: Text? }
 
+// The item's text is withheld, or else nobody in it has withdrawn what's being searched for.
+spec fn respects_withdrawals(item: Item, people: People, purpose: Purpose) -> Bool {
+  (item.title == "" and item.content == "") or not people.has_withdrawn_from(item, purpose)
+}
+
 fn search(_: SignedIn<Text>, edit tx: Tx, id: Int, wanted: Wanted, paging: Paging) -> Found {
+  // A search for a use that I've withdrawn never gives out the text of an item that I'm in.
+  spec asked = Purpose { uses: wanted.use, through: wanted.through }
+  claim if succeeds {
+    last records.people_in returned loaded
+      and (every entry in result.cleared { respects_withdrawals(entry.item, loaded, asked) })
+      and every entry in result.lacking_one { respects_withdrawals(entry.item, loaded, asked) }
+  }
+
   projects.require_known(edit tx, id)
   purpose = fields.purpose(wanted.use, wanted.through)
 
