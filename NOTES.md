@@ -5,7 +5,6 @@ SPEC.md is silent on these. Each says what the program does until the owner deci
 
 - **Can someone consent again after withdrawing?** Yes, on a later day. A form that's dated on or before the day of the withdrawal doesn't count, even if it's entered afterward.
 - **Can a form that was signed before a withdrawal undo it?** Where the local date is ahead of UTC, a form that's signed just before a withdrawal can bear the next day's date, and counts as a new consent if it's entered afterward. The alternative is to ignore forms of that next day too.
-- **Should editors see the title and content of an item that isn't cleared?** They do, even for a withdrawn quotation, and nothing checks those for names.
 
 ## Rules that must always hold
 1. My photo or my words are cleared only if I, and everyone else in them, agreed to every intended use, through the publication's end date.
@@ -14,6 +13,7 @@ SPEC.md is silent on these. Each says what the program does until the owner deci
 4. My withdrawal lists every placement that it affects, exactly once, and no other.
 5. Nothing is put on a page, or proposed as a replacement, unless it's cleared for that page.
 6. Editors aren't given my name unless I agreed to its use, and can't record consent for me.
+7. A search for a use that I've withdrawn, and haven't agreed to again, never gives out the title or content of an item that I'm in.
 
 ## Other rules
 - Days are UTC's.
@@ -36,5 +36,5 @@ SPEC.md is silent on these. Each says what the program does until the owner deci
 - A placement stays on a withdrawal's list once it's there, whatever happens later, and its status says how it stands.
 - The flags and a withdrawal's list come whole, unless they're asked for in pages.
 - A publication's uses and end date can't be changed. To run it for longer, make a new one, so that each item is checked again.
-- An item's title and content are shown to editors as they were entered, so field workers have to keep names out of them.
+- Wherever editors are shown an item's title and content, those are as they were entered, so field workers have to keep names out of them.
 - Names, titles, pages and evidence have up to 200 characters, an item's content up to 10,000, and an item up to 1,000 people.

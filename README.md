@@ -55,6 +55,7 @@ Each request has a bearer token. An admin may call every route.
 
 - A placement's `status` is `flagged`, `cleared`, `ended` or `removed`. A flagged one says what it `lacks`, and has up to three `replacements`: the newest cleared items of the same project and kind that the publication doesn't already have.
 - A lacking consent's `reason` is `never_given`, `ends_too_soon`, `wrong_giver` or `withdrawn`.
+- If an item lacks a consent that's `withdrawn`, a search gives its `title` and `content` as empty text, whoever searches. Any other item keeps them, so that an editor can judge whether it's worth asking for. So do flags, placements and withdrawals' lists, so that an editor can find it on the page, and a field worker's list of items.
 - Lists and searches come in pages of up to 100 (`limit`). Pass a reply's `next` as `after` until there's none, even if a page is short. `/flags` and a withdrawal's placements come whole, unless a GET passes `limit`.
 - If one of those two is too large or too slow for one reply, it gets a 5xx, so ask for it in pages. A new withdrawal is saved even then, and `GET /withdrawals?person_id=` finds it.
 - A write that's repeated under the same `Idempotency-Key` header is done once.
@@ -67,7 +68,7 @@ Each request has a bearer token. An admin may call every route.
 - The reason for a lacking consent is `withdrawn` exactly when the person withdrew that use, and nobody with the right to has agreed to it since.
 - A withdrawal leaves none of the person's consents standing for its uses.
 - The set of placements that a withdrawal affects has exactly those that are current and put the person to a withdrawn use that they haven't agreed to again. Once the withdrawal is on record, it has none that the person's records allow.
-- Of the items that a search loads, `cleared` has exactly those that are cleared, and `lacking_one` exactly those that lack one consent, each with that consent.
+- Of the items that a search loads, `cleared` has exactly those that are cleared, and `lacking_one` exactly those that lack one consent, each with that consent. An item's title and content are empty if someone in it has withdrawn an intended use and hasn't agreed to it again. Otherwise it's as it was loaded.
 - A placement is judged `flagged` exactly when it's current and not cleared, and `cleared` exactly when it's current and cleared.
 - An item that's picked from a batch as a replacement is cleared for the page's uses and end date, and isn't among those that the publication was found to have.
 
@@ -77,6 +78,7 @@ Each request has a bearer token. An admin may call every route.
 - What any route adds to a withdrawal's list is exactly the set that it affects that day, among the placements that were found to show the person. When someone's lists are updated, that's done for each of their withdrawals that was found.
 - No correction of a person, a guardian or an item's people succeeds without updating lists. For the first two, those include the person's own.
 - The database is opened with serializable transactions.
+- A search's reply has no title or content of an item if the records that it read show that someone in it has withdrawn a use that was asked for, and hasn't agreed to it again.
 - A search looks up the names only of people whose consent to be named stands that day.
 
 These proofs stop at the SQL. They know what each statement's function is given and what it returns, but not which rows it reads or writes. They don't cover another program that writes to the database.
@@ -88,7 +90,7 @@ These proofs stop at the SQL. They know what each statement's function is given 
 All but "at most once" are triggers, so the role that runs the migrations has to be able to create those.
 
 ### Only tested
-- The SQL, including the part that narrows a search, how its rows are put together for the functions that decide, and how their answers get into a reply. Also that each correction updates the right people's lists, and which batches replacements are taken from. These are compared with a plain model, over random histories of consents, withdrawals, placements, replacements and corrections. After each step, the test compares a search with its names, the flags, and every withdrawal's list.
+- The SQL, including the part that narrows a search, how its rows are put together for the functions that decide, and how their answers get into a reply. Also that each correction updates the right people's lists, and which batches replacements are taken from. These are compared with a plain model, over random histories of consents, withdrawals, placements, replacements and corrections. After each step, the test compares a search with its names and text, the flags, and every withdrawal's list.
 - The other reasons for a lacking consent, refusing a form or a placement for its dates, and each role's rights.
 - That no other reply gives a name away. An editor's replies are compared in two worlds that differ only in two people's names.
 - That a placement which races a withdrawal or a change to who is in its item is either refused or listed, that a withdrawal which races such a change lists the placement, and that a retried withdrawal is recorded once.

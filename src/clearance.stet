@@ -1,7 +1,7 @@
 // Whether everyone in an item has consented to what an editor means to do with it.
 import json { Json }
 import time { Date }
-import ./consent { Person, Reason, Use, has_consented }
+import ./consent { Person, Reason, Use, has_consented, has_withdrawn }
 
 // The intended uses, and the publication's end date.
 pub data Purpose { uses: List<Use>, through: Date }
@@ -35,7 +35,9 @@ pub fn gaps(people: [Person], purpose: Purpose) -> List<Gap> {
   // Each gap is real, and none is left out. So if there's just one, that consent is all it takes.
   claim every gap in result {
     purpose.uses.has(gap.use) and any person in people {
-      person.id == gap.person_id and not has_consented(person, gap.use, purpose.through)
+      person.id == gap.person_id
+        and not has_consented(person, gap.use, purpose.through)
+        and (gap.reason == :withdrawn) == has_withdrawn(person, gap.use)
     }
   }
 
@@ -66,6 +68,7 @@ fn gaps_of(person: Person, purpose: Purpose) -> List<Gap> {
     gap.person_id == person.id
       and purpose.uses.has(gap.use)
       and not has_consented(person, gap.use, purpose.through)
+      and (gap.reason == :withdrawn) == has_withdrawn(person, gap.use)
   }
 
   claim every use in purpose.uses {

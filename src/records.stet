@@ -109,6 +109,8 @@ pub fn People.gaps(self, item: Item, purpose: Purpose) -> List<Gap> {
       and not @has_consent(gap.person_id, gap.use, purpose.through)
   }
 
+  claim (any gap in result { gap.reason == :withdrawn }) == @has_withdrawn_from(item, purpose)
+
   people = item.people.map(id => @by_id.get(id) else panic("the item's people were loaded"))
   clearance.gaps(people, purpose)
 }

@@ -48,12 +48,26 @@ fn search(_: SignedIn<Text>, edit tx: Tx, id: Int, wanted: Wanted, paging: Pagin
   sort_out(page, people, purpose, names)
 }
 
+// Its text is withheld if it was withdrawn, and nothing else about it changes.
+spec fn as_found(item: Item, people: People, purpose: Purpose) -> Item {
+  if people.has_withdrawn_from(item, purpose) {
+    Item { ..item, title: "", content: "" }
+  } else {
+    item
+  }
+}
+
 fn sort_out(page: Page<Item>, people: People, purpose: Purpose, names: Map<Int, Named>) -> Found {
   // Each list has exactly the items that belong in it, in the page's order.
   claim result.cleared.map(entry => entry.item)
     == page.items.filter(item => people.clears(item, purpose))
   claim result.lacking_one.map(entry => entry.item)
-    == page.items.filter(item => people.count_lacking(item, purpose) == 1)
+    == page.items
+      .filter(item => people.count_lacking(item, purpose) == 1)
+      .map(item => as_found(item, people, purpose))
+
+  claim every entry in result.cleared { respects_withdrawals(entry.item, people, purpose) }
+  claim every entry in result.lacking_one { respects_withdrawals(entry.item, people, purpose) }
 
   // The consent that an editor is told to ask for is the one that's lacking.
   claim every entry in result.lacking_one {
@@ -69,10 +83,16 @@ fn sort_out(page: Page<Item>, people: People, purpose: Purpose, names: Map<Int, 
         item,
         names: item.people.filter_map(who => names.get(who)),
       })
-      [gap] => found.lacking_one.push(NearMiss { item, lacks: gap })
+      [gap] => found.lacking_one.push(near_miss(item, gap))
       else => {}
     }
   }
 
   found
+}
+
+// A withdrawn item is still listed, so that nobody asks again, but with no text to paste.
+fn near_miss(item: Item, lacks: Gap) -> NearMiss {
+  if lacks.reason != :withdrawn { return NearMiss { item, lacks } }
+  NearMiss { item: Item { ..item, title: "", content: "" }, lacks }
 }
