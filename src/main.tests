@@ -372,6 +372,59 @@ test "an old form that's entered late doesn't undo a withdrawal, but a new one d
   })
 }
 
+// In Fiji, the morning of 2 March is still the 1st in UTC.
+test "a form that's dated the day after a withdrawal doesn't undo it, but a later one does" {
+  with_server(() => {
+    team = Charity()
+    sela = team.add_person("Sela")
+    (photo, report) = (team.add_item([sela]), team.add_publication(["print"], report_end))
+    expect team.withdraw_all(sela).text_at("withdrawal.withdrawn_on") == "2027-03-01"
+    skip_days(2)
+
+    _ = added(team.send_consent(sela, ["print"], given_on: "2027-03-02", last_day: form_end))
+    expect_lacking(team.search(["print"], report_end), "withdrawn", withheld)
+    refused = team.place(report, photo)
+    expect refused.status() == 409 and refused.text_at("code") == "not_cleared"
+
+    _ = added(team.send_consent(sela, ["print"], given_on: "2027-03-03", last_day: form_end))
+    found = team.search(["print"], report_end)
+    expect cleared(found) == [photo] and wording_at(found, "cleared.0.item") == Wording {}
+    expect team.place(report, photo).status() == 201
+  })
+}
+
+test "a form that's dated the day after a withdrawal still counts for its other uses" {
+  with_server(() => {
+    team = Charity()
+    sela = team.add_person("Sela")
+    photo = team.add_item([sela])
+    _ = team.withdraw(sela, ["web"])
+    skip_days(1)
+
+    _ = added(team.send_consent(sela, ["print", "web"], given_on: "2027-03-02", last_day: form_end))
+    expect cleared(team.search(["print"], report_end)) == [photo]
+    expect_lacking(team.search(["web"], report_end), "withdrawn", withheld)
+  })
+}
+
+test "any recorded guardian may sign again, from the second day after a withdrawal" {
+  with_server(() => {
+    team = Charity()
+    (mother, father) = (team.add_person("Amina"), team.add_person("Ben"))
+    child = team.add_person("Zawadi", "2018-01-01")
+    for guardian in [mother, father] { _ = team.add_guardian(child, guardian) }
+    photo = team.add_item([child])
+    _ = added(team.send_consent(child, ["print"], mother, last_day: form_end))
+    _ = team.withdraw_all(child)
+    skip_days(2)
+
+    _ = added(team.send_consent(child, ["print"], father, "2027-03-02", form_end))
+    expect_lacking(team.search(["print"], report_end), "withdrawn", withheld)
+    _ = added(team.send_consent(child, ["print"], father, "2027-03-03", form_end))
+    expect cleared(team.search(["print"], report_end)) == [photo]
+  })
+}
+
 test "a withdrawal lists each placement that it affects once, and no other" {
   with_server(() => {
     team = Charity()
