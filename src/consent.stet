@@ -2,7 +2,7 @@
 // the clock. The spec functions say the rules in the requirements' terms, apart from the code.
 import json { Json }
 import sql { Row }
-import time { Date }
+import time { Date, epoch_day }
 
 // `name` is the use of the person's name beside the item.
 pub type Use = print | web | fundraising | name
@@ -76,6 +76,13 @@ pub spec fn has_withdrawn(person: Person, use: Use) -> Bool {
     }
 }
 
+// Somewhere on Earth, the form's date had begun before the withdrawal's day was over in UTC. The
+// clocks that are furthest ahead are at UTC+14.
+spec fn may_have_come_first(consent: Consent, withdrawal: Withdrawal) -> Bool {
+  earliest_signing_hour = 24 * epoch_day(consent.given_on) - 14
+  earliest_signing_hour < 24 * epoch_day(withdrawal.withdrawn_on) + 24
+}
+
 // ## The code
 
 const age_of_consent = 18
@@ -113,6 +120,18 @@ pub fn Person.missing(self, use: Use, through: Date) -> Reason? {
   // Nobody is covered by what was signed before they were born.
   claim if result is none {
     any given in @consents { given.uses.has(use) and @born_on <= given.given_on }
+  }
+
+  // Nobody is covered by what they may have signed before they withdrew, wherever they live.
+  claim if result is none {
+    any given in @consents {
+      given.uses.has(use)
+        and through <= given.last_day
+        and is_rightful_giver(self, given.given_by, given.given_on)
+        and every withdrawal in @withdrawals {
+          if withdrawal.uses.has(use) { not may_have_come_first(given, withdrawal) }
+        }
+    }
   }
 
   // Editors are told of a withdrawal exactly when it's the person's last word, so that nobody asks
