@@ -1,15 +1,12 @@
 # Notes
 
 ## Open questions
-SPEC.md is silent on these. Each says what the program does until the owner decides otherwise.
-
-- **Can someone consent again after withdrawing?** Yes, on a later day. A form that's dated on or before the day of the withdrawal doesn't count, even if it's entered afterward.
-- **Can a form that was signed before a withdrawal undo it?** Where the local date is ahead of UTC, a form that's signed just before a withdrawal can bear the next day's date, and counts as a new consent if it's entered afterward. The alternative is to ignore forms of that next day too.
+None.
 
 ## Rules that must always hold
 1. My photo or my words are cleared only if I, and everyone else in them, agreed to every intended use, through the publication's end date.
 2. While I'm a child, only my recorded guardian can consent for me.
-3. Once I withdraw, nothing that was agreed before counts for those uses.
+3. Nothing that I or my guardian signed before I withdrew counts for the withdrawn uses, wherever I live.
 4. My withdrawal lists every placement that it affects, exactly once, and no other.
 5. Nothing is put on a page, or proposed as a replacement, unless it's cleared for that page.
 6. Editors aren't given my name unless I agreed to its use, and can't record consent for me.

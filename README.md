@@ -2,7 +2,7 @@
 
 An HTTP service, on Postgres, that finds a charity's photos and quotations for which everyone involved has consented to the intended use, and flags the pages that a withdrawal affects.
 
-Field workers record people, what they agreed to, and who is in each item. Editors search, and place items on pages. The uses are `print`, `web`, `fundraising` and `name`. Photo files are kept elsewhere, and an item says where. NOTES.md has the rules, and the questions that the brief left open.
+Field workers record people, what they agreed to, and who is in each item. Editors search, and place items on pages. The uses are `print`, `web`, `fundraising` and `name`. Photo files are kept elsewhere, and an item says where. NOTES.md has the rules.
 
 ## Running it
 Postgres 14 or later has to be installed. `stet build` writes the program to tmp/main.
@@ -55,6 +55,7 @@ Each request has a bearer token. An admin may call every route.
 
 - A placement's `status` is `flagged`, `cleared`, `ended` or `removed`. A flagged one says what it `lacks`, and has up to three `replacements`: the newest cleared items of the same project and kind that the publication doesn't already have.
 - A lacking consent's `reason` is `never_given`, `ends_too_soon`, `wrong_giver` or `withdrawn`.
+- For a withdrawn use, a form counts only if it's dated at least two days after the withdrawal's day, whenever it was entered. That's because a withdrawal's day is UTC's and a form's date is local: in Fiji, a form signed at 8 in the morning on 7 January comes before a withdrawal at 10, whose day is the 6th. The dates can't tell that from a real change of heart, so someone who agrees again sooner has to sign a later form. An earlier form is still recorded, and counts for its other uses.
 - If an item lacks a consent that's `withdrawn`, a search gives its `title` and `content` as empty text, whoever searches. Any other item keeps them, so that an editor can judge whether it's worth asking for. So do flags, placements and withdrawals' lists, so that an editor can find it on the page, and a field worker's list of items.
 - Lists and searches come in pages of up to 100 (`limit`). Pass a reply's `next` as `after` until there's none, even if a page is short. `/flags` and a withdrawal's placements come whole, unless a GET passes `limit`.
 - If one of those two is too large or too slow for one reply, it gets a 5xx, so ask for it in pages. A new withdrawal is saved even then, and `GET /withdrawals?person_id=` finds it.
@@ -62,7 +63,8 @@ Each request has a bearer token. An admin may call every route.
 
 ## What's proved, and what's tested
 ### Proved of the functions that decide, for any records that they're given
-- An item is judged cleared exactly when everyone in it has, for every intended use, a consent that comes from the right person, lasts through the end date, and is later than each withdrawal of that use.
+- An item is judged cleared exactly when everyone in it has, for every intended use, a consent that comes from the right person, lasts through the end date, and is dated at least two days after each withdrawal of that use.
+- Nobody is covered by a form whose date had begun, in any time zone up to UTC+14, before the day on which they withdrew that use was over in UTC.
 - Each consent that's judged lacking really is, none is left out, and none is given twice unless the item has a person twice, which the database's keys prevent.
 - A consent that was given under the age of 18 counts only if it's from a recorded guardian, who was adult. Any other counts only if it's the person's own. None counts if it's dated before the person's birth.
 - The reason for a lacking consent is `withdrawn` exactly when the person withdrew that use, and nobody with the right to has agreed to it since.

@@ -52,14 +52,19 @@ spec fn is_rightful_giver(person: Person, giver: Int, day: Date) -> Bool {
   any guardian in person.guardians { guardian.id == giver and age(guardian.born_on, day) >= 18 }
 }
 
-// One consent has to cover the use through that day, and be later than each withdrawal of the use.
+// It's dated at least two days after the withdrawal's day.
+pub spec fn follows(consent: Consent, withdrawal: Withdrawal) -> Bool {
+  epoch_day(withdrawal.withdrawn_on) + 2 <= epoch_day(consent.given_on)
+}
+
+// One consent has to cover the use through that day, and follow each withdrawal of the use.
 pub spec fn has_consented(person: Person, use: Use, through: Date) -> Bool {
   any consent in person.consents {
     consent.uses.has(use)
       and through <= consent.last_day
       and is_rightful_giver(person, consent.given_by, consent.given_on)
       and every withdrawal in person.withdrawals {
-        if withdrawal.uses.has(use) { withdrawal.withdrawn_on < consent.given_on }
+        if withdrawal.uses.has(use) { follows(consent, withdrawal) }
       }
   }
 }
@@ -70,7 +75,7 @@ pub spec fn has_withdrawn(person: Person, use: Use) -> Bool {
     and every consent in person.consents {
       if consent.uses.has(use) and is_rightful_giver(person, consent.given_by, consent.given_on) {
         any withdrawal in person.withdrawals {
-          withdrawal.uses.has(use) and consent.given_on <= withdrawal.withdrawn_on
+          withdrawal.uses.has(use) and not follows(consent, withdrawal)
         }
       }
     }
@@ -101,9 +106,15 @@ pub fn Person.accepts_consent_from(self, giver: Int, day: Date) -> Bool {
   @guardians.any(guardian => guardian.id == giver and not is_child(guardian.born_on, day))
 }
 
-// Forms only have a date, so on the same day the withdrawal wins.
-fn Person.has_withdrawn_since(self, use: Use, day: Date) -> Bool {
-  @withdrawals.any(withdrawal => withdrawal.uses.has(use) and withdrawal.withdrawn_on >= day)
+// A form has only a local date, and a withdrawal has UTC's. So a form that's dated the next day may
+// have been signed first.
+pub const days_until_new_consent = 2
+
+fn Withdrawal.ends(self, consent: Consent, use: Use) -> Bool {
+  claim result == (@uses.has(use) and not follows(consent, self))
+
+  days_later = consent.given_on.day_number() - @withdrawn_on.day_number()
+  @uses.has(use) and days_later < days_until_new_consent
 }
 
 // Returns why `use` isn't covered through that day, or none if it is.
@@ -139,7 +150,8 @@ pub fn Person.missing(self, use: Use, through: Date) -> Reason? {
   claim (result == :withdrawn) == has_withdrawn(self, use)
 
   given = @consents.filter(consent => consent.uses.has(use))
-  standing = given.filter(consent => not @has_withdrawn_since(use, consent.given_on))
+  standing =
+    given.filter(consent => not @withdrawals.any(withdrawal => withdrawal.ends(consent, use)))
   valid = standing.filter(consent => @accepts_consent_from(consent.given_by, consent.given_on))
 
   if valid.any(consent => through <= consent.last_day) { return none }

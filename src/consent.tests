@@ -47,7 +47,7 @@ test "from the 18th birthday, only the person can consent" {
   expect child([web_consent(1, "2028-06-15")]).missing_web() is none
 }
 
-test "a withdrawal ends the consents of that day and before, for its own uses" {
+test "a withdrawal ends the consents of the next day and before, for its own uses" {
   var person = adult([web_consent(1, "2027-03-01"), web_consent(1, "2027-01-01")])
   person.withdrawals.push(Withdrawal { withdrawn_on: day("2027-04-01"), uses: [:print] })
   expect person.missing_web() is none
@@ -56,7 +56,23 @@ test "a withdrawal ends the consents of that day and before, for its own uses" {
   expect person.missing_web() == :withdrawn
 
   person.consents.push(web_consent(1, "2027-03-02"))
+  expect person.missing_web() == :withdrawn
+
+  person.consents.push(web_consent(1, "2027-03-03"))
   expect person.missing_web() is none
+}
+
+fn counts_after(withdrawn_on: Str, given_on: Str) -> Bool {
+  withdrawals = [Withdrawal { withdrawn_on: day(withdrawn_on), uses: [:web] }]
+  Person { ..adult([web_consent(1, given_on, "9999-12-31")]), withdrawals }.missing_web() is none
+}
+
+test counts_after {
+  "2027-12-31", "2028-01-01" => false
+  "2027-12-31", "2028-01-02" => true
+  "2027-02-28", "2027-03-01" => false
+  "2028-02-28", "2028-03-01" => true
+  "9999-12-31", "9999-12-31" => false
 }
 
 test "a withdrawal ends a consent that another clock dated later" {
@@ -66,7 +82,7 @@ test "a withdrawal ends a consent that another clock dated later" {
 }
 
 test "the reason is still the withdrawal, if the only form since then doesn't count" {
-  var person = child([web_consent(2, "2027-01-01"), web_consent(3, "2027-03-02")])
+  var person = child([web_consent(2, "2027-01-01"), web_consent(3, "2027-03-03")])
   person.withdrawals.push(Withdrawal { withdrawn_on: day("2027-03-01"), uses: [:web] })
   expect person.missing_web() == :withdrawn
 }

@@ -1,7 +1,7 @@
 // Which placements a withdrawal affects.
 import sql { Row }
 import time { Date }
-import ./consent { Person, Use, Withdrawal, has_consented }
+import ./consent { Person, Use, Withdrawal, follows, has_consented }
 
 // A placement that's still on its page, and one person who is in its item.
 pub data Showing is Row { id: Int, person_id: Int, uses: List<Use>, ends_on: Date }
@@ -43,7 +43,7 @@ pub fn affected(
   }
 
   // Whoever has signed nothing since is left on no current page for a use that they withdrew.
-  claim if every given in person.consents { given.given_on <= withdrawal.withdrawn_on } {
+  claim if every given in person.consents { not follows(given, withdrawal) } {
     every showing in showings {
       every use in withdrawal.uses {
         if showing.person_id == person.id and showing.uses.has(use) and today <= showing.ends_on {

@@ -22,7 +22,9 @@ test "a placement is affected only if it's current, and shows the person for a w
 }
 
 test "a placement that the person has agreed to again isn't affected" {
-  again = Consent { given_by: 1, given_on: march(11), last_day: march(20), uses: [:web, :name] }
+  again = Consent { given_by: 1, given_on: march(12), last_day: march(20), uses: [:web, :name] }
   expect listed(Person { ..amina, consents: [again] }, [on_web]) == []
+  expect listed(Person { ..amina, consents: [Consent { ..again, given_on: march(11) }] }, [on_web])
+    == [7]
   expect listed(Person { ..amina, consents: [Consent { ..again, uses: [:web] }] }, [on_web]) == [7]
 }

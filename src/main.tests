@@ -363,11 +363,11 @@ test "an old form that's entered late doesn't undo a withdrawal, but a new one d
     amina = team.add_consenting("Amina", ["web"])
     item = team.add_item([amina])
     _ = team.withdraw(amina, ["web"])
-    skip_days(1)
+    skip_days(2)
 
     _ = added(team.send_consent(amina, ["web"], given_on: "2027-03-01"))
     expect cleared(team.search(["web"])) == []
-    _ = added(team.send_consent(amina, ["web"], given_on: "2027-03-02"))
+    _ = added(team.send_consent(amina, ["web"], given_on: "2027-03-03"))
     expect cleared(team.search(["web"])) == [item]
   })
 }
@@ -462,8 +462,8 @@ test "a withdrawal's list says what became of each placement" {
     _ = team.withdraw(amina, ["web", "print"])
 
     _ = team.editor.delete("/placements/{taken_down}")
-    skip_days(1)
-    _ = team.send_consent(amina, ["web"], given_on: "2027-03-02")
+    skip_days(2)
+    _ = team.send_consent(amina, ["web"], given_on: "2027-03-03")
     expect statuses(team.editor.get("/withdrawals/1")) == ["removed", "ended", "cleared", "flagged"]
   })
 }
@@ -649,8 +649,8 @@ test "a withdrawal lists a placement once the consent that followed it turns out
     (person, giver) = if correction == "own age" { (teenager, teenager) } else { (child, neighbor) }
 
     _ = team.withdraw(person, ["web"])
-    skip_days(1)
-    _ = added(team.send_consent(person, ["web"], given_by: giver, given_on: "2027-03-02"))
+    skip_days(2)
+    _ = added(team.send_consent(person, ["web"], given_by: giver, given_on: "2027-03-03"))
     placement = added(team.place(site, team.add_item([person])))
     expect affected(team.editor.get("/withdrawals/1")) == []
 

@@ -28,8 +28,9 @@ data Placed { id: Int, publication: Publication, page: Text, item: Int, uses: Li
 // `listed` has each placement that it has affected at any time.
 data Withdrawal { person: Int, uses: List<Text>, day: Int, listed: List<Placed> = [] }
 
-// `signed` has every grant. A withdrawal deletes from `grants` those that it ends, and keeps older
-// forms out after it. `publications` and `placed` have only those that are current.
+// `signed` has every grant. A withdrawal deletes from `grants` those that it ends, and keeps out
+// later ones unless they're dated at least two days after it. `publications` and `placed` have only
+// those that are current.
 data Model {
   today: Int = 1,
   ages: List<Age> = [:adult, :adult, :teenager, :child],
@@ -107,7 +108,7 @@ fn Model.refusal(self, new: Placed) -> Text? {
 
 // The placement puts the person to a use that they withdrew, and haven't agreed to since.
 fn Model.affects(self, withdrawal: Withdrawal, placed: Placed) -> Bool {
-  since = @signed.filter(grant => grant.given_on > withdrawal.day)
+  since = @signed.filter(grant => grant.given_on >= withdrawal.day + 2)
   @items[placed.item - 1].has(withdrawal.person) and placed.uses.any(use => {
     withdrawal.uses.has(use)
       and not since.any(grant => @covers(grant, withdrawal.person, use, placed.publication.ends_on))
@@ -152,7 +153,7 @@ fn Play.consent(edit self) {
     grant = Grant { person, use, giver, given_on, last_day }
     @model.signed.push(grant)
     ended = @model.withdrawals.filter(each => each.person == person and each.uses.has(use))
-    if ended.all(withdrawal => withdrawal.day < given_on) { @model.grants.push(grant) }
+    if ended.all(withdrawal => given_on >= withdrawal.day + 2) { @model.grants.push(grant) }
   }
 }
 
@@ -338,7 +339,8 @@ pub fn play_history(seed: u64) {
 
   for _ in 0..5 { play.add_item() }
 
-  for _day in 0..4 {
+  // That leaves time to withdraw, to agree again two days later, and to have that corrected.
+  for _day in 0..6 {
     for _ in 0..8 { play.consent() }
     for _ in 0..12 {
       match play.rng.below(15) {

@@ -151,7 +151,7 @@ pub fn may_lack_at_most(most: Int, purpose: Purpose) -> sql.Where<Item> {
             select 1 from {access.withdrawals()}
             where withdrawal.person_id = consent.person_id
               and wanted.use = any(withdrawal.uses)
-              and withdrawal.withdrawn_on >= consent.given_on))
+              and consent.given_on < withdrawal.withdrawn_on + {consent.days_until_new_consent}::int))
       offset {most})
     """
 }
