@@ -5,7 +5,7 @@ import sql
 import tasks
 import server/access_test { Customer }
 import server/db { Db, Schema }
-import server/scenarios { Reply, anonymous }
+import server/scenarios { Reply, anonymous, kill, start }
 import server/test_db
 import server/two_worlds
 import ./charity {
@@ -666,6 +666,42 @@ test "a withdrawal lists a placement once the consent that followed it turns out
     // A correction to some other item makes no difference.
     expect team.set_people(team.add_item([]), [person]).status() == 204
     expect affected(team.editor.get("/withdrawals/1")) == [placement]
+  })
+}
+
+// Runs a scene on a database that an earlier version left, with Sela's withdrawal of everything and
+// its empty list, her print form of the next day, and her photo in a print report.
+fn after_upgrade(scene: fn()) {
+  inserts: List<Sql> = [
+    "insert into project (name) values ('Wells')",
+    "insert into person (name, born_on) values ('Sela', '1990-05-05')",
+    "insert into item (project_id, kind, title, content) values (1, 'photo', 'Sela', '1.jpg')",
+    "insert into appearance values (1, 1)",
+    """
+      insert into withdrawal (person_id, uses, withdrawn_on, recorded_by)
+      values (1, array['print', 'web', 'fundraising', 'name'], '2027-02-01', 1)
+      """,
+    """
+      insert into consent (person_id, given_by, given_on, last_day, uses, evidence, recorded_by)
+      values (1, 1, '2027-02-02', '2035-12-31', array['print'], 'form 17', 1)
+      """,
+    "insert into publication (title, uses, ends_on) values ('Report', array['print'], '2030-12-31')",
+    "insert into placement (publication_id, page, item_id, uses) values (1, '12', 1, array['print'])",
+  ]
+
+  test_db.run(main, database.Migrations.steps[..19], inserts: inserts, scene)
+}
+
+test "an upgrade adds to a withdrawal's list what it now affects, once" {
+  after_upgrade(() => {
+    expect ints(admin().get("/flags"), "items", "placement.id") == [1]
+    for _ in 0..2 {
+      report = admin().get("/withdrawals/1")
+      expect affected(report) == [1] and statuses(report) == ["flagged"]
+      expect report.text_at("affected.0.lacks.0.reason") == "withdrawn"
+      kill()
+      start([])
+    }
   })
 }
 
