@@ -1,7 +1,10 @@
 // A plain model of the requirements, which uses none of the server's code, and a random history
 // that's played on both. A day is its number in March 2027, and an id is a position plus one.
 import random
+import sql
+import server/db { Db }
 import server/scenarios { Reply }
+import server/test_db
 import ./charity {
   Charity, Wording, added, affected, cleared, ints, lacking_one, skip_days, texts, withheld,
   wording_at,
@@ -106,6 +109,11 @@ fn Model.refusal(self, new: Placed) -> Text? {
   if is_there { "already_placed" } else { none }
 }
 
+fn Model.withdraw(edit self, person: Int, uses: [Text]) {
+  @grants.retain(grant => grant.person != person or not uses.has(grant.use))
+  @withdrawals.push(Withdrawal { person, uses, day: @today })
+}
+
 // The placement puts the person to a use that they withdrew, and haven't agreed to since.
 fn Model.affects(self, withdrawal: Withdrawal, placed: Placed) -> Bool {
   since = @signed.filter(grant => grant.given_on >= withdrawal.day + 2)
@@ -159,8 +167,7 @@ fn Play.consent(edit self) {
 
 fn Play.withdraw(edit self) {
   (person, uses) = (@some_person(), @some_uses())
-  @model.grants.retain(grant => grant.person != person or not uses.has(grant.use))
-  @model.withdrawals.push(Withdrawal { person, uses, day: @model.today })
+  @model.withdraw(person, uses)
 
   expected = @model.placed.filter(placed => {
     @model.items[placed.item - 1].has(person) and placed.uses.any(use => uses.has(use))
@@ -254,6 +261,40 @@ fn Play.take_down(edit self) {
   expect @team.editor.delete("/placements/{placed.id}").status() == 204
 }
 
+// Runs a statement behind the server's back, and returns the id that it gives.
+fn save_directly(statement: sql.Statement<sql.Returning<Int>>) -> Int {
+  with db.Pool = db.new_pool(), Db = test_db.of_scene() {
+    db.execute_one<Int>(statement) else panic("each of these statements changes a row")
+  }
+}
+
+// Another version may have had other rules, so it checks nothing and updates no list.
+fn Play.save_as_another_version(edit self) {
+  (person, item, uses) = (@some_person(), @some_item(), @some_uses())
+  match @rng.below(3) {
+    0 => {
+      _ = save_directly("""
+        insert into withdrawal (person_id, uses, withdrawn_on, recorded_by)
+        values ({person}, {uses}::text[], {date(@model.today)}::text::date, 1) returning id
+        """)
+      @model.withdraw(person, uses)
+    }
+    1 if not @model.items[item - 1].has(person) => {
+      _ = save_directly("insert into appearance values ({item}, {person}) returning item_id")
+      @model.items[item - 1] = (@model.items[item - 1] + [person]).sorted()
+    }
+    else => {
+      (publication, page) = (@some_publication(), "old {@rng.below(1_000_000_000)}")
+      id = save_directly("""
+        insert into placement (publication_id, page, item_id, uses)
+        values ({publication.id}, {page}, {item}, {publication.uses}::text[]) returning id
+        """)
+      @model.placed.push(Placed { id, publication, page, item, uses: publication.uses })
+    }
+  }
+}
+
+// The server is started again overnight.
 fn Play.next_day(edit self) {
   skip_days(1)
   today = @model.today + 1
@@ -358,6 +399,7 @@ pub fn play_history(seed: u64) {
       play.compare()
     }
 
+    for _ in 0..play.rng.below(4) { play.save_as_another_version() }
     play.next_day()
     play.compare()
   }
