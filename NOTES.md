@@ -7,7 +7,7 @@ None.
 1. My photo or my words are cleared only if I, and everyone else in them, agreed to every intended use, through the publication's end date.
 2. While I'm a child, only my recorded guardian can consent for me.
 3. Nothing that I or my guardian signed before I withdrew counts for the withdrawn uses, wherever I live.
-4. My withdrawal lists every placement that it affects, exactly once, and no other.
+4. My withdrawal lists every placement that it affects, exactly once, and no other, whichever version recorded it.
 5. Nothing is put on a page, or proposed as a replacement, unless it's cleared for that page.
 6. Editors aren't given my name unless I agreed to its use, and can't record consent for me.
 7. A search for a use that I've withdrawn, and haven't agreed to again, never gives out the title or content of an item that I'm in.

@@ -12,6 +12,8 @@ Postgres 14 or later has to be installed. `stet build` writes the program to tmp
 
 That serves http://127.0.0.1:8080 on a development database. In production, run the program itself with `DATABASE_URL` set, and `HOST`, `PORT` and `HOSTS` (the names that it answers to) as needed.
 
+Before it serves, each start adds to the withdrawals' lists any current placements that they lack, so an upgrade needs no step by hand. If a copy of an older version went on serving after that, restart a new one once the last old one has stopped.
+
 This places a child's photo in a report, and then withdraws it. The last reply lists page 12, and proposes the photo of the well.
 
     api() { curl -s "127.0.0.1:8080$1" -H "Authorization: Bearer $ADMIN_TOKEN" "${@:2}"; echo; }
@@ -79,6 +81,7 @@ Each request has a bearer token. An admin may call every route.
 - A withdrawal is saved for the person and the uses that were asked for, it isn't backdated, and none of the consents on record is dated after it. The request doesn't succeed unless its list is saved too.
 - What any route adds to a withdrawal's list is exactly the set that it affects that day, among the placements that were found to show the person. When someone's lists are updated, that's done for each of their withdrawals that was found.
 - No correction of a person, a guardian or an item's people succeeds without updating lists. For the first two, those include the person's own.
+- The server doesn't serve until it has updated the lists of everyone who was found on a current page that their withdrawal doesn't list. Finding them is only tested.
 - The database is opened with serializable transactions.
 - A search's reply has no title or content of an item if the records that it read show that someone in it has withdrawn a use that was asked for, and hasn't agreed to it again.
 - A search looks up the names only of people whose consent to be named stands that day.
@@ -92,7 +95,7 @@ These proofs stop at the SQL. They know what each statement's function is given 
 All but "at most once" are triggers, so the role that runs the migrations has to be able to create those.
 
 ### Only tested
-- The SQL, including the part that narrows a search, how its rows are put together for the functions that decide, and how their answers get into a reply. Also that each correction updates the right people's lists, and which batches replacements are taken from. These are compared with a plain model, over random histories of consents, withdrawals, placements, replacements and corrections. After each step, the test compares a search with its names and text, the flags, and every withdrawal's list.
+- The SQL, including the part that narrows a search, how its rows are put together for the functions that decide, and how their answers get into a reply. Also that each correction updates the right people's lists, and which batches replacements are taken from. These are compared with a plain model, over random histories of consents, withdrawals, placements, replacements, corrections, and restarts on rows that were saved with no check and no update of a list. After each step, the test compares a search with its names and text, the flags, and every withdrawal's list.
 - The other reasons for a lacking consent, refusing a form or a placement for its dates, and each role's rights.
 - That no other reply gives a name away. An editor's replies are compared in two worlds that differ only in two people's names.
 - That a placement which races a withdrawal or a change to who is in its item is either refused or listed, that a withdrawal which races such a change lists the placement, and that a retried withdrawal is recorded once.

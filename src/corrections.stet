@@ -9,16 +9,12 @@ import server/verbs { Verbs }
 import ./access { FieldWorker }
 import ./items { Cast, Item }
 import ./people { NewPerson }
-import ./withdrawals
+import ./withdrawals { has_updated_lists_of }
 
 pub fn add_routes(edit router: http.Router<Text>) {
   router.change("PUT /items/:id/people", correct_cast)
   router.change("PUT /people/:id", correct_person)
   router.change("DELETE /people/:id/guardians/:guardian_id", remove_guardian)
-}
-
-spec fn has_updated_lists_of(person: Int) -> Bool {
-  any withdrawals.update_lists(_, updated) returned _ { updated.has(person) }
 }
 
 data NewCast is Json { people: Cast }

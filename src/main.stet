@@ -75,6 +75,9 @@ fn main() {
   // No handler takes a lock, so at any other level a placement could slip past a withdrawal.
   claim before db.open_from_settings(level, _) { db.all_serializable returned level }
 
+  // Nobody is given a list that another version left short.
+  claim before http.serve { withdrawals.complete_lists returned _ }
+
   system.private_file_modes()  // so that this machine's other users can't read what it saves
   host = settings.host("HOST") else "127.0.0.1"
   port = settings.port("PORT") else 8080
@@ -93,6 +96,7 @@ fn main() {
   // handler has checked is still true when it commits.
   var opened = db.open_from_settings(db.all_serializable())
   opened.migrate<database.Migrations>()
+  with Db = opened { withdrawals.complete_lists() }
 
   // Up to four cores serve requests. They share what's created above, and the database's
   // connections. Each has its own copy of anything that's created inside this call.

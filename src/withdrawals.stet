@@ -119,6 +119,32 @@ pub fn update_lists(edit tx: Tx, people: [Int]) {
   }
 }
 
+pub spec fn has_updated_lists_of(person: Int) -> Bool {
+  any update_lists(_, updated) returned _ { updated.has(person) }
+}
+
+// Each batch is a transaction, which has to be short, since other copies may be serving.
+const people_per_batch = 100
+
+// Another version may have saved lists by other rules, and may have run since this one last did. So
+// this is called at every start. If it's cut short, the next start does the rest.
+pub fn complete_lists() {
+  claim if succeeds {
+    last find_people_with_unlisted returned people
+      and every person in people { has_updated_lists_of(person) }
+  }
+
+  found = find_people_with_unlisted(fields.today())
+  var done = 0
+  while done < found.size {
+    invariant every person in found[..done] { has_updated_lists_of(person) }
+
+    batch = found[done..].first_items(people_per_batch)
+    db.transaction(tx => update_lists(edit tx, batch))
+    done += batch.size
+  }
+}
+
 // ## Statements
 // The claims above can't see into these, so keep each to one that does just what its name says.
 
@@ -138,6 +164,21 @@ fn save_withdrawal(
 
 fn find_withdrawals(edit tx: Tx, people: [Int]) -> List<Recorded> {
   tx.all<Recorded>("select * from {access.withdrawals()} where person_id = any({people})")
+}
+
+// Finds who is on a current page for a use that they withdrew, where that withdrawal doesn't list
+// it. They may have agreed again, which is for `impact.affected` to judge.
+fn find_people_with_unlisted(today: Date) -> List<Int> {
+  db.all<Int>("""
+    select distinct person_id
+    from {access.withdrawals()} join {access.appearances()} using (person_id)
+      join {access.placements()} using (item_id)
+      join {access.publications()} on publication.id = publication_id
+    where removed_at is null and ends_on >= {today} and placement.uses && withdrawal.uses
+      and not exists (
+        select 1 from {access.affected()}
+        where affected.withdrawal_id = withdrawal.id and affected.placement_id = placement.id)
+    """)
 }
 
 fn find_showings(edit tx: Tx, person_id: Int) -> List<Showing> {
