@@ -7,9 +7,11 @@ import time
 import urllib.error
 import urllib.request
 from concurrent.futures import ThreadPoolExecutor
+from contextlib import contextmanager
 from itertools import combinations
 
 TOKEN = "the-admin-token-for-this-script"
+PORT = int(os.environ["PORT"])
 END = "2999-12-31"
 USES = ["print", "web", "fundraising", "name"]
 
@@ -58,14 +60,24 @@ def call(method, path, body=None):
 
 
 def run_sql(statements):
-    subprocess.run(["psql", "-q", "-v", "ON_ERROR_STOP=1", os.environ["DATABASE_URL"]],
-                   input=statements, text=True, check=True)
+    return subprocess.run(["psql", "-qAt", "-v", "ON_ERROR_STOP=1", os.environ["DATABASE_URL"]],
+                          input=statements, stdout=subprocess.PIPE, text=True, check=True).stdout.strip()
 
 
-def wait_for_server():
-    for _ in range(300):
+@contextmanager
+def running(port):
+    server = subprocess.Popen([os.environ["PROGRAM"]], env={**os.environ, "ADMIN_TOKEN": TOKEN, "PORT": str(port)})
+    try:
+        yield
+    finally:
+        server.terminate()
+        server.wait()
+
+
+def wait_for_server(port):
+    for _ in range(600):
         try:
-            return urllib.request.urlopen(os.environ["URL"] + "/healthz")
+            return urllib.request.urlopen(f"http://127.0.0.1:{port}/healthz")
         except OSError:
             time.sleep(0.1)
     raise SystemExit("the server didn't start")
@@ -183,6 +195,38 @@ def check_every_set_of_uses():
     assert [(entry["placement"]["id"], entry["replacements"]) for entry in affected] == [(id, []) for id in placed]
 
 
+def check_upgrade():
+    """Two copies start at once on the lists of 1,050 people, while the first one takes withdrawals.
+
+    Each person withdrew, signed again, and was then placed. Only the odd ones waited two days."""
+    project = call("POST", "/projects", {"name": "Earlier"})["id"]
+    run_sql(f"""
+      insert into withdrawal (person_id, uses, withdrawn_on, recorded_by)
+        select n, '{{print}}', '2021-01-01', 1 from generate_series(40001, 41050) n;
+      insert into consent (person_id, given_by, given_on, last_day, uses, evidence, recorded_by)
+        select n, n, date '2021-01-02' + n % 2, '{END}', '{{print}}', 'form', 1 from generate_series(40001, 41050) n;
+      insert into item (id, project_id, kind, title, content)
+        select 100000 + n, {project}, 'photo', 'Photo', n || '.jpg' from generate_series(40001, 41050) n;
+      insert into appearance select 100000 + n, n from generate_series(40001, 41050) n;
+      insert into placement (publication_id, page, item_id, uses)
+        select 1, n::text, 100000 + n, '{{print}}' from generate_series(40001, 41050) n;
+      analyze withdrawal, placement, affected""")
+
+    started = time.monotonic()
+    with running(PORT + 1), running(PORT + 2):
+        for person in range(50001, 50101):
+            withdraw(person)
+        wait_for_server(PORT + 1)
+        wait_for_server(PORT + 2)
+        print(f"{time.monotonic() - started:6.2f} s  two more copies started", flush=True)
+
+    listed = run_sql("""
+      select person_id, page
+      from affected join withdrawal on withdrawal.id = withdrawal_id join placement on placement.id = placement_id
+      where person_id between 40001 and 41050 order by person_id""")
+    assert listed.split() == [f"{person}|{person}" for person in range(40002, 41051, 2)]
+
+
 def read_in_pages(path, field):
     ids, after = [], ""
     while after is not None:
@@ -210,9 +254,8 @@ def check_longest_quotations():
     assert read_in_pages("/flags", "items") == placed
 
 
-server = subprocess.Popen([os.environ["PROGRAM"]], env={**os.environ, "ADMIN_TOKEN": TOKEN})
-try:
-    wait_for_server()
+with running(PORT):
+    wait_for_server(PORT)
     run_sql(ARCHIVE)
     check_searches()
     check_withdrawal()
@@ -221,7 +264,5 @@ try:
     check_races()
     check_repeated_withdrawals()
     check_every_set_of_uses()
+    check_upgrade()
     check_longest_quotations()
-finally:
-    server.terminate()
-    server.wait()
