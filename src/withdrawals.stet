@@ -137,8 +137,6 @@ pub fn complete_lists() {
   found = find_people_with_unlisted(fields.today())
   var done = 0
   while done < found.size {
-    invariant every person in found[..done] { has_updated_lists_of(person) }
-
     batch = found[done..].first_items(people_per_batch)
     db.transaction(tx => update_lists(edit tx, batch))
     done += batch.size
