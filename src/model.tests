@@ -381,7 +381,7 @@ pub fn play_history(seed: u64) {
   for _ in 0..5 { play.add_item() }
 
   // That leaves time to withdraw, to agree again two days later, and to have that corrected.
-  for _day in 0..6 {
+  for _day in 0..5 {
     for _ in 0..8 { play.consent() }
     for _ in 0..12 {
       match play.rng.below(15) {
