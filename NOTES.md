@@ -11,6 +11,9 @@ None.
 5. Nothing is put on a page, or proposed as a replacement, unless it's cleared for that page.
 6. Editors aren't given my name unless I agreed to its use, and can't record consent for me.
 7. A search for a use that I've withdrawn, and haven't agreed to again, never gives out the title or content of an item that I'm in.
+8. No renewal leaves me on a page for a use, or until a day, that I haven't agreed to.
+9. My withdrawal lists every web page that still shows me against it, exactly once, even past the page's end date.
+10. Nobody is told to ask me for a use that I've withdrawn and haven't agreed to again.
 
 ## Other rules
 - Days are UTC's.
@@ -26,12 +29,17 @@ None.
 - A photo of nobody is cleared for everything. A quotation needs at least one person.
 - An item that lacks one consent because it was withdrawn is still returned, with that reason, so that nobody asks again by mistake. A later form that doesn't count leaves the reason as it is.
 - The same item on two pages is two placements. It can't be on one page twice.
-- A withdrawal doesn't affect a publication that has ended. It affects those whose end date is today or later.
+- A placement is up until it's taken down. It's current through its end date. After that it's overdue if `web` is among its uses, even as an extra one, and otherwise it has ended.
+- Print stops at the end date, and an overdue placement's other uses go on.
+- A withdrawal affects current placements, and overdue ones for any use but print. It doesn't affect one that has ended.
+- A withdrawal's list judges an overdue placement through its end date, and its `lacks` are judged through today. So if someone agreed again through the end date, and that form has since run out, the page is in the flags and doesn't join their earlier withdrawal's list.
 - If a later consent turns out not to count, as after a corrected date of birth or a removed guardian, the placements that rested on it join the earlier withdrawal's list.
 - A placement that's already flagged is listed again by another withdrawal that affects it.
-- If someone is added to an item after they withdrew, its current placements join that withdrawal's list if it affects them.
+- If someone is added to an item after they withdrew, its current and overdue placements join that withdrawal's list if it affects them.
 - A placement stays on a withdrawal's list once it's there, whatever happens later, and its status says how it stands.
 - The flags and a withdrawal's list come whole, unless they're asked for in pages.
-- A publication's uses and end date can't be changed. To run it for longer, make a new one, so that each item is checked again.
+- A publication's uses and end date change only by a renewal, which never drops a use or brings the date forward. It's all or nothing: every placement that's up has to be cleared on the new terms.
+- A placement that was taken down never blocks a renewal, and keeps the uses and end date that it had.
+- A placement that lacks anything as `withdrawn` has to be replaced, so a renewal's check asks nobody for its sake.
 - Wherever editors are shown an item's title and content, those are as they were entered, so field workers have to keep names out of them.
 - Names, titles, pages and evidence have up to 200 characters, an item's content up to 10,000, and an item up to 1,000 people.
