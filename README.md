@@ -50,6 +50,7 @@ Each request has a bearer token. An admin may call every route.
 | `POST /publications/:id/placements` | editor | Takes an `item_id`, a `page`, and any `extra_uses` of that page. It's 409 unless the item is cleared |
 | `GET /publications`, `GET /publications/:id/placements` | any | |
 | `DELETE /placements/:id` | editor | Records that it was taken down |
+| `DELETE /publications/:id/placements` | editor | Takes down every placement that's up. It's 204 even if there are none |
 | `POST /placements/:id/replacement` | editor | Swaps in another `item_id`, if that's cleared |
 | `POST /people/:id/withdrawals` | any | Withdraws the given `uses`, or all of them for `{}`. Returns the `affected` placements |
 | `GET /withdrawals?person_id=`, `GET /withdrawals/:id` | any | Lists withdrawals, or shows one with its `affected` placements |

@@ -128,6 +128,10 @@ pub fn Charity.placed_items(self, publication: Int) -> List<Int> {
   ints(@editor.get("/publications/{publication}/placements"), "items", "item_id")
 }
 
+pub fn Charity.take_all_down(self, publication: Int) -> Reply {
+  @editor.delete("/publications/{publication}/placements")
+}
+
 // Time passes quickest while the server is off.
 pub fn skip_days(count: Int) {
   kill()

@@ -36,10 +36,11 @@ claim before publications.save_placement(_, _, publication, _, item, uses) insid
     and people.clears(item, Purpose { uses, through: publication.ends_on })
 }
 
-// Nothing else writes a placement, apart from taking one down.
+// Nothing else writes a placement, apart from taking it down.
 claim never uses access.placements_for except [
   publications.save_placement,
   publications.remove_placement,
+  publications.remove_all_placements,
 ]
 
 // Withdrawals and their lists are only written by the functions whose claims say what's saved.

@@ -257,6 +257,23 @@ test "an item is on a page once, until it's taken down" {
   })
 }
 
+test "an editor takes all of a publication down, and none of another" {
+  with_server(() => {
+    team = Charity()
+    (site, other) = (team.add_publication(["web"]), team.add_publication(["web"]))
+    item = team.add_item([])
+    for page in ["/", "/about"] { _ = added(team.place(site, item, page)) }
+    _ = added(team.place(other, item))
+    expect Charity { ..team, editor: team.worker }.take_all_down(site).status() == 403
+    expect team.take_all_down(99).status() == 404
+    expect team.placed_items(site) == [item, item]
+
+    for _ in 0..2 { expect team.take_all_down(site).status() == 204 }
+    expect team.placed_items(site) == [] and team.placed_items(other) == [item]
+    expect team.editor.get("/placements/1").text_at("status") == "removed"
+  })
+}
+
 test "nothing is placed in a publication that has ended" {
   with_server(() => {
     team = Charity()

@@ -19,6 +19,7 @@ pub fn add_routes(edit router: http.Router<Text>) {
   router.read("GET /publications", list_publications)
   router.change("POST /publications/:id/placements", add_placement)
   router.query("GET /publications/:id/placements", list_placements)
+  router.change("DELETE /publications/:id/placements", remove_all_placements)
   router.change("DELETE /placements/:id", remove_placement)
   router.change("POST /placements/:id/replacement", replace_item)
 }
@@ -149,6 +150,14 @@ fn remove_placement(editor: Editor, edit tx: Tx, id: Int) {
   tx.must_change("""
     update {access.placements_for(editor)} set removed_at = now()
     where id = {id} and removed_at is null
+    """)
+}
+
+fn remove_all_placements(editor: Editor, edit tx: Tx, id: Int) {
+  publication = find_publication(edit tx, id)
+  tx.execute("""
+    update {access.placements_for(editor)} set removed_at = now()
+    where publication_id = {publication.id} and removed_at is null
     """)
 }
 
