@@ -54,9 +54,10 @@ Each request has a bearer token. An admin may call every route.
 | `POST /placements/:id/replacement` | editor | Swaps in another `item_id`, if that's cleared |
 | `POST /people/:id/withdrawals` | any | Withdraws the given `uses`, or all of them for `{}`. Returns the `affected` placements |
 | `GET /withdrawals?person_id=`, `GET /withdrawals/:id` | any | Lists withdrawals, or shows one with its `affected` placements |
-| `GET /flags`, `GET /placements/:id` | any | Lists every current placement that isn't cleared, or shows how one stands |
+| `GET /flags`, `GET /placements/:id` | any | Lists every placement that's `flagged` or `overdue`, or shows how one stands |
 
-- A placement's `status` is `flagged`, `cleared`, `ended` or `removed`. A flagged one says what it `lacks`, and has up to three `replacements`: the newest cleared items of the same project and kind that the publication doesn't already have.
+- A placement's `status` is `flagged`, `cleared`, `overdue`, `ended` or `removed`. A flagged one says what it `lacks`, and has up to three `replacements`: the newest cleared items of the same project and kind that the publication doesn't already have.
+- After its end date, a placement that's still up is `overdue` if `web` is among its uses, and otherwise `ended`. An overdue one `lacks` what its uses other than print lack through today, which may be nothing, and has no `replacements`. Nothing can be placed or swapped in a publication that has ended.
 - A lacking consent's `reason` is `never_given`, `ends_too_soon`, `wrong_giver` or `withdrawn`.
 - For a withdrawn use, a form counts only if it's dated at least two days after the withdrawal's day, whenever it was entered. That's because a withdrawal's day is UTC's and a form's date is local: in Fiji, a form signed at 8 in the morning on 7 January comes before a withdrawal at 10, whose day is the 6th. The dates can't tell that from a real change of heart, so someone who agrees again sooner has to sign a later form. An earlier form is still recorded, and counts for its other uses.
 - If an item lacks a consent that's `withdrawn`, a search gives its `title` and `content` as empty text, whoever searches. Any other item keeps them, so that an editor can judge whether it's worth asking for. So do flags, placements and withdrawals' lists, so that an editor can find it on the page, and a field worker's list of items.

@@ -167,4 +167,15 @@ pub fn Charity.remove_guardian(self, child: Int, guardian: Int) -> Reply {
   @worker.delete("/people/{child}/guardians/{guardian}")
 }
 
+pub fn Charity.show(self, placement: Int) -> Reply { @editor.get("/placements/{placement}") }
+
+pub fn Charity.status(self, placement: Int) -> Text { @show(placement).text_at("status") }
+
+// Returns each entry of a list of lacking consents, as in "1 web withdrawn".
+pub fn gaps(reply: Reply, list: Str = "lacks") -> List<Text> {
+  (uses, reasons) = (texts(reply, list, "use"), texts(reply, list, "reason"))
+  people = ints(reply, list, "person_id")
+  List.filled_by(people.size, at => "{people[at]} {uses[at]} {reasons[at]}")
+}
+
 pub fn Charity.flagged(self) -> List<Int> { ints(@editor.get("/flags"), "items", "placement.id") }

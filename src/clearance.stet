@@ -6,6 +6,16 @@ import ./consent { Person, Reason, Use, has_consented, has_withdrawn }
 // The intended uses, and the publication's end date.
 pub data Purpose { uses: List<Use>, through: Date }
 
+// Returns the uses that go on after a placement's end date, until it's taken down. A web page
+// doesn't vanish by itself, but print stops.
+pub fn lasting_uses(uses: [Use]) -> List<Use> {
+  claim every use: Use {
+    result.has(use) == (uses.has(:web) and uses.has(use) and use != :print)
+  }
+
+  if uses.has(:web) { uses.filter(use => use != :print) } else { [] }
+}
+
 // One consent that's lacking.
 pub data Gap is Json { person_id: Int, use: Use, reason: Reason }
 

@@ -18,10 +18,11 @@ pub fn add_routes(edit router: http.Router<Text>) {
   router.query("GET /placements/:id", show_placement)
 }
 
-// `flagged` means that it's still published and isn't cleared, so an editor has to act.
-pub type Status = flagged | cleared | ended | removed
+// An editor has to act on one that's `flagged`, which is current and isn't cleared, or `overdue`,
+// which is still on the web after its end date.
+pub type Status = flagged | cleared | overdue | ended | removed
 
-// `lacks` and `replacements` are empty unless it's flagged.
+// Only a flagged or an overdue one has `lacks`, and only a flagged one has `replacements`.
 pub data Standing is Json {
   placement: Placement,
   item: Item,
@@ -54,7 +55,13 @@ fn standing_of(placement: Placement, item: Item, people: People, today: Date) ->
   claim (result.status == :cleared) == (is_current and is_cleared)
 
   if placement.is_removed { return Standing { placement, item, status: :removed } }
-  if placement.ends_on < today { return Standing { placement, item, status: :ended } }
+  if placement.ends_on < today {
+    uses = clearance.lasting_uses(placement.uses)
+    if uses.is_empty() { return Standing { placement, item, status: :ended } }
+
+    lacks = people.gaps(item, Purpose { uses, through: today })
+    return Standing { placement, item, status: :overdue, lacks }
+  }
 
   lacks = people.gaps(item, placement.purpose())
   Standing { placement, item, status: if lacks.is_empty() { :cleared } else { :flagged }, lacks }
@@ -98,10 +105,11 @@ pub fn list(
   Page { items: found, next: after }
 }
 
-// The editors' list of what to act on, whether a withdrawal or a correction is the cause.
+// The editors' list of what to act on, whether a withdrawal, a correction or the date is the cause.
 fn list_flagged(_: SignedIn<Text>, edit tx: Tx, portion: Portion) -> Page<Standing> {
-  current = publications.placements().where("not is_removed and ends_on >= {fields.today()}")
-  list(edit tx, current, portion, standing => standing.status == :flagged)
+  in_use = publications.placements()
+    .where("not is_removed and (ends_on >= {fields.today()} or 'web' = any(uses))")
+  list(edit tx, in_use, portion, standing => standing.status is :flagged | :overdue)
 }
 
 fn show_placement(_: SignedIn<Text>, edit tx: Tx, id: Int) -> Standing {

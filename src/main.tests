@@ -9,8 +9,8 @@ import server/scenarios { Reply, anonymous, kill, start }
 import server/test_db
 import server/two_worlds
 import ./charity {
-  Charity, Wording, add_account, added, admin, admin_token, affected, cleared, ints, lacking_one,
-  skip_days, statuses, withheld, wording_at,
+  Charity, Wording, add_account, added, admin, admin_token, affected, cleared, gaps, ints,
+  lacking_one, skip_days, statuses, withheld, wording_at,
 }
 import ./model
 
@@ -474,14 +474,17 @@ test "a withdrawal's list says what became of each placement" {
     amina = team.add_consenting("Amina", ["web", "print"])
     item = team.add_item([amina])
     taken_down = added(team.place(team.add_publication(["web"]), item))
-    _ = team.place(team.add_publication(["web"], "2027-03-01"), item)
-    for use in ["web", "print"] { _ = team.place(team.add_publication([use]), item) }
+    for ends_on in ["2027-03-01", "2027-12-31"] {
+      for use in ["web", "print"] { _ = team.place(team.add_publication([use], ends_on), item) }
+    }
+
     _ = team.withdraw(amina, ["web", "print"])
 
     _ = team.editor.delete("/placements/{taken_down}")
     skip_days(2)
     _ = team.send_consent(amina, ["web"], given_on: "2027-03-03")
-    expect statuses(team.editor.get("/withdrawals/1")) == ["removed", "ended", "cleared", "flagged"]
+    expect statuses(team.editor.get("/withdrawals/1"))
+      == ["removed", "overdue", "ended", "cleared", "flagged"]
   })
 }
 
@@ -756,6 +759,52 @@ test "a placement that races a correction is either refused or listed" {
     } else {
       expect replies[1].text_at("code") == "not_cleared" and listed == []
     }
+  })
+}
+
+test "a web page is overdue from the day after its end date, until it's taken down" {
+  with_server(() => {
+    team = Charity()
+    amina = team.add_person("Amina")
+    _ = added(team.send_consent(amina, ["print", "web"], last_day: "2027-03-03"))
+    (photo, spare) = (team.add_item([amina]), team.add_item([]))
+    site = team.add_publication(["web"], "2027-03-01")
+    leaflet = team.add_publication(["print"], "2027-03-01")
+    (on_web, in_print) = (added(team.place(site, photo)), added(team.place(leaflet, photo)))
+    expect team.status(on_web) == "cleared" and team.status(in_print) == "cleared"
+
+    skip_days(1)
+    expect team.status(on_web) == "overdue" and team.status(in_print) == "ended"
+    expect gaps(team.show(on_web)) == [] and team.flagged() == [on_web]
+    expect team.replace(on_web, spare).text_at("code") == "ended"
+
+    skip_days(1)
+    expect gaps(team.show(on_web)) == []
+    skip_days(1)
+    expect gaps(team.show(on_web)) == ["1 web ends_too_soon"]
+    expect team.show(on_web).json_at("replacements") == "[]"
+
+    for _ in 0..2 { expect team.take_all_down(site).status() == 204 }
+    expect team.flagged() == [] and team.status(on_web) == "removed"
+  })
+}
+
+test "a page whose extra use is web is overdue too, and is in the flags in order of id" {
+  with_server(() => {
+    team = Charity()
+    (amina, ben) = (team.add_consenting("Amina", ["print"]), team.add_person("Ben"))
+    _ = added(team.send_consent(ben, ["print", "web", "name"], last_day: "2027-03-01"))
+    (report, of_amina) = (team.add_publication(["print"]), team.add_item([amina]))
+    (leaflet, of_ben) = (team.add_publication(["print"], "2027-03-01"), team.add_item([ben]))
+    first = added(team.place(report, of_amina, "1"))
+    online = added(team.place(leaflet, of_ben, "1", extra_uses: ["web", "name"]))
+    _ = added(team.place(leaflet, of_ben, "2", extra_uses: ["name"]))
+    last = added(team.place(report, of_amina, "2"))
+    _ = team.withdraw_all(amina)
+    skip_days(1)
+
+    expect team.flagged() == [first, online, last]
+    expect gaps(team.show(online)) == ["2 web ends_too_soon", "2 name ends_too_soon"]
   })
 }
 

@@ -28,12 +28,12 @@ data Grant { person: Int, use: Text, giver: Int, given_on: Int, last_day: Int }
 data Publication { id: Int, uses: List<Text>, ends_on: Int }
 data Placed { id: Int, publication: Publication, page: Text, item: Int, uses: List<Text> }
 
-// `listed` has each placement that it has affected at any time.
-data Withdrawal { person: Int, uses: List<Text>, day: Int, listed: List<Placed> = [] }
+// `listed` has the id of each placement that it has affected at any time.
+data Withdrawal { person: Int, uses: List<Text>, day: Int, listed: List<Int> = [] }
 
 // `signed` has every grant. A withdrawal deletes from `grants` those that it ends, and keeps out
-// later ones unless they're dated at least two days after it. `publications` and `placed` have only
-// those that are current.
+// later ones unless they're dated at least two days after it. `placed` has the placements that are
+// up, and `removed` has the rest.
 data Model {
   today: Int = 1,
   ages: List<Age> = [:adult, :adult, :teenager, :child],
@@ -44,7 +44,7 @@ data Model {
   items: List<List<Int>> = [],
   publications: List<Publication> = [],
   placed: List<Placed> = [],
-  removed: Set<Int> = Set(),
+  removed: List<Placed> = [],
 }
 
 fn Model.is_child(self, person: Int, day: Int) -> Bool { day < @ages[person - 1].adult_from }
@@ -81,8 +81,30 @@ fn Model.wording_in_search(self, item: Int, uses: [Text]) -> Wording {
   if is_withdrawn { withheld } else { Wording {} }
 }
 
+fn Model.placement(self, id: Int) -> Placed {
+  copy (@placed + @removed).first_where(placed => placed.id == id) else panic("it was placed")
+}
+
+fn Model.has_ended(self, publication: Publication) -> Bool { publication.ends_on < @today }
+
+// The uses that a placement which is up is being put to today.
+fn Model.uses_today(self, placed: Placed) -> List<Text> {
+  if not @has_ended(placed.publication) { return placed.uses }
+  placed.uses.filter(use => placed.uses.has("web") and use != "print")
+}
+
 fn Model.lacking_for(self, placed: Placed) -> List<Text> {
-  @lacking(placed.item, placed.uses, placed.publication.ends_on)
+  if @removed.has(placed) { return [] }
+  @lacking(placed.item, @uses_today(placed), max(placed.publication.ends_on, @today))
+}
+
+fn Model.status(self, placed: Placed) -> Text {
+  if @removed.has(placed) { return "removed" }
+  if @has_ended(placed.publication) {
+    return if placed.uses.has("web") { "overdue" } else { "ended" }
+  }
+
+  if @lacking_for(placed).is_empty() { "cleared" } else { "flagged" }
 }
 
 fn Model.items_lacking(self, count: Int, uses: [Text], through: Int) -> List<Int> {
@@ -90,9 +112,13 @@ fn Model.items_lacking(self, count: Int, uses: [Text], through: Int) -> List<Int
   ids.filter(item => @lacking(item, uses, through).size == count)
 }
 
-fn Model.flagged(self) -> List<Placed> { @placed.filter(each => not @lacking_for(each).is_empty()) }
+fn Model.flagged(self) -> List<Placed> {
+  @placed.filter(each => @status(each) is "flagged" | "overdue")
+}
 
 fn Model.replacements(self, placed: Placed) -> List<Int> {
+  if @status(placed) != "flagged" { return [] }
+
   beside = @placed.filter(other => other.publication == placed.publication)
   unused = @items_lacking(0, placed.uses, placed.publication.ends_on)
     .filter(item => not beside.any(other => other.item == item))
@@ -101,6 +127,7 @@ fn Model.replacements(self, placed: Placed) -> List<Int> {
 
 // Returns the code that a new placement is refused with, or none if it's allowed.
 fn Model.refusal(self, new: Placed) -> Text? {
+  if @has_ended(new.publication) { return "ended" }
   if not @lacking_for(new).is_empty() { return "not_cleared" }
   is_there = @placed.any(other => {
     other.publication == new.publication and other.page == new.page and other.item == new.item
@@ -116,6 +143,7 @@ fn Model.withdraw(edit self, person: Int, uses: [Text]) {
 
 // The placement puts the person to a use that they withdrew, and haven't agreed to since.
 fn Model.affects(self, withdrawal: Withdrawal, placed: Placed) -> Bool {
+  if @has_ended(placed.publication) { return false }
   since = @signed.filter(grant => grant.given_on >= withdrawal.day + 2)
   @items[placed.item - 1].has(withdrawal.person) and placed.uses.any(use => {
     withdrawal.uses.has(use)
@@ -127,8 +155,8 @@ fn Model.affects(self, withdrawal: Withdrawal, placed: Placed) -> Bool {
 fn Model.update_lists(edit self) {
   for at in 0..@withdrawals.size {
     hit = @placed.filter(placed => @affects(@withdrawals[at], placed))
-    for placed in hit { @withdrawals[at].listed.push_unique(placed) }
-    @withdrawals[at].listed.sort_by(placed => placed.id)
+    for placed in hit { @withdrawals[at].listed.push_unique(placed.id) }
+    @withdrawals[at].listed.sort()
   }
 }
 
@@ -170,7 +198,9 @@ fn Play.withdraw(edit self) {
   @model.withdraw(person, uses)
 
   expected = @model.placed.filter(placed => {
-    @model.items[placed.item - 1].has(person) and placed.uses.any(use => uses.has(use))
+    not @model.has_ended(placed.publication)
+      and @model.items[placed.item - 1].has(person)
+      and placed.uses.any(use => uses.has(use))
   })
 
   report = @team.withdraw(person, uses)
@@ -208,11 +238,10 @@ fn Play.toggle_guardian(edit self, child: Int, guardian: Int) {
   }
 }
 
-// It's usually one that's there already, so that publications get several items.
+// It's usually a current one that's there already, so that publications get several items.
 fn Play.some_publication(edit self) -> Publication {
-  if not @model.publications.is_empty() and @rng.below(3) > 0 {
-    return @model.publications[@rng.below(@model.publications.size)]
-  }
+  current = @model.publications.filter(each => not @model.has_ended(each))
+  if not current.is_empty() and @rng.below(3) > 0 { return current[@rng.below(current.size)] }
 
   (uses, ends_on) = (@some_uses(), @some_end())
   publication = Publication { id: @team.add_publication(uses, date(ends_on)), uses, ends_on }
@@ -249,7 +278,7 @@ fn Play.replace(edit self) {
   before = copy @model.placed
   @model.placed.retain(placed => placed.id != current.id)
   if @follow_placing(@team.replace(current.id, item), Placed { ..current, item }) {
-    @model.removed.add(current.id)
+    @model.removed.push(current)
   } else {
     @model.placed = before
   }
@@ -257,7 +286,7 @@ fn Play.replace(edit self) {
 
 fn Play.take_down(edit self) {
   placed = @model.placed.pop() else return
-  @model.removed.add(placed.id)
+  @model.removed.push(placed)
   expect @team.editor.delete("/placements/{placed.id}").status() == 204
 }
 
@@ -297,10 +326,7 @@ fn Play.save_as_another_version(edit self) {
 // The server is started again overnight.
 fn Play.next_day(edit self) {
   skip_days(1)
-  today = @model.today + 1
-  @model.today = today
-  @model.publications.retain(publication => publication.ends_on >= today)
-  @model.placed.retain(placed => placed.publication.ends_on >= today)
+  @model.today += 1
 }
 
 // ## Comparing the server with the model
@@ -315,19 +341,11 @@ fn Play.compare_standing(self, reply: Reply, path: Str, placed: Placed) {
   expect reply.int_at("{path}.item.id") == placed.item
   expect wording_at(reply, "{path}.item") == Wording {}
 
-  if not @model.placed.has(placed) {
-    expect reply.text_at("{path}.status")
-      == if @model.removed.has(placed.id) { "removed" } else { "ended" }
-    return
-  }
-
-  lacking = @model.lacking_for(placed)
   lacks =
     List.filled_by(reply.int_at("{path}.lacks.size"), at => gap_at(reply, "{path}.lacks.{at}"))
-  expect lacks == lacking
-  expect reply.text_at("{path}.status") == if lacking.is_empty() { "cleared" } else { "flagged" }
-  expect ints(reply, "{path}.replacements", "id")
-    == if lacking.is_empty() { [] } else { @model.replacements(placed) }
+  expect lacks == @model.lacking_for(placed)
+  expect reply.text_at("{path}.status") == @model.status(placed)
+  expect ints(reply, "{path}.replacements", "id") == @model.replacements(placed)
 }
 
 fn Play.compare_search(edit self) {
@@ -357,8 +375,10 @@ fn Play.compare_lists(edit self) {
   @model.update_lists()
   for number, withdrawal in @model.withdrawals {
     report = @team.editor.get("/withdrawals/{number + 1}")
-    expect affected(report) == withdrawal.listed.map(placed => placed.id)
-    for at, placed in withdrawal.listed { @compare_standing(report, "affected.{at}", placed) }
+    expect affected(report) == withdrawal.listed
+    for at, id in withdrawal.listed {
+      @compare_standing(report, "affected.{at}", @model.placement(id))
+    }
   }
 }
 
