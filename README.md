@@ -12,7 +12,7 @@ Postgres 14 or later has to be installed. `stet build` writes the program to tmp
 
 That serves http://127.0.0.1:8080 on a development database. In production, run the program itself with `DATABASE_URL` set, and `HOST`, `PORT` and `HOSTS` (the names that it answers to) as needed.
 
-Before it serves, each start adds to the withdrawals' lists any current placements that they lack, so an upgrade needs no step by hand. If a copy of an older version went on serving after that, restart a new one once the last old one has stopped.
+Before it serves, each start adds to the withdrawals' lists any current or overdue placements that they lack, so an upgrade needs no step by hand. If a copy of an older version went on serving after that, restart a new one once the last old one has stopped.
 
 This places a child's photo in a report, and then withdraws it. The last reply lists page 12, and proposes the photo of the well.
 

@@ -1,6 +1,7 @@
 // Which placements a withdrawal affects.
 import sql { Row }
 import time { Date }
+import ./clearance
 import ./consent { Person, Use, Withdrawal, follows, has_consented }
 
 // A placement that's still on its page, and one person who is in its item.
@@ -11,10 +12,17 @@ fn after_only(person: Person, withdrawal: Withdrawal) -> Person {
   Person { ..person, withdrawals: [withdrawal] }
 }
 
-// It's still published, and it puts them to a withdrawn use that they haven't agreed to again.
+// Every use lasts through the end date. On a web page, all but print go on after it.
+spec fn goes_on(use: Use, showing: Showing, today: Date) -> Bool {
+  today <= showing.ends_on or (showing.uses.has(:web) and use != :print)
+}
+
+// It still puts them to a withdrawn use that they haven't agreed to again.
 spec fn is_affected(showing: Showing, person: Person, withdrawal: Withdrawal, today: Date) -> Bool {
-  showing.person_id == person.id and today <= showing.ends_on and any use in showing.uses {
-    withdrawal.uses.has(use) and not has_consented(person, use, showing.ends_on)
+  showing.person_id == person.id and any use in showing.uses {
+    goes_on(use, showing, today)
+      and withdrawal.uses.has(use)
+      and not has_consented(person, use, showing.ends_on)
   }
 }
 
@@ -76,8 +84,9 @@ pub fn affected(
 fn affects(showing: Showing, person: Person, withdrawal: Withdrawal, today: Date) -> Bool {
   claim result == is_affected(showing, person, withdrawal, today)
 
-  if showing.person_id != person.id or showing.ends_on < today { return false }
-  showing.uses.any(use => {
+  if showing.person_id != person.id { return false }
+  uses = if today <= showing.ends_on { showing.uses } else { clearance.lasting_uses(showing.uses) }
+  uses.any(use => {
     withdrawal.uses.has(use) and person.missing(use, showing.ends_on) is not none
   })
 }

@@ -14,9 +14,11 @@ test "a placement is listed once, however many ways it's affected" {
   expect listed(amina, [on_web, on_web]) == [7]
 }
 
-test "a placement is affected only if it's current, and shows the person for a withdrawn use" {
+test "a placement is affected only if it still shows the person for a withdrawn use" {
   expect listed(amina, [Showing { ..on_web, ends_on: march(10) }]) == [7]
-  expect listed(amina, [Showing { ..on_web, ends_on: march(9) }]) == []
+  expect listed(amina, [Showing { ..on_web, ends_on: march(9) }]) == [7]
+  expect listed(amina, [Showing { ..on_web, uses: [:print, :name], ends_on: march(10) }]) == [7]
+  expect listed(amina, [Showing { ..on_web, uses: [:print, :name], ends_on: march(9) }]) == []
   expect listed(amina, [Showing { ..on_web, person_id: 2 }]) == []
   expect listed(amina, [Showing { ..on_web, uses: [:print] }]) == []
 }
@@ -27,4 +29,12 @@ test "a placement that the person has agreed to again isn't affected" {
   expect listed(Person { ..amina, consents: [Consent { ..again, given_on: march(11) }] }, [on_web])
     == [7]
   expect listed(Person { ..amina, consents: [Consent { ..again, uses: [:web] }] }, [on_web]) == [7]
+}
+
+test "an overdue page is judged through its end date, and not through today" {
+  again = Consent { given_by: 1, given_on: march(12), last_day: march(20), uses: [:web, :name] }
+  longer = Showing { ..on_web, id: 8, ends_on: march(21) }
+  expect affected(Person { ..amina, consents: [again] }, withdrawal, [on_web, longer], march(25))
+      .keys()
+    == [8]
 }

@@ -456,12 +456,13 @@ test "a withdrawal lists each placement that it affects once, and no other" {
     _ = added(team.place(leaflet, pair, "2"))
     _ = added(team.place(site, ben_alone))
     _ = team.editor.delete("/placements/{added(team.place(site, pair, "/old"))}")
-    _ = added(team.place(team.add_publication(["web"], "2027-03-01"), pair))
+    overdue = added(team.place(team.add_publication(["web"], "2027-03-01"), pair))
+    _ = added(team.place(team.add_publication(["print", "name"], "2027-03-01"), pair))
     skip_days(1)
 
     report = team.withdraw(amina, ["web", "name", "web"])
-    expect affected(report) == [on_home, on_about, named_in_print]
-    expect statuses(report) == ["flagged", "flagged", "flagged"]
+    expect affected(report) == [on_home, on_about, named_in_print, overdue]
+    expect statuses(report) == ["flagged", "flagged", "flagged", "overdue"]
     expect report.json_at("affected.2.lacks")
       == `[{"person_id":1,"use":"name","reason":"withdrawn"}]`
     expect not report.contains("Amina") and team.editor.get("/withdrawals/1").body == report.body
@@ -784,8 +785,13 @@ test "a web page is overdue from the day after its end date, until it's taken do
     expect gaps(team.show(on_web)) == ["1 web ends_too_soon"]
     expect team.show(on_web).json_at("replacements") == "[]"
 
+    report = team.withdraw_all(amina)
+    expect affected(report) == [on_web] and statuses(report) == ["overdue"]
+    expect gaps(report, "affected.0.lacks") == ["1 web withdrawn"]
+    expect report.json_at("affected.0.replacements") == "[]"
+
     for _ in 0..2 { expect team.take_all_down(site).status() == 204 }
-    expect team.flagged() == [] and team.status(on_web) == "removed"
+    expect team.flagged() == [] and statuses(team.editor.get("/withdrawals/1")) == ["removed"]
   })
 }
 
@@ -805,6 +811,73 @@ test "a page whose extra use is web is overdue too, and is in the flags in order
 
     expect team.flagged() == [first, online, last]
     expect gaps(team.show(online)) == ["2 web ends_too_soon", "2 name ends_too_soon"]
+  })
+}
+
+// Amina agrees to print, web and name, and her photo is on page 12 of a report, with her name.
+// Each has the id 1.
+fn Charity.add_named_photo(self, uses: [Str], ends_on: Str) {
+  amina = @add_person("Amina")
+  _ = added(@send_consent(amina, ["print", "web", "name"], last_day: form_end))
+  _ = added(@place(@add_publication(uses, ends_on), @add_item([amina]), "12", ["name"]))
+}
+
+test "a withdrawal lists an overdue page for any use but print" {
+  with_server(() => {
+    team = Charity()
+    team.add_named_photo(["print", "web"], "2027-03-01")
+    skip_days(1)
+
+    expect affected(team.withdraw(1, ["print"])) == []
+    expect team.status(1) == "overdue" and gaps(team.show(1)) == []
+
+    report = team.withdraw(1, ["name"])
+    expect affected(report) == [1] and gaps(report, "affected.0.lacks") == ["1 name withdrawn"]
+
+    skip_days(1)
+    expect affected(team.editor.get("/withdrawals/1")) == []
+  })
+}
+
+test "someone who was overlooked on an overdue page has it listed under their earlier withdrawal" {
+  with_server(() => {
+    team = Charity()
+    (amina, photo) = (team.add_person("Amina"), team.add_item([]))
+    on_web = added(team.place(team.add_publication(["web"], "2027-03-01"), photo))
+    _ = added(team.place(team.add_publication(["print"], "2027-03-01"), photo))
+    _ = team.withdraw_all(amina)
+    skip_days(1)
+
+    expect team.set_people(photo, [amina]).status() == 204
+    expect affected(team.editor.get("/withdrawals/1")) == [on_web]
+  })
+}
+
+test "an upgrade adds an overdue page to the list of a withdrawal that came after its end, once" {
+  inserts: List<Sql> = [
+    "insert into project (name) values ('Wells')",
+    "insert into person (name, born_on) values ('Amina', '1990-05-05')",
+    "insert into item (project_id, kind, title, content) values (1, 'photo', 'Amina', '1.jpg')",
+    "insert into appearance values (1, 1)",
+    """
+      insert into consent (person_id, given_by, given_on, last_day, uses, evidence, recorded_by)
+      values (1, 1, '2027-01-01', '2035-12-31', array['web'], 'form 17', 1)
+      """,
+    "insert into publication (title, uses, ends_on) values ('Story', array['web'], '2027-01-31')",
+    "insert into placement (publication_id, page, item_id, uses) values (1, '/', 1, array['web'])",
+    """
+      insert into withdrawal (person_id, uses, withdrawn_on, recorded_by)
+      values (1, array['print', 'web', 'fundraising', 'name'], '2027-02-25', 1)
+      """,
+  ]
+
+  test_db.run(main, database.Migrations.steps[..19], inserts: inserts, () => {
+    for _ in 0..2 {
+      report = admin().get("/withdrawals/1")
+      expect affected(report) == [1] and statuses(report) == ["overdue"]
+      kill()
+      start([])
+    }
   })
 }
 

@@ -143,9 +143,8 @@ fn Model.withdraw(edit self, person: Int, uses: [Text]) {
 
 // The placement puts the person to a use that they withdrew, and haven't agreed to since.
 fn Model.affects(self, withdrawal: Withdrawal, placed: Placed) -> Bool {
-  if @has_ended(placed.publication) { return false }
   since = @signed.filter(grant => grant.given_on >= withdrawal.day + 2)
-  @items[placed.item - 1].has(withdrawal.person) and placed.uses.any(use => {
+  @items[placed.item - 1].has(withdrawal.person) and @uses_today(placed).any(use => {
     withdrawal.uses.has(use)
       and not since.any(grant => @covers(grant, withdrawal.person, use, placed.publication.ends_on))
   })
@@ -198,9 +197,8 @@ fn Play.withdraw(edit self) {
   @model.withdraw(person, uses)
 
   expected = @model.placed.filter(placed => {
-    not @model.has_ended(placed.publication)
-      and @model.items[placed.item - 1].has(person)
-      and placed.uses.any(use => uses.has(use))
+    @model.items[placed.item - 1].has(person)
+      and @model.uses_today(placed).any(use => uses.has(use))
   })
 
   report = @team.withdraw(person, uses)

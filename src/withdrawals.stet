@@ -164,15 +164,16 @@ fn find_withdrawals(edit tx: Tx, people: [Int]) -> List<Recorded> {
   tx.all<Recorded>("select * from {access.withdrawals()} where person_id = any({people})")
 }
 
-// Finds who is on a current page for a use that they withdrew, where that withdrawal doesn't list
-// it. They may have agreed again, which is for `impact.affected` to judge.
+// Finds who is on a current or an overdue page for a use that they withdrew, where that withdrawal
+// doesn't list it. They may have agreed again, which is for `impact.affected` to judge.
 fn find_people_with_unlisted(today: Date) -> List<Int> {
   db.all<Int>("""
     select distinct person_id
     from {access.withdrawals()} join {access.appearances()} using (person_id)
       join {access.placements()} using (item_id)
       join {access.publications()} on publication.id = publication_id
-    where removed_at is null and ends_on >= {today} and placement.uses && withdrawal.uses
+    where removed_at is null and placement.uses && withdrawal.uses
+      and (ends_on >= {today} or 'web' = any(placement.uses))
       and not exists (
         select 1 from {access.affected()}
         where affected.withdrawal_id = withdrawal.id and affected.placement_id = placement.id)
