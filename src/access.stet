@@ -142,7 +142,7 @@ pub type Placements {}
 // These were cleared together, so to change one, make a new placement.
 Placements is tables.Shared {
   name = "placement"
-  fixed = ["publication_id", "item_id", "uses"]
+  fixed = ["publication_id", "item_id"]
 }
 
 pub fn placements() -> sql.Rows<Placements> { Placements.rows().read_only() }

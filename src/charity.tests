@@ -128,6 +128,11 @@ pub fn Charity.placed_items(self, publication: Int) -> List<Int> {
   ints(@editor.get("/publications/{publication}/placements"), "items", "item_id")
 }
 
+pub fn Charity.renew(self, publication: Int, ends_on: Str, add_uses: [Str] = []) -> Reply {
+  body = json.object().put("ends_on", ends_on).put("add_uses", add_uses)
+  @editor.post("/publications/{publication}/renewal", body.finish())
+}
+
 pub fn Charity.take_all_down(self, publication: Int) -> Reply {
   @editor.delete("/publications/{publication}/placements")
 }

@@ -148,5 +148,60 @@ pub Migrations is db.Schema {
         alter table account add constraint one_token check (id <> 1 or token_hash is null)
         """,
     ),
+
+    // A renewal sets this on the placements that were taken down before it. Any other has its
+    // publication's end date.
+    db.step(
+      "add_kept_ends_on",
+      """
+        alter table placement add column kept_ends_on date;
+        create index removed_by_publication on placement (publication_id) where removed_at is not null
+        """,
+    ),
+
+    // Uses and end dates change only as a renewal changes them.
+    db_rules.on_update(
+      "purpose_only_grows",
+      "publication",
+      "new.uses @> old.uses and new.ends_on >= old.ends_on",
+    ),
+    db_rules.on_update(
+      "renewal_reaches_placements",
+      "publication",
+      """
+        not exists (
+          select 1 from placement
+          where publication_id = new.id and removed_at is null and not uses @> new.uses)
+        and (new.ends_on = old.ends_on or not exists (
+          select 1 from placement
+          where publication_id = new.id and removed_at is not null and kept_ends_on is null))
+        """,
+    ),
+    db_rules.on_update(
+      "placement_stays_put",
+      "placement",
+      """
+        new.publication_id = old.publication_id and new.item_id = old.item_id
+          and (old.removed_at is null or new.removed_at is not null)
+        """,
+    ),
+    db_rules.on_update(
+      "placement_gains_only_renewed_uses",
+      "placement",
+      """
+        new.uses = old.uses or (new.removed_at is null and new.uses @> old.uses
+          and new.uses <@ (old.uses || (select uses from publication where id = new.publication_id)))
+        """,
+    ),
+    db_rules.on_update(
+      "kept_end_is_final",
+      "placement",
+      """
+        new.kept_ends_on is not distinct from old.kept_ends_on
+          or (old.kept_ends_on is null and old.removed_at is not null)
+        """,
+    ),
+    db_rules.drop("purpose_is_final"),
+    db_rules.drop("placement_stays_as_cleared"),
   ]
 }

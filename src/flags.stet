@@ -31,12 +31,11 @@ pub data Standing is Json {
   replacements: List<Item> = [],
 }
 
-fn assess(edit tx: Tx, placements: [Placement]) -> List<Standing> {
+pub fn assess(edit tx: Tx, placements: [Placement], today: Date) -> List<Standing> {
   item_ids = placements.map(placement => placement.item_id)
   shown = tx.all<Item>("select * from {items.all()} where id = any({item_ids})")
   by_id = Map.of(shown, item => (item.id, item))
   people = records.people_in(edit tx, shown)
-  today = fields.today()
 
   placements.map(placement => {
     item = by_id.get(placement.item_id) else panic("a foreign key keeps the item")
@@ -96,7 +95,9 @@ pub fn list(
   loop {
     page =
       tx.page<Placement>(placements, "id", PageRequest { after, limit: portion.limit else 100 })
-    found.append(assess(edit tx, page.items).filter(standing => is_wanted(standing)))
+    found.append(
+      assess(edit tx, page.items, fields.today()).filter(standing => is_wanted(standing))
+    )
     after = page.next
     if after is none or portion.limit is not none { break }
   }
@@ -114,7 +115,7 @@ fn list_flagged(_: SignedIn<Text>, edit tx: Tx, portion: Portion) -> Page<Standi
 
 fn show_placement(_: SignedIn<Text>, edit tx: Tx, id: Int) -> Standing {
   placement = error.found(tx.find<Placement>(publications.placements(), id))
-  var standings = assess(edit tx, [placement])
+  var standings = assess(edit tx, [placement], fields.today())
   add_replacements(edit tx, edit standings)
   standings[0]
 }

@@ -23,6 +23,7 @@ import ./people
 import ./projects
 import ./publications
 import ./records
+import ./renewals
 import ./search
 import ./withdrawals
 
@@ -36,11 +37,12 @@ claim before publications.save_placement(_, _, publication, _, item, uses) insid
     and people.clears(item, Purpose { uses, through: publication.ends_on })
 }
 
-// Nothing else writes a placement, apart from taking it down.
+// Nothing else writes a placement, apart from taking it down or renewing it.
 claim never uses access.placements_for except [
   publications.save_placement,
   publications.remove_placement,
   publications.remove_all_placements,
+  renewals.save_renewal,
 ]
 
 // Withdrawals and their lists are only written by the functions whose claims say what's saved.
@@ -65,6 +67,7 @@ fn add_routes(edit router: http.Router<Text>) {
   items.add_routes(edit router)
   search.add_routes(edit router)
   publications.add_routes(edit router)
+  renewals.add_routes(edit router)
   withdrawals.add_routes(edit router)
   flags.add_routes(edit router)
   corrections.add_routes(edit router)

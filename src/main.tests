@@ -789,6 +789,7 @@ test "a web page is overdue from the day after its end date, until it's taken do
     expect affected(report) == [on_web] and statuses(report) == ["overdue"]
     expect gaps(report, "affected.0.lacks") == ["1 web withdrawn"]
     expect report.json_at("affected.0.replacements") == "[]"
+    for publication in [site, leaflet] { expect_not_cleared(team.renew(publication, report_end)) }
 
     for _ in 0..2 { expect team.take_all_down(site).status() == 204 }
     expect team.flagged() == [] and statuses(team.editor.get("/withdrawals/1")) == ["removed"]
@@ -830,6 +831,7 @@ test "a withdrawal lists an overdue page for any use but print" {
 
     expect affected(team.withdraw(1, ["print"])) == []
     expect team.status(1) == "overdue" and gaps(team.show(1)) == []
+    expect_not_cleared(team.renew(1, report_end))
 
     report = team.withdraw(1, ["name"])
     expect affected(report) == [1] and gaps(report, "affected.0.lacks") == ["1 name withdrawn"]
@@ -881,6 +883,116 @@ test "an upgrade adds an overdue page to the list of a withdrawal that came afte
   })
 }
 
+fn expect_not_cleared(reply: Reply) {
+  expect reply.status() == 409 and reply.text_at("code") == "not_cleared"
+}
+
+// Returns a publication's or a placement's uses and end date, as in `["web"] 2030-12-31`.
+fn terms(reply: Reply, path: Str) -> Text {
+  "{reply.json_at("{path}.uses")} {reply.text_at("{path}.ends_on")}"
+}
+
+test "a renewal keeps the placements, and its terms govern them and any new one" {
+  with_server(() => {
+    team = Charity()
+    team.add_named_photo(["print"], report_end)
+
+    renewed = team.renew(1, form_end, ["web"])
+    expect renewed.status() == 200
+    expect renewed.body
+      == `{"id":1,"title":"Impact report","uses":["print","web"],"ends_on":"2035-12-31"}`
+    expect team.editor.get("/publications").json_at("items.0") == renewed.body
+
+    shown = team.show(1)
+    expect shown.text_at("placement.page") == "12" and shown.text_at("status") == "cleared"
+    expect terms(shown, "placement") == `["print","web","name"] 2035-12-31`
+    expect_not_cleared(team.renew(1, "2036-01-01"))
+
+    ben = team.add_person("Ben")
+    _ = added(team.send_consent(ben, ["print"], last_day: form_end))
+    expect_not_cleared(team.place(1, team.add_item([ben])))
+    expect affected(team.withdraw(1, ["web"])) == [1]
+  })
+}
+
+test "a renewal brings back a publication that has ended" {
+  with_server(() => {
+    team = Charity()
+    team.add_named_photo(["print", "web"], "2027-03-01")
+    skip_days(1)
+    expect team.status(1) == "overdue"
+
+    expect team.editor.post("/publications/1/renewal", `{"ends_on":"2030-12-31"}`).status() == 200
+    expect team.status(1) == "cleared" and team.flagged() == []
+  })
+}
+
+test "a placement that was taken down blocks no renewal, and keeps the terms that it had" {
+  with_server(() => {
+    team = Charity()
+    (report, spare) = (team.add_publication(["print"]), team.add_item([]))
+    first = added(team.place(report, team.add_item([team.add_consenting("Amina", ["print"])])))
+    second = added(team.replace(first, spare))
+    expect team.renew(report, report_end, ["web"]).status() == 200
+    expect team.take_all_down(report).status() == 204
+    expect team.renew(report, form_end, ["name"]).status() == 200
+
+    expect terms(team.show(first), "placement") == `["print"] 2027-12-31`
+    expect terms(team.show(second), "placement") == `["print","web"] 2030-12-31`
+  })
+}
+
+test "a renewal can't shorten a publication or end in the past, but may change nothing" {
+  with_server(() => {
+    team = Charity()
+    (report, past) =
+      (team.add_publication(["print"], report_end), team.add_publication(["print"], "2027-03-01"))
+    skip_days(7)
+    before = team.editor.get("/publications").body
+
+    for (publication, ends_on, use, status) in [
+      (report, "2030-12-30", "print", 400),
+      (report, report_end, "radio", 400),
+      (past, "2027-03-07", "print", 400),
+      (99, report_end, "print", 404),
+      (report, report_end, "print", 200),
+    ] {
+      expect team.renew(publication, ends_on, [use]).status() == status
+    }
+
+    expect team.editor.post("/publications/{report}/renewal", `{}`).status() == 400
+    expect Charity { ..team, editor: team.worker }.renew(report, form_end).status() == 403
+    expect team.editor.get("/publications").body == before
+    expect team.renew(past, "2027-03-08").status() == 200
+  })
+}
+
+test "a renewal that races a withdrawal is either refused or listed" {
+  with_server(() => {
+    team = Charity()
+    team.add_named_photo(["print"], report_end)
+    replies = race(() => team.renew(1, form_end, ["web"]), () => team.withdraw(1, ["web"]))
+    if replies[0].status() == 200 {
+      expect affected(replies[1]) == [1]
+    } else {
+      expect_not_cleared(replies[0])
+      expect affected(replies[1]) == []
+    }
+  })
+}
+
+test "of a renewal and a placement that its terms rule out, only one is saved" {
+  with_server(() => {
+    team = Charity()
+    (report, photo) =
+      (team.add_publication(["print"]), team.add_item([team.add_consenting("Amina", ["print"])]))
+    replies = race(() => team.renew(report, report_end), () => team.place(report, photo))
+    codes = replies.map(reply => reply.status())
+    expect codes == [200, 409] or codes == [409, 201]
+    expect team.flagged() == []
+  })
+}
+
 // Sends a statement that no route does, and returns why the database refused it, if it did.
 fn refusal_of(statement: sql.Statement) -> Text? {
   with db.Pool = db.new_pool(), Db = test_db.of_scene() {
@@ -913,12 +1025,33 @@ test "the database refuses to change what a placement or a withdrawal's list res
     expect_breaks("listing_is_final", "update affected set placement_id = 1")
     expect_breaks("listing_is_kept", "delete from affected")
     expect refusal_of("insert into affected select * from affected") == "it already exists"
-    expect_breaks("purpose_is_final", "update publication set ends_on = '2035-01-01'")
-    expect_breaks("purpose_is_final", "update publication set uses = array['name']")
-    expect_breaks("placement_stays_as_cleared", "update placement set publication_id = 2")
-    expect_breaks("placement_stays_as_cleared", "update placement set item_id = 2")
-    expect_breaks("placement_stays_as_cleared", "update placement set uses = array['name']")
-    expect_breaks("placement_stays_as_cleared", "update placement set removed_at = null")
+    expect_breaks(
+      "purpose_only_grows",
+      "update publication set ends_on = '2027-12-30' where id = 2",
+    )
+    expect_breaks("purpose_only_grows", "update publication set uses = array['name'] where id = 2")
+    expect_breaks("renewal_reaches_placements", "update publication set ends_on = '2035-01-01'")
+    expect_breaks(
+      "renewal_reaches_placements",
+      "update publication set uses = array['print', 'web']",
+    )
+    expect_breaks("placement_stays_put", "update placement set publication_id = 2")
+    expect_breaks("placement_stays_put", "update placement set item_id = 2")
+    expect_breaks("placement_stays_put", "update placement set removed_at = null")
+
+    // Placement 1 was taken down before this renewal, and 2 is up.
+    expect team.set_people(item, []).status() == 204
+    expect team.renew(site, report_end, ["print"]).status() == 200
+    rule = "placement_gains_only_renewed_uses"
+    expect_breaks(rule, "update placement set uses = array['web'] where id = 2")
+    expect_breaks(rule, "update placement set uses = array['print', 'web', 'name'] where id = 2")
+    expect_breaks(rule, "update placement set uses = array['print', 'web'] where id = 1")
+    for id in [1, 2] {
+      expect_breaks(
+        "kept_end_is_final",
+        "update placement set kept_ends_on = '2028-01-01' where id = {id}",
+      )
+    }
   })
 }
 
@@ -953,6 +1086,7 @@ fn set_up_team(name: Str) -> Customer {
       ([team.editor], "select * from consent"),
       ([team.editor], "select * from item"),
       ([team.editor], "select * from appearance"),
+      ([team.worker], "select * from publication"),
       ([team.worker], "select * from placement"),
     ],
     refused: [(team.editor, "/accounts/*"), (team.worker, "/accounts/*")],

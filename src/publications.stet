@@ -6,6 +6,7 @@ import time { Date }
 import server/db { Page, Tx }
 import server/http { Created, SignedIn }
 import server/row
+import server/row_ids
 import server/verbs { Verbs }
 import ./access { Editor }
 import ./clearance { Purpose }
@@ -25,7 +26,10 @@ pub fn add_routes(edit router: http.Router<Text>) {
 }
 
 data NewPublication is Json { title: Name, uses: Uses, ends_on: Day }
-data Publication is Json, Row { id: Int, title: Text, uses: List<Use>, ends_on: Date }
+pub data Publication is Json, Row { id: Int, title: Text, uses: List<Use>, ends_on: Date }
+
+// A publication is never deleted, so a repeated request may show its title again.
+pub Publication is row_ids.Searchable { skip title }
 
 fn add_publication(editor: Editor, edit tx: Tx, new: NewPublication) -> Created<Added> {
   purpose = fields.purpose(new.uses, new.ends_on)
@@ -39,7 +43,7 @@ fn list_publications(_: SignedIn<Text>, paging: Paging) -> Page<Publication> {
   db.page<Publication>(access.publications(), "id", paging.page())
 }
 
-fn find_publication(edit tx: Tx, id: Int) -> Publication {
+pub fn find_publication(edit tx: Tx, id: Int) -> Publication {
   error.found(tx.find<Publication>(access.publications(), id))
 }
 
@@ -56,10 +60,11 @@ pub data Placement is Json, Row {
 
 pub fn Placement.purpose(self) -> Purpose { Purpose { uses: @uses, through: @ends_on } }
 
+// One that was taken down before a renewal keeps the end date that it had.
 pub fn placements() -> sql.Rows<Placement> {
   """
-    select placement.id, publication_id, page, item_id, placement.uses, ends_on,
-      removed_at is not null as is_removed
+    select placement.id, publication_id, page, item_id, placement.uses,
+      coalesce(kept_ends_on, ends_on) as ends_on, removed_at is not null as is_removed
     from {access.placements()} join {access.publications()} on publication.id = publication_id
     """
 }
