@@ -50,6 +50,7 @@ Each request has a bearer token. An admin may call every route.
 | `POST /publications/:id/placements` | editor | Takes an `item_id`, a `page`, and any `extra_uses` of that page. It's 409 unless the item is cleared |
 | `GET /publications`, `GET /publications/:id/placements` | any | |
 | `POST /publications/:id/renewal` | editor | Takes a new `ends_on`, and any `add_uses`, and returns the publication. It's 409 unless every placement that's up is cleared on those terms, and 400 for a date before today or the present end date |
+| `GET /publications/:id/renewal?ends_on=&add_uses=` | any | Checks that renewal, and changes nothing. Returns all that's `blocked`, and whom to `ask`. Repeat `add_uses` for several |
 | `DELETE /placements/:id` | editor | Records that it was taken down |
 | `DELETE /publications/:id/placements` | editor | Takes down every placement that's up. It's 204 even if there are none |
 | `POST /placements/:id/replacement` | editor | Swaps in another `item_id`, if that's cleared |

@@ -133,6 +133,14 @@ pub fn Charity.renew(self, publication: Int, ends_on: Str, add_uses: [Str] = [])
   @editor.post("/publications/{publication}/renewal", body.finish())
 }
 
+// A field worker asks, since they make the visits.
+pub fn Charity.check_renewal(self, publication: Int, ends_on: Str, add_uses: [Str] = []) -> Reply {
+  query = add_uses.map(use => "&add_uses={use}").join("")
+  @worker.get("/publications/{publication}/renewal?ends_on={ends_on}{query}")
+}
+
+pub fn blocked(checked: Reply) -> List<Int> { ints(checked, "blocked", "placement.id") }
+
 pub fn Charity.take_all_down(self, publication: Int) -> Reply {
   @editor.delete("/publications/{publication}/placements")
 }

@@ -66,7 +66,7 @@ fn standing_of(placement: Placement, item: Item, people: People, today: Date) ->
   Standing { placement, item, status: if lacks.is_empty() { :cleared } else { :flagged }, lacks }
 }
 
-fn add_replacements(edit tx: Tx, edit standings: List<Standing>) {
+pub fn add_replacements(edit tx: Tx, edit standings: List<Standing>) {
   needs = standings.filter_map(standing => standing.need())
   proposals = replacements.propose(edit tx, needs)
   for edit standing in standings {

@@ -9,7 +9,7 @@ import server/scenarios { Reply, anonymous, kill, start }
 import server/test_db
 import server/two_worlds
 import ./charity {
-  Charity, Wording, add_account, added, admin, admin_token, affected, cleared, gaps, ints,
+  Charity, Wording, add_account, added, admin, admin_token, affected, blocked, cleared, gaps, ints,
   lacking_one, skip_days, statuses, withheld, wording_at,
 }
 import ./model
@@ -766,8 +766,7 @@ test "a placement that races a correction is either refused or listed" {
 test "a web page is overdue from the day after its end date, until it's taken down" {
   with_server(() => {
     team = Charity()
-    amina = team.add_person("Amina")
-    _ = added(team.send_consent(amina, ["print", "web"], last_day: "2027-03-03"))
+    amina = team.add_signer("Amina", ["print", "web"], "2027-03-03")
     (photo, spare) = (team.add_item([amina]), team.add_item([]))
     site = team.add_publication(["web"], "2027-03-01")
     leaflet = team.add_publication(["print"], "2027-03-01")
@@ -818,8 +817,7 @@ test "a page whose extra use is web is overdue too, and is in the flags in order
 // Amina agrees to print, web and name, and her photo is on page 12 of a report, with her name.
 // Each has the id 1.
 fn Charity.add_named_photo(self, uses: [Str], ends_on: Str) {
-  amina = @add_person("Amina")
-  _ = added(@send_consent(amina, ["print", "web", "name"], last_day: form_end))
+  amina = @add_signer("Amina", ["print", "web", "name"])
   _ = added(@place(@add_publication(uses, ends_on), @add_item([amina]), "12", ["name"]))
 }
 
@@ -896,6 +894,8 @@ test "a renewal keeps the placements, and its terms govern them and any new one"
   with_server(() => {
     team = Charity()
     team.add_named_photo(["print"], report_end)
+    expect team.check_renewal(1, form_end, ["web"]).body == `{"blocked":[],"ask":[]}`
+    expect terms(team.editor.get("/publications"), "items.0") == `["print"] 2030-12-31`
 
     renewed = team.renew(1, form_end, ["web"])
     expect renewed.status() == 200
@@ -908,9 +908,7 @@ test "a renewal keeps the placements, and its terms govern them and any new one"
     expect terms(shown, "placement") == `["print","web","name"] 2035-12-31`
     expect_not_cleared(team.renew(1, "2036-01-01"))
 
-    ben = team.add_person("Ben")
-    _ = added(team.send_consent(ben, ["print"], last_day: form_end))
-    expect_not_cleared(team.place(1, team.add_item([ben])))
+    expect_not_cleared(team.place(1, team.add_item([team.add_signer("Ben", ["print"])])))
     expect affected(team.withdraw(1, ["web"])) == [1]
   })
 }
@@ -957,13 +955,107 @@ test "a renewal can't shorten a publication or end in the past, but may change n
       (99, report_end, "print", 404),
       (report, report_end, "print", 200),
     ] {
+      expect team.check_renewal(publication, ends_on, [use]).status() == status
       expect team.renew(publication, ends_on, [use]).status() == status
     }
 
+    expect team.editor.get("/publications/{report}/renewal").status() == 400
     expect team.editor.post("/publications/{report}/renewal", `{}`).status() == 400
     expect Charity { ..team, editor: team.worker }.renew(report, form_end).status() == 403
     expect team.editor.get("/publications").body == before
     expect team.renew(past, "2027-03-08").status() == 200
+  })
+}
+
+// Adds an adult who has agreed to these uses through that day.
+fn Charity.add_signer(self, name: Str, uses: [Str], last_day: Str = form_end) -> Int {
+  person = @add_person(name)
+  _ = added(@send_consent(person, uses, last_day: last_day))
+  person
+}
+
+// People 1 to 4 are in a print report, whose placements are 1 to 5. Only the last would be cleared
+// for the web through 2032.
+fn Charity.add_mixed_report(self) -> Int {
+  amina = @add_signer("Amina", ["print"])
+  ben = @add_signer("Ben", ["print", "web"], "2031-12-31")
+  chloe = @add_signer("Chloe", ["print", "web"])
+  dan = @add_signer("Dan", ["print"], "2031-12-31")
+  _ = @withdraw(chloe, ["web"])
+
+  report = @add_publication(["print"], report_end)
+  casts: List<List<Int>> = [[amina], [ben], [ben, dan], [amina, chloe], []]
+  for people in casts { _ = added(@place(report, @add_item(people))) }
+  report
+}
+
+test "a renewal's check gives all that blocks it, and whom to ask" {
+  with_server(() => {
+    team = Charity()
+    report = team.add_mixed_report()
+    paths: List<Text> = ["/publications", "/publications/{report}/placements"]
+    before = paths.map(path => team.editor.get(path).body)
+
+    checked = team.check_renewal(report, "2032-12-31", ["web"])
+    expect blocked(checked) == [1, 2, 3, 4] and checked.text_at("blocked.0.status") == "flagged"
+    expect terms(checked, "blocked.0.placement") == `["print","web"] 2032-12-31`
+    expect gaps(checked, "blocked.2.lacks") == [
+      "2 print ends_too_soon",
+      "2 web ends_too_soon",
+      "4 print ends_too_soon",
+      "4 web never_given",
+    ]
+    expect gaps(checked, "blocked.3.lacks") == ["1 web never_given", "3 web withdrawn"]
+
+    expect checked.int_at("ask.size") == 3
+    expect checked.json_at("ask.0") == `{"person_id":2,"uses":["print","web"],"placements":2}`
+    expect checked.json_at("ask.1") == `{"person_id":1,"uses":["web"],"placements":1}`
+    expect checked.json_at("ask.2") == `{"person_id":4,"uses":["print","web"],"placements":1}`
+
+    expect_not_cleared(team.renew(report, "2032-12-31", ["web"]))
+    expect paths.map(path => team.editor.get(path).body) == before and team.flagged() == []
+  })
+}
+
+test "a renewal goes through once people have signed, and what was withdrawn is swapped out" {
+  with_server(() => {
+    team = Charity()
+    report = team.add_mixed_report()
+    of_eve = team.add_item([team.add_signer("Eve", ["print", "web"])])
+    _ = team.add_item([team.add_signer("Femi", ["print"])])
+    first = team.check_renewal(report, "2032-12-31", ["web"])
+    for at in 0..4 {
+      expect ints(first, "blocked.{at}.replacements", "id") == [of_eve]
+    }
+
+    for person in [1, 2, 4] {
+      _ = added(team.send_consent(person, ["print", "web"], last_day: form_end))
+    }
+
+    second = team.check_renewal(report, "2032-12-31", ["web"])
+    expect blocked(second) == [4] and second.json_at("ask") == "[]"
+
+    _ = added(team.replace(4, of_eve))
+    expect team.renew(report, "2032-12-31", ["web"]).status() == 200
+    expect team.status(4) == "removed"
+      and terms(team.show(4), "placement") == `["print"] 2030-12-31`
+  })
+}
+
+test "a renewal's check asks for a withdrawn use only once it has been agreed to again" {
+  with_server(() => {
+    team = Charity()
+    team.add_named_photo(["print"], "2027-03-01")
+    _ = team.withdraw(1, ["web"])
+    skip_days(2)
+
+    _ = added(team.send_consent(1, ["web"], given_on: "2027-03-02"))
+    checked = team.check_renewal(1, report_end, ["fundraising", "web"])
+    expect blocked(checked) == [1] and checked.json_at("ask") == "[]"
+
+    _ = added(team.send_consent(1, ["web"], given_on: "2027-03-03"))
+    expect team.check_renewal(1, report_end, ["fundraising", "web"]).json_at("ask")
+      == `[{"person_id":1,"uses":["web","fundraising"],"placements":1}]`
   })
 }
 
@@ -1126,6 +1218,8 @@ test "an editor can't tell what someone is called, unless they agree to be named
 
     expect cleared(team.search(["web"])) == [alone, pair]
     expect lacking_one(team.search(["name"])) == [alone]
+    checked = Charity { ..team, worker: team.editor }.check_renewal(site, report_end)
+    expect ints(checked, "ask", "person_id") == [never_asked, withdrew]
     expect affected(team.withdraw(never_asked, ["web"])) == [placement]
     expect team.replace(placement, pair).text_at("code") == "not_cleared"
   })

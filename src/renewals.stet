@@ -3,16 +3,18 @@ import error
 import json { Json }
 import time { Date }
 import server/db { Tx }
-import server/http
+import server/http { SignedIn }
 import server/verbs { Verbs }
 import ./access { Editor }
 import ./consent { Use }
 import ./fields { Day }
-import ./flags
+import ./flags { Standing }
 import ./publications { Placement, Publication }
+import ./visits { Visit }
 
 pub fn add_routes(edit router: http.Router<Text>) {
   router.change("POST /publications/:id/renewal", renew)
+  router.query("GET /publications/:id/renewal", check_renewal)
 }
 
 // Any item may be a crowd, so only this many placements' people are loaded at once.
@@ -55,6 +57,28 @@ fn require_cleared(edit tx: Tx, placements: [Placement], today: Date) {
       )
     }
   }
+}
+
+// This reads ?ends_on=2035-12-31&add_uses=web&add_uses=name.
+data Proposal is http.Query { ends_on: Day, add_uses: List<Use> = [] }
+data Obstacles is Json { blocked: List<Standing>, ask: List<Visit> }
+
+fn check_renewal(_: SignedIn<Text>, edit tx: Tx, id: Int, wanted: Proposal) -> Obstacles {
+  today = fields.today()
+  renewed =
+    extend(publications.find_publication(edit tx, id), wanted.ends_on, wanted.add_uses, today)
+  placements = find_placements_up(edit tx, id).map(placement => on_terms_of(renewed, placement))
+
+  var blocked = List<Standing>()
+  for batch in placements.chunks(batch_size) {
+    blocked.append(
+      flags.assess(edit tx, batch, today).filter(standing => standing.status != :cleared)
+    )
+  }
+
+  ask = visits.plan(blocked)
+  flags.add_replacements(edit tx, edit blocked)
+  Obstacles { blocked, ask }
 }
 
 // ## Statements
