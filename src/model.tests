@@ -1,13 +1,14 @@
 // A plain model of the requirements, which uses none of the server's code, and a random history
 // that's played on both. A day is its number in March 2027, and an id is a position plus one.
+import json
 import random
 import sql
 import server/db { Db }
 import server/scenarios { Reply }
 import server/test_db
 import ./charity {
-  Charity, Wording, added, affected, cleared, ints, lacking_one, skip_days, texts, withheld,
-  wording_at,
+  Charity, Wording, added, affected, blocked, cleared, ints, lacking_one, skip_days, texts,
+  withheld, wording_at,
 }
 
 const all_uses: List<Text> = ["print", "web", "name"]
@@ -22,6 +23,7 @@ table Age  | born_on: Str | adult_from: Int {
 const everyone: List<Int> = [1, 2, 3, 4]
 
 fn name_of(person: Int) -> Text { "Person number {person}" }
+fn either(a: [Text], b: [Text]) -> List<Text> { all_uses.filter(use => a.has(use) or b.has(use)) }
 fn date(day: Int) -> Text { "2027-03-{day.zero_pad(2)}" }
 
 data Grant { person: Int, use: Text, giver: Int, given_on: Int, last_day: Int }
@@ -76,9 +78,12 @@ fn Model.has_withdrawn(self, person: Int, use: Text) -> Bool {
     and not @grants.any(grant => @covers(grant, person, use, grant.last_day))
 }
 
+fn Model.is_withdrawn(self, item: Int, uses: [Text]) -> Bool {
+  @items[item - 1].any(person => uses.any(use => @has_withdrawn(person, use)))
+}
+
 fn Model.wording_in_search(self, item: Int, uses: [Text]) -> Wording {
-  is_withdrawn = @items[item - 1].any(person => uses.any(use => @has_withdrawn(person, use)))
-  if is_withdrawn { withheld } else { Wording {} }
+  if @is_withdrawn(item, uses) { withheld } else { Wording {} }
 }
 
 fn Model.placement(self, id: Int) -> Placed {
@@ -157,6 +162,32 @@ fn Model.update_lists(edit self) {
     for placed in hit { @withdrawals[at].listed.push_unique(placed.id) }
     @withdrawals[at].listed.sort()
   }
+}
+
+// Changes the terms, whether or not anyone has agreed to them.
+fn Model.renew(edit self, id: Int, ends_on: Int, add_uses: [Text]) {
+  edit publication = @publications[id - 1]
+  publication = Publication { id, uses: either(publication.uses, add_uses), ends_on }
+  for edit placed in @placed {
+    if placed.publication.id == id {
+      placed = Placed { ..placed, publication, uses: either(placed.uses, add_uses) }
+    }
+  }
+}
+
+data Visit is json.Json { person_id: Int, uses: List<Text>, placements: Int }
+
+fn Model.visits(self, stuck: [Placed]) -> List<Visit> {
+  lacks = stuck
+    .filter(placed => not @is_withdrawn(placed.item, placed.uses))
+    .map(placed => @lacking_for(placed))
+  visits = everyone.map(person => Visit {
+    person_id: person,
+    uses: all_uses.filter(use => lacks.any(each => each.has("{person} {use}"))),
+    placements: lacks.count(each => all_uses.any(use => each.has("{person} {use}"))),
+  })
+
+  visits.filter(visit => visit.placements > 0).sorted_by(visit => -visit.placements)
 }
 
 // ## The steps of a history
@@ -250,7 +281,7 @@ fn Play.some_publication(edit self) -> Publication {
 fn Play.place(edit self) {
   (publication, item, page) = (@some_publication(), @some_item(), "{@rng.below(3)}")
   extra_uses = if @rng.below(3) == 0 { @some_uses() } else { [] }
-  uses = all_uses.filter(use => publication.uses.has(use) or extra_uses.has(use))
+  uses = either(publication.uses, extra_uses)
   reply = @team.place(publication.id, item, page, extra_uses)
   _ = @follow_placing(reply, Placed { id: 0, publication, page, item, uses })
 }
@@ -286,6 +317,45 @@ fn Play.take_down(edit self) {
   placed = @model.placed.pop() else return
   @model.removed.push(placed)
   expect @team.editor.delete("/placements/{placed.id}").status() == 204
+}
+
+fn Play.take_all_down(edit self) {
+  publication = copy @rng.choice(@model.publications) else return
+  @model.removed.append(@model.placed.filter(placed => placed.publication == publication))
+  @model.placed.retain(placed => placed.publication != publication)
+  expect @team.take_all_down(publication.id).status() == 204
+}
+
+// It's one that still shows someone, so that there's often somebody to ask. It may have ended.
+fn Play.renew(edit self) {
+  with_people = @model.placed.filter(placed => not @model.items[placed.item - 1].is_empty())
+  chosen = copy @rng.choice(with_people) else return
+  (id, ends_on) = (chosen.publication.id, @some_end() + @rng.below(3))
+  add_uses = if @rng.below(2) == 0 { @some_uses() } else { [] }
+  checked = @team.check_renewal(id, date(ends_on), add_uses)
+  reply = @team.renew(id, date(ends_on), add_uses)
+  if ends_on < @model.publications[id - 1].ends_on {
+    expect checked.status() == 400 and reply.status() == 400
+    return
+  }
+
+  before = copy @model
+  @model.renew(id, ends_on, add_uses)
+  stuck = @model.flagged().filter(placed => placed.publication.id == id)
+  expect blocked(checked) == stuck.map(placed => placed.id)
+  for at, placed in stuck { @compare_standing(checked, "blocked.{at}", placed) }
+  expect checked.json_at("ask") == json.encode(@model.visits(stuck))
+
+  if stuck.is_empty() {
+    expect reply.status() == 200
+  } else {
+    expect reply.text_at("code") == "not_cleared"
+    @model = before
+  }
+
+  for placed in @model.placed + @model.removed {
+    if placed.publication.id == id { compare_terms(@team.show(placed.id), "placement", placed) }
+  }
 }
 
 // Runs a statement behind the server's back, and returns the id that it gives.
@@ -333,9 +403,15 @@ fn gap_at(reply: Reply, path: Str) -> Text {
   "{reply.int_at("{path}.person_id")} {reply.text_at("{path}.use")}"
 }
 
+fn compare_terms(reply: Reply, path: Str, placed: Placed) {
+  expect reply.int_at("{path}.publication_id") == placed.publication.id
+  expect reply.text_at("{path}.page") == placed.page
+  expect reply.json_at("{path}.uses") == json.encode(placed.uses)
+  expect reply.text_at("{path}.ends_on") == date(placed.publication.ends_on)
+}
+
 fn Play.compare_standing(self, reply: Reply, path: Str, placed: Placed) {
-  expect reply.int_at("{path}.placement.publication_id") == placed.publication.id
-  expect reply.text_at("{path}.placement.page") == placed.page
+  compare_terms(reply, "{path}.placement", placed)
   expect reply.int_at("{path}.item.id") == placed.item
   expect wording_at(reply, "{path}.item") == Wording {}
 
@@ -401,8 +477,8 @@ pub fn play_history(seed: u64) {
   // That leaves time to withdraw, to agree again two days later, and to have that corrected.
   for _day in 0..5 {
     for _ in 0..8 { play.consent() }
-    for _ in 0..12 {
-      match play.rng.below(15) {
+    for _ in 0..15 {
+      match play.rng.below(19) {
         0..=4 => play.place()
         5..=6 => play.withdraw()
         7 => play.consent()
@@ -411,7 +487,8 @@ pub fn play_history(seed: u64) {
         10 => play.correct_birth()
         11 => play.toggle_guardian(3 + play.rng.below(2), 1 + play.rng.below(2))
         12..=13 => play.replace()
-        else => play.take_down()
+        14..=17 => play.renew()
+        else => if play.rng.below(4) == 0 { play.take_all_down() } else { play.take_down() }
       }
 
       play.compare()
