@@ -31,9 +31,28 @@ pub data Standing is Json {
   replacements: List<Item> = [],
 }
 
+// It's only shown as cleared if it is, and whatever it lacks because of a withdrawal says so.
+pub spec fn is_true_to(standing: Standing, people: People) -> Bool {
+  purpose = Purpose { uses: standing.placement.uses, through: standing.placement.ends_on }
+  (standing.status != :cleared or people.clears(standing.item, purpose))
+    and every gap in standing.lacks {
+      gap.reason == :withdrawn or people.may_ask(gap.person_id, gap.use)
+    }
+}
+
 pub fn assess(edit tx: Tx, placements: [Placement], today: Date) -> List<Standing> {
-  item_ids = placements.map(placement => placement.item_id)
-  shown = tx.all<Item>("select * from {items.all()} where id = any({item_ids})")
+  claim if succeeds { result.map(standing => standing.placement) == placements }
+  claim if succeeds {
+    last find_items returned found
+      and last records.people_in returned loaded
+      and every standing in result {
+        found.has(standing.item)
+          and standing.item.id == standing.placement.item_id
+          and is_true_to(standing, loaded)
+      }
+  }
+
+  shown = find_items(edit tx, placements.map(placement => placement.item_id))
   by_id = Map.of(shown, item => (item.id, item))
   people = records.people_in(edit tx, shown)
 
@@ -41,6 +60,10 @@ pub fn assess(edit tx: Tx, placements: [Placement], today: Date) -> List<Standin
     item = by_id.get(placement.item_id) else panic("a foreign key keeps the item")
     standing_of(placement, item, people, today)
   })
+}
+
+fn find_items(edit tx: Tx, ids: [Int]) -> List<Item> {
+  tx.all<Item>("select * from {items.all()} where id = any({ids})")
 }
 
 fn standing_of(placement: Placement, item: Item, people: People, today: Date) -> Standing {
@@ -52,6 +75,20 @@ fn standing_of(placement: Placement, item: Item, people: People, today: Date) ->
     people.clears(item, Purpose { uses: placement.uses, through: placement.ends_on })
   claim (result.status == :flagged) == (is_current and not is_cleared)
   claim (result.status == :cleared) == (is_current and is_cleared)
+
+  // It's overdue exactly when it's up after its end date, and is on the web.
+  spec is_overdue =
+    not placement.is_removed and placement.ends_on < today and placement.uses.has(:web)
+  claim (result.status == :overdue) == is_overdue
+
+  // It then lacks nothing exactly when its uses other than print are covered today.
+  claim if is_overdue {
+    result.lacks.is_empty() == every id in item.people {
+      every use in placement.uses { use == :print or people.has_consent(id, use, today) }
+    }
+  }
+
+  claim is_true_to(result, people)
 
   if placement.is_removed { return Standing { placement, item, status: :removed } }
   if placement.ends_on < today {

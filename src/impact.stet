@@ -2,7 +2,7 @@
 import sql { Row }
 import time { Date }
 import ./clearance
-import ./consent { Person, Use, Withdrawal, follows, has_consented }
+import ./consent { Person, Use, Withdrawal, follows, has_consented, has_withdrawn }
 
 // A placement that's still on its page, and one person who is in its item.
 pub data Showing is Row { id: Int, person_id: Int, uses: List<Use>, ends_on: Date }
@@ -57,6 +57,20 @@ pub fn affected(
         if showing.person_id == person.id and showing.uses.has(use) and today <= showing.ends_on {
           result.has(showing.id)
         }
+      }
+    }
+  }
+
+  // Whoever hasn't agreed again is left on no web page against their withdrawal, however long ago
+  // it was meant to end.
+  claim every showing in showings {
+    every use in withdrawal.uses {
+      if showing.person_id == person.id
+          and showing.uses.has(:web)
+          and showing.uses.has(use)
+          and use != :print
+          and has_withdrawn(after_only(person, withdrawal), use) {
+        result.has(showing.id)
       }
     }
   }

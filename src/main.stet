@@ -37,6 +37,21 @@ claim before publications.save_placement(_, _, publication, _, item, uses) insid
     and people.clears(item, Purpose { uses, through: publication.ends_on })
 }
 
+// A renewal is saved only if each placement that was found to be up is cleared for its own uses and
+// the publication's new ones, through the new date. That too is read in the same transaction.
+claim before renewals.save_renewal(_, _, renewed) inside db.change {
+  last renewals.find_placements_up(publication_id: renewed.id) returned placements
+    and every placement in placements {
+      renewals.was_cleared(placement.item_id, placement.uses + renewed.uses, renewed.ends_on)
+    }
+}
+
+// Nothing else changes a publication.
+claim never uses access.publications_for except [
+  publications.add_publication,
+  renewals.save_renewal,
+]
+
 // Nothing else writes a placement, apart from taking it down or renewing it.
 claim never uses access.placements_for except [
   publications.save_placement,

@@ -90,6 +90,11 @@ pub spec fn People.has_withdrawn_from(self, item: Item, purpose: Purpose) -> Boo
   }
 }
 
+// Their record is here, and doesn't have a withdrawal as their last word on the use.
+pub spec fn People.may_ask(self, id: Int, use: Use) -> Bool {
+  @by_id.get(id) is some(person) and not has_withdrawn(person, use)
+}
+
 // How many consents the item lacks, where one consent is one use from one person.
 pub spec fn People.count_lacking(self, item: Item, purpose: Purpose) -> Int {
   item.people.sum(id => if @by_id.get(id) is some(person) {
@@ -110,6 +115,7 @@ pub fn People.gaps(self, item: Item, purpose: Purpose) -> List<Gap> {
   }
 
   claim (any gap in result { gap.reason == :withdrawn }) == @has_withdrawn_from(item, purpose)
+  claim every gap in result { gap.reason == :withdrawn or @may_ask(gap.person_id, gap.use) }
 
   people = item.people.map(id => @by_id.get(id) else panic("the item's people were loaded"))
   clearance.gaps(people, purpose)

@@ -6,10 +6,12 @@ import server/db { Tx }
 import server/http { SignedIn }
 import server/verbs { Verbs }
 import ./access { Editor }
+import ./clearance { Purpose }
 import ./consent { Use }
 import ./fields { Day }
 import ./flags { Standing }
 import ./publications { Placement, Publication }
+import ./records
 import ./visits { Visit }
 
 pub fn add_routes(edit router: http.Router<Text>) {
@@ -22,6 +24,13 @@ const batch_size = 100
 
 // Returns the publication on its new terms.
 fn extend(publication: Publication, ends_on: Date, add_uses: [Use], today: Date) -> Publication {
+  claim succeeds == (today <= ends_on and publication.ends_on <= ends_on)
+  claim if succeeds {
+    result.id == publication.id and result.ends_on == ends_on and every use: Use {
+      result.uses.has(use) == (publication.uses.has(use) or add_uses.has(use))
+    }
+  }
+
   error.check(ends_on >= today, "ends_on has passed")
   error.check(ends_on >= publication.ends_on, "ends_on is before the publication's end date")
   Publication { ..publication, uses: consent.each_once(publication.uses + add_uses), ends_on }
@@ -32,31 +41,89 @@ fn on_terms_of(renewed: Publication, placement: Placement) -> Placement {
   Placement { ..placement, uses, ends_on: renewed.ends_on }
 }
 
+// The records that were read show its item as cleared for these uses, through that day.
+pub spec fn was_cleared(item_id: Int, uses: [Use], through: Date) -> Bool {
+  any flags.find_items returned shown {
+    any item in shown {
+      item.id == item_id
+        and any records.people_in returned people { people.clears(item, Purpose { uses, through }) }
+    }
+  }
+}
+
 data Renewal is Json { ends_on: Day, add_uses: List<Use> = [] }
 
 // Transactions are serializable, so a withdrawal that's recorded at the same moment either stops
 // this or lists the placements on their new terms. No list needs updating here, since a withdrawal
 // doesn't affect a placement that's cleared.
 fn renew(editor: Editor, edit tx: Tx, id: Int, wanted: Renewal) -> Publication {
+  // It's saved as it was asked for, and never drops a use or brings the end date forward.
+  claim before save_renewal(_, _, saved) {
+    last publications.find_publication(id: id) returned found
+      and saved.id == found.id
+      and saved.ends_on == wanted.ends_on
+      and found.ends_on <= saved.ends_on
+      and every use: Use {
+        saved.uses.has(use) == (found.uses.has(use) or wanted.add_uses.has(use))
+      }
+  }
+
+  claim if succeeds { save_renewal(renewed: result) returned _ }
+
   today = fields.today()
   renewed =
     extend(publications.find_publication(edit tx, id), wanted.ends_on, wanted.add_uses, today)
-  placements = find_placements_up(edit tx, id).map(placement => on_terms_of(renewed, placement))
-  for batch in placements.chunks(batch_size) { require_cleared(edit tx, batch, today) }
-
+  placements =
+    find_placements_up(edit tx, renewed.id).map(placement => on_terms_of(renewed, placement))
+  require_cleared(edit tx, placements, today)
   save_renewal(edit tx, editor, renewed)
   renewed
 }
 
 fn require_cleared(edit tx: Tx, placements: [Placement], today: Date) {
-  for standing in flags.assess(edit tx, placements, today) {
-    if standing.status != :cleared {
+  claim if succeeds {
+    every placement in placements {
+      was_cleared(placement.item_id, placement.uses, placement.ends_on)
+    }
+  }
+
+  var done = 0
+  while done < placements.size {
+    batch = placements[done..].first_items(batch_size)
+    if find_blocked(edit tx, batch, today).first() is some(blocked) {
       fail error.conflict(
-        "placement {standing.placement.id} isn't cleared on those terms",
+        "placement {blocked.placement.id} isn't cleared on those terms",
         code: "not_cleared",
       )
     }
+
+    done += batch.size
   }
+}
+
+// By the records that were read, asking for these consents would go against no withdrawal.
+spec fn respects_withdrawals(standing: Standing) -> Bool {
+  every gap in standing.lacks {
+    gap.reason == :withdrawn or was_open_to(gap.person_id, gap.use)
+  }
+}
+
+spec fn was_open_to(person_id: Int, use: Use) -> Bool {
+  any records.people_in returned people { people.may_ask(person_id, use) }
+}
+
+fn find_blocked(edit tx: Tx, batch: [Placement], today: Date) -> List<Standing> {
+  claim if succeeds and result.is_empty() {
+    every placement in batch {
+      was_cleared(placement.item_id, placement.uses, placement.ends_on)
+    }
+  }
+
+  claim if succeeds {
+    every standing in result { respects_withdrawals(standing) }
+  }
+
+  flags.assess(edit tx, batch, today).filter(standing => standing.status != :cleared)
 }
 
 // This reads ?ends_on=2035-12-31&add_uses=web&add_uses=name.
@@ -64,6 +131,13 @@ data Proposal is http.Query { ends_on: Day, add_uses: List<Use> = [] }
 data Obstacles is Json { blocked: List<Standing>, ask: List<Visit> }
 
 fn check_renewal(_: SignedIn<Text>, edit tx: Tx, id: Int, wanted: Proposal) -> Obstacles {
+  // Nobody is told to ask me for a use that I've withdrawn and haven't agreed to again.
+  claim if succeeds {
+    every visit in result.ask {
+      every use in visit.uses { was_open_to(visit.person_id, use) }
+    }
+  }
+
   today = fields.today()
   renewed =
     extend(publications.find_publication(edit tx, id), wanted.ends_on, wanted.add_uses, today)
@@ -71,12 +145,16 @@ fn check_renewal(_: SignedIn<Text>, edit tx: Tx, id: Int, wanted: Proposal) -> O
 
   var blocked = List<Standing>()
   for batch in placements.chunks(batch_size) {
-    blocked.append(
-      flags.assess(edit tx, batch, today).filter(standing => standing.status != :cleared)
-    )
+    invariant every standing in blocked { respects_withdrawals(standing) }
+
+    blocked.append(find_blocked(edit tx, batch, today))
   }
 
   ask = visits.plan(blocked)
+  prove every visit in ask {
+    every use in visit.uses { was_open_to(visit.person_id, use) }
+  }
+
   flags.add_replacements(edit tx, edit blocked)
   Obstacles { blocked, ask }
 }
