@@ -73,6 +73,12 @@ fn count_held_up(blocked: [Standing]) -> Map<Int, Int> {
     (result.get(id) else 0) == blocked.count(standing => holds_up(id, standing))
   }
 
+  claim every standing in blocked {
+    every gap in standing.lacks {
+      if holds_up(gap.person_id, standing) { result.has(gap.person_id) }
+    }
+  }
+
   var counts = Map<Int, Int>()
   for at, standing in blocked {
     invariant every id: Int {
