@@ -30,6 +30,27 @@ This places a child's photo in a report, and then withdraws it. The last reply l
     api /publications/1/placements --json '{"item_id": 1, "page": "12"}'
     api /people/2/withdrawals --json '{}'
 
+### Renewing a publication
+This goes on from there. Amina agrees to print, and her photo goes on page 3. The editor then wants the report online, for two more years.
+
+    api /people/1/consents --json '{"given_by": 1, "given_on": "2026-11-02", "last_day": "2035-12-31",
+      "uses": ["print"], "evidence": "form 18"}'
+    api /projects/1/items --json '{"kind": "photo", "title": "The pump", "content": "wells/3.jpg", "people": [1]}'
+    api /publications/1/placements --json '{"item_id": 3, "page": "3"}'
+    api '/publications/1/renewal?ends_on=2032-12-31&add_uses=web'
+
+The check has both pages in `blocked`. Page 12 was withdrawn, so it has to be replaced, and `ask` has only Amina: `[{"person_id": 1, "uses": ["web"], "placements": 1}]`. She signs, and the editor swaps in the well. The check then has both lists empty, and the renewal returns the report on its new terms.
+
+    api /people/1/consents --json '{"given_by": 1, "given_on": "2026-12-01", "last_day": "2035-12-31",
+      "uses": ["web"], "evidence": "form 19"}'
+    api /placements/1/replacement --json '{"item_id": 2}'
+    api '/publications/1/renewal?ends_on=2032-12-31&add_uses=web'
+    api /publications/1/renewal --json '{"ends_on": "2032-12-31", "add_uses": ["web"]}'
+
+From 1 January 2033, `/flags` has both pages as `overdue`, until the report is renewed again or taken down.
+
+    api /publications/1/placements -X DELETE
+
 ## Routes
 Each request has a bearer token. An admin may call every route.
 
@@ -50,7 +71,7 @@ Each request has a bearer token. An admin may call every route.
 | `POST /publications/:id/placements` | editor | Takes an `item_id`, a `page`, and any `extra_uses` of that page. It's 409 unless the item is cleared |
 | `GET /publications`, `GET /publications/:id/placements` | any | |
 | `POST /publications/:id/renewal` | editor | Takes a new `ends_on`, and any `add_uses`, and returns the publication. It's 409 unless every placement that's up is cleared on those terms, and 400 for a date before today or the present end date |
-| `GET /publications/:id/renewal?ends_on=&add_uses=` | any | Checks that renewal, and changes nothing. Returns all that's `blocked`, and whom to `ask`. Repeat `add_uses` for several |
+| `GET /publications/:id/renewal?ends_on=&add_uses=` | any | Checks that renewal, and changes nothing. Returns all that's `blocked`, and whom to `ask`. Repeat `add_uses` for several, or leave it out for none |
 | `DELETE /placements/:id` | editor | Records that it was taken down |
 | `DELETE /publications/:id/placements` | editor | Takes down every placement that's up. It's 204 even if there are none |
 | `POST /placements/:id/replacement` | editor | Swaps in another `item_id`, if that's cleared |
@@ -60,6 +81,8 @@ Each request has a bearer token. An admin may call every route.
 
 - A placement's `status` is `flagged`, `cleared`, `overdue`, `ended` or `removed`. A flagged one says what it `lacks`, and has up to three `replacements`: the newest cleared items of the same project and kind that the publication doesn't already have.
 - After its end date, a placement that's still up is `overdue` if `web` is among its uses, and otherwise `ended`. An overdue one `lacks` what its uses other than print lack through today, which may be nothing, and has no `replacements`. Nothing can be placed or swapped in a publication that has ended.
+- A renewal's `blocked` has each placement that would stop it, by id, as the flags would show it on the new terms. `ask` has each person who lacks a consent in one of those, with the `uses` that they lack and the number of `placements` that they hold up, most first and then by id. A placement that lacks anything as `withdrawn` adds nothing to `ask`. If the publication has ended, take such a placement down, renew, and then place its replacement.
+- A renewal gives its terms to the placements that are up, which keep their ids, pages and extra uses. Those that were taken down keep the uses and end date that they had.
 - A lacking consent's `reason` is `never_given`, `ends_too_soon`, `wrong_giver` or `withdrawn`.
 - For a withdrawn use, a form counts only if it's dated at least two days after the withdrawal's day, whenever it was entered. That's because a withdrawal's day is UTC's and a form's date is local: in Fiji, a form signed at 8 in the morning on 7 January comes before a withdrawal at 10, whose day is the 6th. The dates can't tell that from a real change of heart, so someone who agrees again sooner has to sign a later form. An earlier form is still recorded, and counts for its other uses.
 - If an item lacks a consent that's `withdrawn`, a search gives its `title` and `content` as empty text, whoever searches. Any other item keeps them, so that an editor can judge whether it's worth asking for. So do flags, placements and withdrawals' lists, so that an editor can find it on the page, and a field worker's list of items.
@@ -75,17 +98,20 @@ Each request has a bearer token. An admin may call every route.
 - A consent that was given under the age of 18 counts only if it's from a recorded guardian, who was adult. Any other counts only if it's the person's own. None counts if it's dated before the person's birth.
 - The reason for a lacking consent is `withdrawn` exactly when the person withdrew that use, and nobody with the right to has agreed to it since.
 - A withdrawal leaves none of the person's consents standing for its uses.
-- The set of placements that a withdrawal affects has exactly those that are current and put the person to a withdrawn use that they haven't agreed to again. Once the withdrawal is on record, it has none that the person's records allow.
+- The set of placements that a withdrawal affects has exactly those that put the person to a withdrawn use that they haven't agreed to again through the end date. That's any use of a current placement, and any but print of an overdue one. So if they haven't agreed again at all, no web page with such a use is left out, however long ago it ended. Once the withdrawal is on record, it has none that the person's records allow through the end date.
 - Of the items that a search loads, `cleared` has exactly those that are cleared, and `lacking_one` exactly those that lack one consent, each with that consent. An item's title and content are empty if someone in it has withdrawn an intended use and hasn't agreed to it again. Otherwise it's as it was loaded.
-- A placement is judged `flagged` exactly when it's current and not cleared, and `cleared` exactly when it's current and cleared.
+- A placement is judged `flagged` exactly when it's current and not cleared, and `cleared` exactly when it's current and cleared. It's `overdue` exactly when it's up after its end date and has `web` among its uses, and then it lacks nothing exactly when its uses other than print are covered that day.
+- `ask` has everyone who lacks a consent in a blocked placement that lacks nothing as `withdrawn`. Each entry has exactly the uses that its person lacks in those placements, and how many of them they hold up.
 - An item that's picked from a batch as a replacement is cleared for the page's uses and end date, and isn't among those that the publication was found to have.
 
 ### Proved of what the server saves and reads
 - No route saves a placement unless it's cleared for its uses, which include all of its publication's, through that publication's end date, on records that were read in the same transaction. If those records show that it's cleared, the server goes on to save it.
+- No route saves a renewal unless every placement that was found to be up is cleared for its own uses and the publication's new ones, through the new date, on records that were read in the same transaction. It's saved with the date and the added uses that were asked for, and never drops a use or brings the date forward.
+- A renewal's check never asks for a use if the records that it read show that the person has withdrawn it, and hasn't agreed to it again.
 - A withdrawal is saved for the person and the uses that were asked for, it isn't backdated, and none of the consents on record is dated after it. The request doesn't succeed unless its list is saved too.
 - What any route adds to a withdrawal's list is exactly the set that it affects that day, among the placements that were found to show the person. When someone's lists are updated, that's done for each of their withdrawals that was found.
 - No correction of a person, a guardian or an item's people succeeds without updating lists. For the first two, those include the person's own.
-- The server doesn't serve until it has updated the lists of everyone who was found on a current page that their withdrawal doesn't list. Finding them is only tested.
+- The server doesn't serve until it has updated the lists of everyone who was found on a current or overdue page that their withdrawal doesn't list. Finding them is only tested.
 - The database is opened with serializable transactions.
 - A search's reply has no title or content of an item if the records that it read show that someone in it has withdrawn a use that was asked for, and hasn't agreed to it again.
 - A search looks up the names only of people whose consent to be named stands that day.
@@ -94,13 +120,16 @@ These proofs stop at the SQL. They know what each statement's function is given 
 
 ### Checked by Postgres at each commit
 - A withdrawal lists a placement at most once, and neither a withdrawal nor an entry in its list is changed or deleted.
-- A consent form, a publication's uses and end date, and a placement's item, publication and uses are never changed. A placement that was taken down isn't put back.
+- A consent form, and a placement's item and publication, are never changed. A placement that was taken down isn't put back, and keeps its uses and end date.
+- A publication never loses a use, and its end date never comes forward. When it gains a use, so does each placement that's up, and a placement's uses change in no other way.
 
 All but "at most once" are triggers, so the role that runs the migrations has to be able to create those.
 
 ### Only tested
-- The SQL, including the part that narrows a search, how its rows are put together for the functions that decide, and how their answers get into a reply. Also that each correction updates the right people's lists, and which batches replacements are taken from. These are compared with a plain model, over random histories of consents, withdrawals, placements, replacements, corrections, and restarts on rows that were saved with no check and no update of a list. After each step, the test compares a search with its names and text, the flags, and every withdrawal's list.
+- The SQL, including the part that narrows a search, how its rows are put together for the functions that decide, and how their answers get into a reply. Also that each correction updates the right people's lists, and which batches replacements are taken from. These are compared with a plain model, over random histories of consents, withdrawals, placements, replacements, renewals, corrections, and restarts on rows that were saved with no check and no update of a list. After each step, the test compares a search with its names and text, the flags, and every withdrawal's list.
+- That a renewal isn't refused when all is cleared, which placements its check gives as `blocked`, and that `ask` has each person once, in order, and nobody else. The random histories compare those too.
 - The other reasons for a lacking consent, refusing a form or a placement for its dates, and each role's rights.
 - That no other reply gives a name away. An editor's replies are compared in two worlds that differ only in two people's names.
-- That a placement which races a withdrawal or a change to who is in its item is either refused or listed, that a withdrawal which races such a change lists the placement, and that a retried withdrawal is recorded once.
+- That a placement which races a withdrawal or a change to who is in its item is either refused or listed, that a withdrawal which races such a change lists the placement, and that a retried withdrawal is recorded once. Also that a renewal which races a withdrawal is either refused or listed, and that it can't cross with a placement that its terms rule out.
 - Size: test/large.py runs the built server on 50,000 photos, 120,000 people, a withdrawal of 2,000 placements, and a correction that touches 1,000 withdrawals. It then adds 800 crowds that aren't cleared, 8,000 withdrawals by one person, two more copies that start at once on 1,050 people's lists while the first takes withdrawals, and a list that's too large for one reply. Its slowest request takes a few seconds. Looking for replacements can read a whole project once for each set of uses, which takes about half a second for 50,000 photos. A start takes up to about 3 ms for each withdrawal of someone who is on a page that it doesn't list, which includes those who have agreed again.
+- test/renewal.py checks, renews and takes down a report of 2,000 placements, and one of 100 crowds of 1,000 people. Each request takes about a second at most. It also races renewals of 2,000 placements with withdrawals.
