@@ -1,7 +1,7 @@
 # Notes
 
 ## Open questions
-None.
+- Should a search for a word find an item that has been withdrawn? Its ticket gives an excerpt to every entry in `lacking_one`, but rule 7 keeps such an item's text from a search. Even listing it with no excerpt would tell the searcher that it has the word, and a few more searches would spell out the rest. So rule 7 is kept, and with `q` the item is left out.
 
 ## Rules that must always hold
 1. My photo or my words are cleared only if I, and everyone else in them, agreed to every intended use, through the publication's end date.
@@ -10,10 +10,12 @@ None.
 4. My withdrawal lists every placement that it affects, exactly once, and no other, whichever version recorded it.
 5. Nothing is put on a page, or proposed as a replacement, unless it's cleared for that page.
 6. Editors aren't given my name unless I agreed to its use, and can't record consent for me.
-7. A search for a use that I've withdrawn, and haven't agreed to again, never gives out the title or content of an item that I'm in.
+7. A search for a use that I've withdrawn, and haven't agreed to again, never gives out the title or content of an item that I'm in. That includes any piece of them, and whether a word is in them.
 8. No renewal leaves me on a page for a use, or until a day, that I haven't agreed to.
 9. My withdrawal lists every web page that still shows me against it, exactly once, even past the page's end date.
 10. Nobody is told to ask me for a use that I've withdrawn and haven't agreed to again.
+11. Typing a word only narrows my search. It never brings in an item that the same search wouldn't give without it, or moves one to the other list.
+12. An excerpt is a piece of that item's own text, unaltered, with my word in it.
 
 ## Other rules
 - Days are UTC's.
@@ -27,7 +29,11 @@ None.
 - A guardian has to be 18 or over when they're recorded and when they sign. Removing a guardian ends the consents that they gave, and recording them again revives those.
 - After a withdrawal, any recorded guardian may sign again for a child.
 - A photo of nobody is cleared for everything. A quotation needs at least one person.
-- An item that lacks one consent because it was withdrawn is still returned, with that reason, so that nobody asks again by mistake. A later form that doesn't count leaves the reason as it is.
+- An item that lacks one consent because it was withdrawn is still returned by a search without `q`, with that reason, so that nobody asks again by mistake. A later form that doesn't count leaves the reason as it is.
+- A search's `q` is compared a letter at a time, by Unicode's case folding and no one language's. So `Σ`, `σ` and `ς` are the same, but `ß` isn't `ss`, and Turkish `İ` and `ı` aren't `i`.
+- An accent may be stored as part of its letter, or as a mark after it. `q` finds a word that's written either way, and never matches a letter without the accent that follows it.
+- Any white space at the ends of `q` is dropped, such as a tab or a no-break space. Inside it, white space has to match exactly.
+- A character is a Unicode code point, in limits and in excerpts.
 - The same item on two pages is two placements. It can't be on one page twice.
 - A placement is up until it's taken down. It's current through its end date. After that it's overdue if `web` is among its uses, even as an extra one, and otherwise it has ended.
 - Print stops at the end date, and an overdue placement's other uses go on.
