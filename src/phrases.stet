@@ -1,0 +1,31 @@
+// Finds a word or a phrase in a text, whatever its case. Nothing here reads the database.
+import unicode
+
+pub type Phrase { letters: List<Char> }
+
+pub fn Phrase.new(typed: Str) -> Phrase {
+  Phrase { letters: folded(unicode.trim(typed).char_list()) }
+}
+
+// Each character stays in its place, which `unicode.lower` doesn't promise.
+fn folded(chars: [Char]) -> List<Char> { chars.map(c => unicode.fold_char(c)) }
+
+const chars_on_each_side = 20
+
+// Returns the first match as it was entered, with the characters around it.
+pub fn Phrase.excerpt(self, text: Str) -> Text? {
+  chars = text.char_list()
+  (start, end) = try @first_match(folded(chars))
+  Text.from_chars(
+    chars[max(start - chars_on_each_side, 0)..min(end + chars_on_each_side, chars.size)]
+  )
+}
+
+fn Phrase.first_match(self, text: [Char]) -> (Int, Int)? {
+  for start in 0..text.size {
+    end = start + @letters.size
+    if end <= text.size and text[start..end] == @letters { return (start, end) }
+  }
+
+  none
+}

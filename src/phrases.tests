@@ -1,0 +1,29 @@
+test "an excerpt is the first match, with up to 20 characters on each side" {
+  words = "Before the well came I walked four hours. Now the pump is beside our school, and the pump never fails."
+  expect Phrase("pump").excerpt(words) == "four hours. Now the pump is beside our schoo"
+  expect Phrase("BEFORE").excerpt(words) == "Before the well came I wal"
+  expect Phrase("fails").excerpt(words) == " and the pump never fails."
+  expect Phrase("hours four").excerpt(words) is none
+  expect Phrase("pump").excerpt("pum") is none and Phrase("pump").excerpt("") is none
+}
+
+test "an excerpt counts characters, even those whose other case has another size" {
+  side = each("é", "🌍", "İ", "ẞ", "Ⱥ", "\u{212a}")
+  expect Phrase("pump").excerpt("{side.repeat(25)}PUMP{side.repeat(25)}")
+    == "{side.repeat(20)}PUMP{side.repeat(20)}"
+}
+
+test "case makes no difference, but an accent does" {
+  for (typed, text) in [("éCOLE", "École"), ("ΟΔΟΣ", "οδος"), ("οσ", "ΟΔΟΣ"), ("ВОДА", "вода")] {
+    expect Phrase(typed).excerpt(text) == text
+  }
+
+  for (typed, text) in [("ecole", "École"), ("école", "Ecole"), ("ss", "ß"), ("i", "İı")] {
+    expect Phrase(typed).excerpt(text) is none
+  }
+}
+
+test "white space is dropped only at a phrase's ends" {
+  expect Phrase("\t a b\u{a0}").excerpt("a b") == "a b"
+  expect Phrase("a  b").excerpt("a b") is none
+}
