@@ -96,6 +96,14 @@ pub fn Charity.search(self, uses: [Str], through: Str = "2027-12-31", more: Str 
   @editor.get("/projects/{@project_id}/search?{query}through={through}{more}")
 }
 
+pub fn Charity.add_titled(self, title: Str, people: [Int] = []) -> Int {
+  added(@send_item(people, wording: Wording { title }))
+}
+
+pub fn Charity.search_for(self, q: Str, uses: [Str] = ["print"], more: Str = "") -> Reply {
+  @search(uses, "2030-12-31", "&q={q.percent_encode()}{more}")
+}
+
 // Returns one number from each entry of a list in the reply.
 pub fn ints(reply: Reply, list: Str, field: Str) -> List<Int> {
   List.filled_by(reply.int_at("{list}.size"), at => reply.int_at("{list}.{at}.{field}"))
@@ -107,6 +115,7 @@ pub fn texts(reply: Reply, list: Str, field: Str) -> List<Text> {
 
 pub fn cleared(found: Reply) -> List<Int> { ints(found, "cleared", "item.id") }
 pub fn lacking_one(found: Reply) -> List<Int> { ints(found, "lacking_one", "item.id") }
+pub fn excerpts(found: Reply, list: Str = "cleared") -> List<Text> { texts(found, list, "excerpt") }
 
 pub fn Charity.add_publication(self, uses: [Str], ends_on: Str = "2027-12-31") -> Int {
   body = json.object().put("title", "Impact report").put("uses", uses).put("ends_on", ends_on)

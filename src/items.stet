@@ -8,6 +8,7 @@ import server/row
 import server/verbs { Verbs }
 import ./access { FieldWorker }
 import ./fields { Added, Name, Paging }
+import ./phrases { Phrase }
 import ./projects
 
 pub fn add_routes(edit router: http.Router<Text>) {
@@ -35,6 +36,12 @@ pub fn all() -> sql.Rows<Item> {
       array(select person_id from {access.appearances()} where item_id = item.id order by 1) as people
     from {access.items()}
     """
+}
+
+// A photo's content is only where its file is kept, so it isn't searched.
+pub fn Item.excerpt(self, phrase: Phrase) -> Text? {
+  if phrase.excerpt(@title) is some(in_title) { return in_title }
+  if @kind == :quotation { phrase.excerpt(@content) } else { none }
 }
 
 type Content = Text

@@ -9,8 +9,8 @@ import server/scenarios { Reply, anonymous, kill, start }
 import server/test_db
 import server/two_worlds
 import ./charity {
-  Charity, Wording, add_account, added, admin, admin_token, affected, blocked, cleared, gaps, ints,
-  lacking_one, skip_days, statuses, withheld, wording_at,
+  Charity, Wording, add_account, added, admin, admin_token, affected, blocked, cleared, excerpts,
+  gaps, ints, lacking_one, skip_days, statuses, withheld, wording_at,
 }
 import ./model
 
@@ -352,6 +352,113 @@ test "a search withholds an item's text only if it's for a withdrawn use" {
     expect_lacking(team.search(["print"], "2036-01-01"), "ends_too_soon", story)
     expect_lacking(team.search(["web"], report_end), "withdrawn", withheld)
     expect_lacking(team.search(["print", "web"], report_end), "withdrawn", withheld)
+  })
+}
+
+const nothing_found: Str = `{"cleared":[],"lacking_one":[]}`
+
+test "a word narrows a search to the photos that have it in their titles" {
+  with_server(() => {
+    team = Charity()
+    for title in ["The new PUMP", "The well", "Pumping water"] { _ = team.add_titled(title) }
+    _ = added(team.send_item([], wording: Wording { title: "Harvest", content: "wells/pump.jpg" }))
+
+    found = team.search_for("pump")
+    expect cleared(found) == [3, 1] and excerpts(found) == ["Pumping water", "The new PUMP"]
+    expect team.search_for(" pump ").body == found.body
+    expect team.search_for("tractor").body == nothing_found
+
+    unnarrowed = team.search(["print"], report_end)
+    expect cleared(unnarrowed) == [4, 3, 2, 1] and not unnarrowed.contains("excerpt")
+  })
+}
+
+test "a quotation's excerpt is from its title, or else from its words" {
+  with_server(() => {
+    team = Charity()
+    content = "Before the well came I walked four hours. Now the pump is beside our school, and the pump never fails."
+    amina = team.add_signer("Amina", ["print"])
+    _ = added(team.send_item([amina], "quotation", Wording { title: "Mornings", content }))
+
+    expect excerpts(team.search_for("pump")) == ["four hours. Now the pump is beside our schoo"]
+    expect excerpts(team.search_for("BEFORE")) == ["Before the well came I wal"]
+    expect excerpts(team.search_for("fails")) == [" and the pump never fails."]
+    expect excerpts(team.search_for("in")) == ["Mornings"]
+    expect excerpts(team.search_for("or")) == ["Mornings"]  // It's in "Before" too.
+    expect cleared(team.search_for("four hours")) == [1]
+    expect team.search_for("hours four").body == nothing_found
+    expect team.search_for("pump", more: "&kind=photo").body == nothing_found
+  })
+}
+
+test "a word narrows both lists, and leaves what's lacking and the names as they are" {
+  with_server(() => {
+    team = Charity()
+    amina = team.add_signer("Amina", ["print", "web", "name"])
+    (ben, chloe) = (team.add_signer("Ben", ["print"]), team.add_person("Chloe"))
+    (morning, noon) =
+      (team.add_titled("Pump, morning", [amina]), team.add_titled("Pump, noon", [ben]))
+    _ = (team.add_titled("Pump, evening", [chloe]), team.add_titled("Market", [ben]))
+
+    found = team.search_for("pump", ["print", "web"])
+    expect cleared(found) == [morning] and lacking_one(found) == [noon]
+    expect excerpts(found, "lacking_one") == ["Pump, noon"]
+    expect found.json_at("lacking_one.0.lacks")
+      == `{"person_id":2,"use":"web","reason":"never_given"}`
+    expect team.search_for("morning", ["print", "name"]).json_at("cleared.0.names")
+      == `[{"person_id":1,"name":"Amina"}]`
+  })
+}
+
+test "a word is plain text, in any case but with its own accents" {
+  with_server(() => {
+    team = Charity()
+    for title in ["La nouvelle École", "100% clean", "well_2", "well 2"] {
+      _ = team.add_titled(title)
+    }
+
+    expect excerpts(team.search_for("éCOLE")) == ["La nouvelle École"]
+    expect excerpts(team.search_for("%")) == ["100% clean"]
+    expect excerpts(team.search_for("l_2")) == ["well_2"]
+    for q in ["ecole", "\\", ".", "l*", "(", "'", "\u{0}"] {
+      expect team.search_for(q).body == nothing_found
+    }
+  })
+}
+
+test "an excerpt has 20 characters on each side, however many bytes they take" {
+  with_server(() => {
+    team = Charity()
+    _ = team.add_titled("{"é".repeat(25)}pump{"🌍".repeat(25)}")
+    expect excerpts(team.search_for("pump")) == ["{"é".repeat(20)}pump{"🌍".repeat(20)}"]
+  })
+}
+
+test "a word has 1 to 100 characters, without the spaces at its ends" {
+  with_server(() => {
+    team = Charity()
+    for q in ["", "   ", "a".repeat(101)] { expect team.search_for(q).status() == 400 }
+    for q in ["é".repeat(100), " {"é".repeat(100)} "] { expect team.search_for(q).status() == 200 }
+    expect team.search_for("pump", more: "&kind=").status() == 200
+  })
+}
+
+test "a word finds a withdrawn item only for another use, or once it's agreed to again" {
+  with_server(() => {
+    team = Charity()
+    (amina, item) = team.add_story()
+    _ = team.withdraw(amina, ["web"])
+
+    for q in ["story", "ill", "tractor"] {
+      expect team.search_for(q, ["web"]).body == nothing_found
+    }
+
+    expect excerpts(team.search_for("ill")) == [story.content]
+
+    skip_days(2)
+    _ = added(team.send_consent(amina, ["web"], given_on: "2027-03-03"))
+    found = team.search_for("ill", ["web"])
+    expect lacking_one(found) == [item] and excerpts(found, "lacking_one") == [story.content]
   })
 }
 

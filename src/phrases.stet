@@ -1,6 +1,9 @@
 // Finds a word or a phrase in a text, whatever its case. Nothing here reads the database.
 import unicode
 
+pub type Typed = Text
+  where 1 <= unicode.trim(it).char_count() <= 100, "must have 1 to 100 characters"
+
 pub type Phrase { letters: List<Char> }
 
 pub fn Phrase.new(typed: Str) -> Phrase {

@@ -7,6 +7,7 @@ import ./clearance { Gap, Purpose }
 import ./consent { Use }
 import ./fields { Day, Paging }
 import ./items { Item, Kind }
+import ./phrases { Phrase, Typed }
 import ./projects
 import ./records { Named, People }
 
@@ -17,9 +18,14 @@ pub fn add_routes(edit router: http.Router<Text>) {
 // This reads ?use=print&use=web&through=2027-12-31&kind=photo.
 data Wanted is http.Query { use: List<Use>, through: Day, kind: Kind? = none }
 
-// `names` is empty unless `name` is one of the uses.
-data Cleared is Json { item: Item, names: List<Named> }
-data NearMiss is Json { item: Item, lacks: Gap }
+// This reads ?q=pump. It's apart from the rest because an empty `q` is refused, unlike an empty
+// `kind`.
+data Words { q: Typed? = none }
+Words is http.Query { null_is_none = false }
+
+// `names` is empty unless `name` is one of the uses. There's an `excerpt` only if there's a `q`.
+data Cleared is Json { item: Item, excerpt: Text? = none, names: List<Named> }
+data NearMiss is Json { item: Item, excerpt: Text? = none, lacks: Gap }
 data Found is Json { cleared: List<Cleared>, lacking_one: List<NearMiss>, next: Text? }
 
 // The item's text is withheld, or else nobody in it has withdrawn what's being searched for.
@@ -27,7 +33,14 @@ spec fn respects_withdrawals(item: Item, people: People, purpose: Purpose) -> Bo
   (item.title == "" and item.content == "") or not people.has_withdrawn_from(item, purpose)
 }
 
-fn search(_: SignedIn<Text>, edit tx: Tx, id: Int, wanted: Wanted, paging: Paging) -> Found {
+fn search(
+  _: SignedIn<Text>,
+  edit tx: Tx,
+  id: Int,
+  wanted: Wanted,
+  words: Words,
+  paging: Paging,
+) -> Found {
   // A search for a use that I've withdrawn never gives out the text of an item that I'm in.
   spec asked = Purpose { uses: wanted.use, through: wanted.through }
   claim if succeeds {
@@ -38,6 +51,7 @@ fn search(_: SignedIn<Text>, edit tx: Tx, id: Int, wanted: Wanted, paging: Pagin
 
   projects.require_known(edit tx, id)
   purpose = fields.purpose(wanted.use, wanted.through)
+  phrase = words.q.map(typed => Phrase(typed))
 
   var rows = items.all().where("project_id = {id}").where(records.may_lack_at_most(1, purpose))
   if wanted.kind is some(kind) { rows = rows.where("kind = {kind}") }
@@ -45,7 +59,23 @@ fn search(_: SignedIn<Text>, edit tx: Tx, id: Int, wanted: Wanted, paging: Pagin
 
   people = records.people_in(edit tx, page.items)
   names = people.consented_names(edit tx, purpose)
-  sort_out(page, people, purpose, names)
+  found = sort_out(page, people, purpose, names)
+  if phrase is some(sought) { found.narrowed(sought) } else { found }
+}
+
+// Keeps the entries that have the phrase. One whose text is withheld has none, so it's left out.
+fn Found.narrowed(self, phrase: Phrase) -> Found {
+  Found {
+    cleared: @cleared.filter_map(entry => Cleared {
+      ..entry,
+      excerpt: try entry.item.excerpt(phrase),
+    }),
+    lacking_one: @lacking_one.filter_map(entry => NearMiss {
+      ..entry,
+      excerpt: try entry.item.excerpt(phrase),
+    }),
+    next: @next,
+  }
 }
 
 // Its text is withheld if it was withdrawn, and nothing else about it changes.
