@@ -104,6 +104,17 @@ pub fn Charity.search_for(self, q: Str, uses: [Str] = ["print"], more: Str = "")
   @search(uses, "2030-12-31", "&q={q.percent_encode()}{more}")
 }
 
+// Follows `next` to the end, one item at a time.
+pub fn Charity.pages_for(self, q: Str, uses: [Str] = ["print"]) -> List<Reply> {
+  var pages = List<Reply>(), after = ""
+  loop {
+    page = @search_for(q, uses, "&limit=1&after={after}")
+    pages.push(page)
+    if not page.contains(`"next"`) { return pages }
+    after = page.text_at("next")
+  }
+}
+
 // Returns one number from each entry of a list in the reply.
 pub fn ints(reply: Reply, list: Str, field: Str) -> List<Int> {
   List.filled_by(reply.int_at("{list}.size"), at => reply.int_at("{list}.{at}.{field}"))

@@ -44,6 +44,20 @@ pub fn Item.excerpt(self, phrase: Phrase) -> Text? {
   if @kind == :quotation { phrase.excerpt(@content) } else { none }
 }
 
+// Skips the items that certainly have no excerpt, so that a search needn't load them.
+pub fn may_have(phrase: Phrase) -> sql.Where<Item> {
+  pattern = phrase.pattern()
+  "title ~ {pattern} or (kind = {Kind.quotation} and content ~ {pattern})"
+}
+
+pub fn without_any_of(people: [Int]) -> sql.Where<Item> {
+  """
+    not exists (
+      select 1 from {access.appearances()}
+      where item_id = item.id and person_id in (select unnest({people}::bigint[])))
+    """
+}
+
 type Content = Text
   where not it.is_blank() and it.char_count() <= 10_000, "must have 1 to 10,000 characters"
 

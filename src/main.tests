@@ -388,6 +388,9 @@ test "a quotation's excerpt is from its title, or else from its words" {
     expect cleared(team.search_for("four hours")) == [1]
     expect team.search_for("hours four").body == nothing_found
     expect team.search_for("pump", more: "&kind=photo").body == nothing_found
+
+    schools = added(team.worker.post("/projects", `{"name":"Schools"}`))
+    expect Charity { ..team, project_id: schools }.search_for("pump").body == nothing_found
   })
 }
 
@@ -459,6 +462,41 @@ test "a word finds a withdrawn item only for another use, or once it's agreed to
     _ = added(team.send_consent(amina, ["web"], given_on: "2027-03-03"))
     found = team.search_for("ill", ["web"])
     expect lacking_one(found) == [item] and excerpts(found, "lacking_one") == [story.content]
+  })
+}
+
+test "a word's pages skip the items that don't have it, and give each of the others once" {
+  with_server(() => {
+    team = Charity()
+    for title in ["ΟΔΟΣ", "Well", "οδος", "Well", "Well", "Οδοσ", "Well"] {
+      _ = team.add_titled(title)
+    }
+
+    _ = added(team.send_item([], wording: Wording { content: "οδος.jpg" }))
+    expect team.pages_for("οδοΣ").map(cleared) == [[6], [3], [1]]
+  })
+}
+
+test "a word's pages don't tell whether a withdrawn item has it" {
+  with_server(() => {
+    team = Charity()
+    (amina, mother) = (team.add_signer("Amina", ["print"]), team.add_person("Mother"))
+    (child, unasked) = (team.add_person("Zawadi", "2018-01-01"), team.add_person("Ben"))
+    _ = (team.add_guardian(child, mother), team.withdraw_all(amina), team.withdraw_all(child))
+
+    // The child's new form stops counting, though the SQL that narrows a search takes it as good.
+    skip_days(2)
+    _ = added(team.send_consent(child, ["print"], mother, "2027-03-03", form_end))
+    _ = team.remove_guardian(child, mother)
+
+    casts: List<List<Int>> = [[amina], [], [child], [], [child, unasked]]
+    for people in casts {
+      _ = team.add_titled(if people.is_empty() { "Pump, well" } else { "Pump, secret" }, people)
+    }
+
+    expect lacking_one(team.search(["print"], report_end)) == [3, 1]
+    expect team.pages_for("secret").map(page => page.body) == [nothing_found]
+    expect team.pages_for("pump").map(cleared) == [[4], [2]]
   })
 }
 

@@ -13,6 +13,23 @@ pub fn Phrase.new(typed: Str) -> Phrase {
 // Each character stays in its place, which `unicode.lower` doesn't promise.
 fn folded(chars: [Char]) -> List<Char> { chars.map(c => unicode.fold_char(c)) }
 
+// Returns a regular expression for Postgres, which matches every text that has the phrase. It lists
+// each letter's cases, since what `ilike` and `lower` know of them depends on the database's
+// locale.
+pub fn Phrase.pattern(self) -> Text {
+  @letters.map(letter => "(?:{cases_of(letter).map(escaped).join("|")})").join("")
+}
+
+const case_pairs: List<Int> = unicode.case_pairs()
+
+// Returns the code points of a letter in each of its cases.
+fn cases_of(letter: Char) -> List<Int> {
+  [Int(letter)]
+    + case_pairs.chunks(2).filter_map(pair => if pair[0] == Int(letter) { pair[1] } else { none })
+}
+
+fn escaped(code: Int) -> Text { "\\U{code.hex(8)}" }
+
 const chars_on_each_side = 20
 
 // Returns the first match as it was entered, with the characters around it.

@@ -62,6 +62,19 @@ pub fn person(edit tx: Tx, id: Int) -> Person {
   error.found(people.swap_remove(id))
 }
 
+// Returns those in a project who have withdrawn one of the uses, and haven't agreed to it again.
+pub fn withdrawn_in(edit tx: Tx, project_id: Int, purpose: Purpose) -> List<Int> {
+  ids = tx.all<Int>("""
+    select distinct person_id from {access.withdrawals()}
+    where uses && {purpose.uses}::text[] and exists (
+      select 1 from {access.appearances()} join {access.items()} on item.id = item_id
+      where appearance.person_id = withdrawal.person_id and project_id = {project_id})
+    """)
+  load_people(edit tx, ids).filter_map((id, who) => {
+    if purpose.uses.any(use => who.missing(use, purpose.through) == :withdrawn) { id } else { none }
+  })
+}
+
 // Everyone who appears in some items.
 pub type People { by_id: Map<Int, Person> }
   claim every id, person in @by_id { person.id == id }

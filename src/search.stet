@@ -55,6 +55,12 @@ fn search(
 
   var rows = items.all().where("project_id = {id}").where(records.may_lack_at_most(1, purpose))
   if wanted.kind is some(kind) { rows = rows.where("kind = {kind}") }
+  if phrase is some(sought) {
+    // If a withdrawn item took a place in the page, `next` would tell that it has the phrase.
+    withdrawn = records.withdrawn_in(edit tx, id, purpose)
+    rows = rows.where(items.without_any_of(withdrawn)).where(items.may_have(sought))
+  }
+
   page = tx.page<Item>(rows, "id desc", paging.page())
 
   people = records.people_in(edit tx, page.items)
