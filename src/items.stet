@@ -50,11 +50,14 @@ pub fn may_have(phrase: Phrase) -> sql.Where<Item> {
   "title ~ {pattern} or (kind = {Kind.quotation} and content ~ {pattern})"
 }
 
+// `is true` and `offset 0` keep Postgres from making joins of these. With stale statistics, those
+// can go through all of `people` for each item.
 pub fn without_any_of(people: [Int]) -> sql.Where<Item> {
   """
     not exists (
       select 1 from {access.appearances()}
-      where item_id = item.id and person_id in (select unnest({people}::bigint[])))
+      where item_id = item.id and (person_id in (select unnest({people}::bigint[]))) is true
+      offset 0)
     """
 }
 
