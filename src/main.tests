@@ -429,6 +429,18 @@ test "a word is plain text, in any case but with its own accents" {
   })
 }
 
+test "a word is found however its accents are stored" {
+  with_server(() => {
+    team = Charity()
+    for title in ["Café", "Cafe\u{301}", "Cafe"] { _ = team.add_titled(title) }
+    for q in ["CAFÉ", "cafe\u{301}"] {
+      expect excerpts(team.search_for(q)) == ["Cafe\u{301}", "Café"]
+    }
+
+    expect excerpts(team.search_for("cafe")) == ["Cafe"]
+  })
+}
+
 test "an excerpt has 20 characters on each side, however many bytes they take" {
   with_server(() => {
     team = Charity()

@@ -4,10 +4,16 @@ import unicode
 pub type Typed = Text
   where 1 <= unicode.trim(it).char_count() <= 100, "must have 1 to 100 characters"
 
-pub type Phrase { letters: List<Char> }
+// An accent may be stored as part of its letter or as a mark after it, so there's a spelling for
+// each.
+pub type Phrase { spellings: List<List<Char>> }
 
 pub fn Phrase.new(typed: Str) -> Phrase {
-  Phrase { letters: folded(unicode.trim(typed).char_list()) }
+  word = unicode.trim(typed)
+  forms: List<Text> = [word, unicode.nfc(word), unicode.nfd(word)]
+  var spellings = List<List<Char>>()
+  for form in forms { spellings.push_unique(folded(form.char_list())) }
+  Phrase { spellings }
 }
 
 // Each character stays in its place, which `unicode.lower` doesn't promise.
@@ -17,18 +23,16 @@ fn folded(chars: [Char]) -> List<Char> { chars.map(c => unicode.fold_char(c)) }
 // each letter's cases, since what `ilike` and `lower` know of them depends on the database's
 // locale.
 pub fn Phrase.pattern(self) -> Text {
-  @letters.map(letter => "(?:{cases_of(letter).map(escaped).join("|")})").join("")
+  @spellings.map(letters => letters.map(in_any_case).join("")).join("|")
 }
 
 const case_pairs: List<Int> = unicode.case_pairs()
 
-// Returns the code points of a letter in each of its cases.
-fn cases_of(letter: Char) -> List<Int> {
-  [Int(letter)]
-    + case_pairs.chunks(2).filter_map(pair => if pair[0] == Int(letter) { pair[1] } else { none })
+fn in_any_case(letter: Char) -> Text {
+  others =
+    case_pairs.chunks(2).filter_map(pair => if pair[0] == Int(letter) { pair[1] } else { none })
+  "[{([Int(letter)] + others).map(code => "\\U{code.hex(8)}").join("")}]"
 }
-
-fn escaped(code: Int) -> Text { "\\U{code.hex(8)}" }
 
 const chars_on_each_side = 20
 
@@ -43,9 +47,16 @@ pub fn Phrase.excerpt(self, text: Str) -> Text? {
 
 fn Phrase.first_match(self, text: [Char]) -> (Int, Int)? {
   for start in 0..text.size {
-    end = start + @letters.size
-    if end <= text.size and text[start..end] == @letters { return (start, end) }
+    for letters in @spellings {
+      end = start + letters.size
+      if end <= text.size and text[start..end] == letters and not has_accent_at(text, end) {
+        return (start, end)
+      }
+    }
   }
 
   none
 }
+
+// These marks make a different letter of the one before them.
+fn has_accent_at(text: [Char], at: Int) -> Bool { text.get(at) is some('\u{300}'..='\u{36f}') }

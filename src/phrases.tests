@@ -23,6 +23,17 @@ test "case makes no difference, but an accent does" {
   }
 }
 
+test "an accent counts the same, whether it's part of its letter or a mark after it" {
+  (typed, text) = (each("CAFÉ", "CAFE\u{301}"), each("café", "cafe\u{301}"))
+  expect Phrase(typed).excerpt(text) == text
+  expect Phrase("cafe").excerpt(text) is none
+  expect Phrase("cafe").excerpt("{text}, and twenty more, a cafe") == " and twenty more, a cafe"
+
+  // Yoruba's ẹ́ has no character of its own.
+  expect Phrase("ilẹ").excerpt("ilẹ\u{301}") is none
+  expect Phrase("ILẸ\u{301}").excerpt("ilẹ\u{301}") == "ilẹ\u{301}"
+}
+
 test "white space is dropped only at a phrase's ends" {
   expect Phrase("\t a b\u{a0}").excerpt("a b") == "a b"
   expect Phrase("a  b").excerpt("a b") is none
