@@ -1309,6 +1309,11 @@ test "the server agrees with a plain model, over a random history" (seed: u64) {
   with_server(() => model.play_history(seed))
 }
 
+test "a search for a word agrees with a plain model, over random texts" (seed: u64) {
+  set_time_limit(2m)
+  with_server(() => model.search_random_texts(seed))
+}
+
 // The test has the field worker send forms of its own, which may agree to `name`. So both people
 // withdraw that today, and then no form can make it right to show an editor their names.
 fn set_up_team(name: Str) -> Customer {

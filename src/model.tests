@@ -7,8 +7,8 @@ import server/db { Db }
 import server/scenarios { Reply }
 import server/test_db
 import ./charity {
-  Charity, Wording, added, affected, blocked, cleared, ints, lacking_one, skip_days, texts,
-  withheld, wording_at,
+  Charity, Wording, added, affected, blocked, cleared, excerpts, ints, lacking_one, skip_days,
+  texts, withheld, wording_at,
 }
 
 const all_uses: List<Text> = ["print", "web", "name"]
@@ -23,6 +23,11 @@ table Age  | born_on: Str | adult_from: Int {
 const everyone: List<Int> = [1, 2, 3, 4]
 
 fn name_of(person: Int) -> Text { "Person number {person}" }
+
+fn wording_of(item: Int) -> Wording {
+  Wording { title: "Photo {item} of the {if item % 2 == 0 { "Pump" } else { "Well" }}" }
+}
+
 fn either(a: [Text], b: [Text]) -> List<Text> { all_uses.filter(use => a.has(use) or b.has(use)) }
 fn date(day: Int) -> Text { "2027-03-{day.zero_pad(2)}" }
 
@@ -83,7 +88,7 @@ fn Model.is_withdrawn(self, item: Int, uses: [Text]) -> Bool {
 }
 
 fn Model.wording_in_search(self, item: Int, uses: [Text]) -> Wording {
-  if @is_withdrawn(item, uses) { withheld } else { Wording {} }
+  if @is_withdrawn(item, uses) { withheld } else { wording_of(item) }
 }
 
 fn Model.placement(self, id: Int) -> Placed {
@@ -240,7 +245,7 @@ fn Play.withdraw(edit self) {
 fn Play.add_item(edit self) {
   people = @some_people()
   @model.items.push(people)
-  expect @team.add_item(people) == @model.items.size
+  expect @team.add_titled(wording_of(@model.items.size).title, people) == @model.items.size
 }
 
 fn Play.correct_item(edit self) {
@@ -413,7 +418,7 @@ fn compare_terms(reply: Reply, path: Str, placed: Placed) {
 fn Play.compare_standing(self, reply: Reply, path: Str, placed: Placed) {
   compare_terms(reply, "{path}.placement", placed)
   expect reply.int_at("{path}.item.id") == placed.item
-  expect wording_at(reply, "{path}.item") == Wording {}
+  expect wording_at(reply, "{path}.item") == wording_of(placed.item)
 
   lacks =
     List.filled_by(reply.int_at("{path}.lacks.size"), at => gap_at(reply, "{path}.lacks.{at}"))
@@ -443,6 +448,21 @@ fn Play.compare_search(edit self) {
   }
 
   for person in everyone { expect found.contains(name_of(person)) == named.has(person) }
+  @compare_word_search(uses, through)
+}
+
+// Each title is short enough to be its own excerpt, and each photo's file is in wells/.
+fn Play.compare_word_search(edit self, uses: [Text], through: Int) {
+  word = ["photo", "pump", "well"][@rng.below(3)]
+  found = @team.search(uses, date(through), "&q={word}")
+  for count, list in ["cleared", "lacking_one"] {
+    expected = @model.items_lacking(count, uses, through).filter(item => {
+      not @model.is_withdrawn(item, uses) and wording_of(item).title.lower_ascii().contains(word)
+    })
+
+    expect ints(found, list, "item.id") == expected
+    expect excerpts(found, list) == expected.map(item => wording_of(item).title)
+  }
 }
 
 fn Play.compare_lists(edit self) {
@@ -497,5 +517,85 @@ pub fn play_history(seed: u64) {
     for _ in 0..play.rng.below(4) { play.save_as_another_version() }
     play.next_day()
     play.compare()
+  }
+}
+
+// ## Searching random texts for a word
+
+// Each row has the ways to write one letter.
+const alphabet: List<List<Text>> = [
+  ["e", "E"],
+  ["é", "É"],
+  ["σ", "ς", "Σ"],
+  ["k", "K", "\u{212a}"],
+  ["𐐨", "𐐀"],
+  ["🌍"],
+  ["%"],
+  ["_"],
+  ["\\"],
+  ["."],
+  ["["],
+  ["|"],
+  [" "],
+  ["\n"],
+]
+
+data Letter { row: Int, written: Text }
+
+fn some_letters(edit rng: random.Rng, count: Int) -> List<Letter> {
+  List.filled_by(count, _ => {
+    row = rng.below(alphabet.size)
+    Letter { row, written: alphabet[row][rng.below(alphabet[row].size)] }
+  })
+}
+
+fn written(letters: [Letter]) -> Text { letters.map(letter => letter.written).join("") }
+
+// `q` has nothing to drop at its ends.
+fn excerpt_in(text: [Letter], q: [Letter]) -> Text? {
+  for at in 0..text.size {
+    if text[at..].first_items(q.size).map(letter => letter.row) == q.map(letter => letter.row) {
+      return written(text[..at].last_items(20)) + written(text[at..].first_items(q.size + 20))
+    }
+  }
+
+  none
+}
+
+data Texts { is_quotation: Bool, title: List<Letter>, content: List<Letter> }
+
+fn Texts.excerpt(self, q: [Letter]) -> Text? {
+  excerpt_in(@title, q) else (if @is_quotation { excerpt_in(@content, q) } else { none })
+}
+
+pub fn search_random_texts(seed: u64) {
+  var rng = random.new(seed), items = List<Texts>()
+  team = Charity()
+  amina = team.add_person("Amina")
+  _ = added(team.send_consent(amina, ["print"], last_day: "2035-12-31"))
+
+  while items.size < 6 {
+    (title, content) = (some_letters(edit rng, 25), some_letters(edit rng, 90))
+    if written(title).is_blank() or written(content).is_blank() { continue }
+
+    is_quotation = rng.below(3) > 0
+    wording = Wording { title: written(title), content: written(content) }
+    _ = added(team.send_item([amina], if is_quotation { "quotation" } else { "photo" }, wording))
+    items.push(Texts { is_quotation, title, content })
+  }
+
+  for attempt in 0..15 {
+    q = some_letters(edit rng, 1 + attempt % 3)
+    if written(q).trim() != written(q) { continue }
+
+    var expected = List<(Int, Text)>()
+    for at, item in reverse items {
+      if item.excerpt(q) is some(excerpt) { expected.push((at + 1, excerpt)) }
+    }
+
+    pages = team.pages_for(written(q))
+    expect pages.flat_map(page => cleared(page)) == expected.map(each => each.0)
+    expect pages.flat_map(page => excerpts(page)) == expected.map(each => each.1)
+    expect pages.size == max(expected.size, 1)
   }
 }
