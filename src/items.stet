@@ -38,8 +38,24 @@ pub fn all() -> sql.Rows<Item> {
     """
 }
 
+// It's from the title if that has the phrase, and otherwise from a quotation's words.
+pub spec fn Item.has_excerpt(self, excerpt: Str, phrase: Phrase) -> Bool {
+  if phrase.is_in(@title) {
+    phrase.is_excerpt(excerpt, @title)
+  } else {
+    @kind == :quotation and phrase.is_excerpt(excerpt, @content)
+  }
+}
+
+pub spec fn Item.has(self, phrase: Phrase) -> Bool {
+  phrase.is_in(@title) or (@kind == :quotation and phrase.is_in(@content))
+}
+
 // A photo's content is only where its file is kept, so it isn't searched.
 pub fn Item.excerpt(self, phrase: Phrase) -> Text? {
+  claim (result is not none) == @has(phrase)
+  claim if result is some(excerpt) { @has_excerpt(excerpt, phrase) }
+
   if phrase.excerpt(@title) is some(in_title) { return in_title }
   if @kind == :quotation { phrase.excerpt(@content) } else { none }
 }

@@ -49,6 +49,23 @@ fn search(
       and every entry in result.lacking_one { respects_withdrawals(entry.item, loaded, asked) }
   }
 
+  // Nor does a search for a word give out such an item at all, or an excerpt of it.
+  claim if succeeds and words.q is not none {
+    last records.people_in returned loaded
+      and (every entry in result.cleared { not loaded.has_withdrawn_from(entry.item, asked) })
+      and every entry in result.lacking_one { not loaded.has_withdrawn_from(entry.item, asked) }
+  }
+
+  // A word only narrows what the loaded items would give without it.
+  claim if succeeds {
+    last sort_out returned all
+      and if words.q is some(typed) {
+        last Phrase.new(typed) returned sought and result.narrows(all, sought)
+      } else {
+        result == all
+      }
+  }
+
   projects.require_known(edit tx, id)
   purpose = fields.purpose(wanted.use, wanted.through)
   phrase = words.q.map(typed => Phrase(typed))
@@ -69,8 +86,28 @@ fn search(
   if phrase is some(sought) { found.narrowed(sought) } else { found }
 }
 
+// Each list has just those of its own entries that have the phrase, in order, each with its
+// excerpt.
+spec fn Found.narrows(self, all: Found, phrase: Phrase) -> Bool {
+  @cleared.map(entry => (entry.item, entry.names))
+      == all.cleared.filter(entry => entry.item.has(phrase)).map(entry => (entry.item, entry.names))
+    and @lacking_one.map(entry => (entry.item, entry.lacks))
+      == all.lacking_one
+        .filter(entry => entry.item.has(phrase))
+        .map(entry => (entry.item, entry.lacks))
+    and (every entry in @cleared {
+      entry.excerpt is some(excerpt) and entry.item.has_excerpt(excerpt, phrase)
+    })
+    and (every entry in @lacking_one {
+      entry.excerpt is some(excerpt) and entry.item.has_excerpt(excerpt, phrase)
+    })
+    and @next == all.next
+}
+
 // Keeps the entries that have the phrase. One whose text is withheld has none, so it's left out.
 fn Found.narrowed(self, phrase: Phrase) -> Found {
+  claim result.narrows(self, phrase)
+
   Found {
     cleared: @cleared.filter_map(entry => Cleared {
       ..entry,
@@ -104,6 +141,9 @@ fn sort_out(page: Page<Item>, people: People, purpose: Purpose, names: Map<Int, 
 
   claim every entry in result.cleared { respects_withdrawals(entry.item, people, purpose) }
   claim every entry in result.lacking_one { respects_withdrawals(entry.item, people, purpose) }
+
+  claim every entry in result.cleared { entry.excerpt is none }
+  claim every entry in result.lacking_one { entry.excerpt is none }
 
   // The consent that an editor is told to ask for is the one that's lacking.
   claim every entry in result.lacking_one {
