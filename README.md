@@ -30,8 +30,15 @@ This places a child's photo in a report, and then withdraws it. The last reply l
     api /publications/1/placements --json '{"item_id": 1, "page": "12"}'
     api /people/2/withdrawals --json '{}'
 
+### Searching for a word
+This goes on from there, and keeps only the items that have "well" in them.
+
+    api '/projects/1/search?use=print&through=2030-12-31&q=WELL'
+
+The photo of the well is alone in `cleared`, and has `"excerpt": "The well"` beside its `item`. `q=water` finds nothing, since "First water" has been withdrawn.
+
 ### Renewing a publication
-This goes on from there. Amina agrees to print, and her photo goes on page 3. The editor then wants the report online, for two more years.
+This goes on from there too. Amina agrees to print, and her photo goes on page 3. The editor then wants the report online, for two more years.
 
     api /people/1/consents --json '{"given_by": 1, "given_on": "2026-11-02", "last_day": "2035-12-31",
       "uses": ["print"], "evidence": "form 18"}'
@@ -66,7 +73,7 @@ Each request has a bearer token. An admin may call every route.
 | `POST`, `GET /people/:id/consents` | field worker | Takes `given_by`, `given_on`, `last_day`, `uses` and `evidence` |
 | `POST`, `GET /projects/:id/items` | field worker | Takes a `kind` of `photo` or `quotation`, `title`, `content` and `people` |
 | `PUT /items/:id/people` | field worker | Corrects an item's `people` |
-| `GET /projects/:id/search?use=&through=&kind=` | any | Returns `cleared` and `lacking_one`, newest first. Repeat `use` for several. If one is `name`, cleared items come with their `names` |
+| `GET /projects/:id/search?use=&through=&kind=&q=` | any | Returns `cleared` and `lacking_one`, newest first. Repeat `use` for several. If one is `name`, cleared items come with their `names`. `kind` and `q` are optional |
 | `POST /publications` | editor | Takes a `title`, `uses` and `ends_on` |
 | `POST /publications/:id/placements` | editor | Takes an `item_id`, a `page`, and any `extra_uses` of that page. It's 409 unless the item is cleared |
 | `GET /publications`, `GET /publications/:id/placements` | any | |
@@ -86,6 +93,8 @@ Each request has a bearer token. An admin may call every route.
 - A lacking consent's `reason` is `never_given`, `ends_too_soon`, `wrong_giver` or `withdrawn`.
 - For a withdrawn use, a form counts only if it's dated at least two days after the withdrawal's day, whenever it was entered. That's because a withdrawal's day is UTC's and a form's date is local: in Fiji, a form signed at 8 in the morning on 7 January comes before a withdrawal at 10, whose day is the 6th. The dates can't tell that from a real change of heart, so someone who agrees again sooner has to sign a later form. An earlier form is still recorded, and counts for its other uses.
 - If an item lacks a consent that's `withdrawn`, a search gives its `title` and `content` as empty text, whoever searches. Any other item keeps them, so that an editor can judge whether it's worth asking for. So do flags, placements and withdrawals' lists, so that an editor can find it on the page, and a field worker's list of items.
+- A search's `q` is one word or phrase, in plain text, of 1 to 100 characters once the spaces at its ends are dropped. It keeps the items that have it in their title or a quotation's words, even inside a longer word. Case makes no difference, but an accent does. Each entry then has an `excerpt`: the first match as it was entered, with up to 20 characters on each side, from the title if that matches.
+- A search with `q` leaves out any item whose text it would withhold, since finding it would tell what it says. Search without `q` to see those.
 - Lists and searches come in pages of up to 100 (`limit`). Pass a reply's `next` as `after` until there's none, even if a page is short. `/flags` and a withdrawal's placements come whole, unless a GET passes `limit`.
 - If one of those two is too large or too slow for one reply, it gets a 5xx, so ask for it in pages. A new withdrawal is saved even then, and `GET /withdrawals?person_id=` finds it.
 - A write that's repeated under the same `Idempotency-Key` header is done once.
@@ -99,7 +108,8 @@ Each request has a bearer token. An admin may call every route.
 - The reason for a lacking consent is `withdrawn` exactly when the person withdrew that use, and nobody with the right to has agreed to it since.
 - A withdrawal leaves none of the person's consents standing for its uses.
 - The set of placements that a withdrawal affects has exactly those that put the person to a withdrawn use that they haven't agreed to again through the end date. That's any use of a current placement, and any but print of an overdue one. So if they haven't agreed again at all, no web page with such a use is left out, however long ago it ended. Once the withdrawal is on record, it has none that the person's records allow through the end date.
-- Of the items that a search loads, `cleared` has exactly those that are cleared, and `lacking_one` exactly those that lack one consent, each with that consent. An item's title and content are empty if someone in it has withdrawn an intended use and hasn't agreed to it again. Otherwise it's as it was loaded.
+- Of the items that a search without `q` loads, `cleared` has exactly those that are cleared, and `lacking_one` exactly those that lack one consent, each with that consent. An item's title and content are empty if someone in it has withdrawn an intended use and hasn't agreed to it again. Otherwise it's as it was loaded.
+- An item has an excerpt exactly when the word is in its title or, for a quotation, its words. The excerpt is an unaltered piece of that text: the first match, with up to 20 characters on each side, from the title if that matches. A match is the word as it was typed, or with its accents stored the other way, after Unicode's case folding and with no further accent.
 - A placement is judged `flagged` exactly when it's current and not cleared, and `cleared` exactly when it's current and cleared. It's `overdue` exactly when it's up after its end date and has `web` among its uses, and then it lacks nothing exactly when its uses other than print are covered that day.
 - `ask` has everyone who lacks a consent in a blocked placement that lacks nothing as `withdrawn`. Each entry has exactly the uses that its person lacks in those placements, and how many of them they hold up.
 - An item that's picked from a batch as a replacement is cleared for the page's uses and end date, and isn't among those that the publication was found to have.
@@ -114,6 +124,8 @@ Each request has a bearer token. An admin may call every route.
 - The server doesn't serve until it has updated the lists of everyone who was found on a current or overdue page that their withdrawal doesn't list. Finding them is only tested.
 - The database is opened with serializable transactions.
 - A search's reply has no title or content of an item if the records that it read show that someone in it has withdrawn a use that was asked for, and hasn't agreed to it again.
+- With `q`, a search's reply has no entry at all for such an item, and so no excerpt.
+- With `q`, each list has just those entries that the loaded items would give it without `q` and that have the word, in the same order and with the same `names` or `lacks`. Each has its own item's excerpt. Without `q`, none has an excerpt. Which items are loaded is only tested.
 - A search looks up the names only of people whose consent to be named stands that day.
 
 These proofs stop at the SQL. They know what each statement's function is given and what it returns, but not which rows it reads or writes. They don't cover another program that writes to the database.
@@ -126,10 +138,12 @@ These proofs stop at the SQL. They know what each statement's function is given 
 All but "at most once" are triggers, so the role that runs the migrations has to be able to create those.
 
 ### Only tested
-- The SQL, including the part that narrows a search, how its rows are put together for the functions that decide, and how their answers get into a reply. Also that each correction updates the right people's lists, and which batches replacements are taken from. These are compared with a plain model, over random histories of consents, withdrawals, placements, replacements, renewals, corrections, and restarts on rows that were saved with no check and no update of a list. After each step, the test compares a search with its names and text, the flags, and every withdrawal's list.
+- The SQL, including the part that narrows a search, how its rows are put together for the functions that decide, and how their answers get into a reply. Also that each correction updates the right people's lists, and which batches replacements are taken from. These are compared with a plain model, over random histories of consents, withdrawals, placements, replacements, renewals, corrections, and restarts on rows that were saved with no check and no update of a list. After each step, the test compares a search with its names and text, the same search for a word, the flags, and every withdrawal's list.
+- That the SQL finds every item that has a word, and that following `next` gives each once. Those are compared with a plain model on random texts. Also that `next` doesn't tell whether a withdrawn item has the word, that a word is found however its accents are stored, and the limits on `q`.
 - That a renewal isn't refused when all is cleared, which placements its check gives as `blocked`, and that `ask` has each person once, in order, and nobody else. The random histories compare those too.
 - The other reasons for a lacking consent, refusing a form or a placement for its dates, and each role's rights.
 - That no other reply gives a name away. An editor's replies are compared in two worlds that differ only in two people's names.
 - That a placement which races a withdrawal or a change to who is in its item is either refused or listed, that a withdrawal which races such a change lists the placement, and that a retried withdrawal is recorded once. Also that a renewal which races a withdrawal is either refused or listed, and that it can't cross with a placement that its terms rule out.
 - Size: test/large.py runs the built server on 50,000 photos, 120,000 people, a withdrawal of 2,000 placements, and a correction that touches 1,000 withdrawals. It then adds 800 crowds that aren't cleared, 8,000 withdrawals by one person, two more copies that start at once on 1,050 people's lists while the first takes withdrawals, and a list that's too large for one reply. Its slowest request takes a few seconds. Looking for replacements can read a whole project once for each set of uses, which takes about half a second for 50,000 photos. A start takes up to about 3 ms for each withdrawal of someone who is on a page that it doesn't list, which includes those who have agreed again.
+- test/words.py searches for a word in 50,000 photos, in 50,000 whose people have withdrawn, in 800 crowds, and in 2,000 of the longest quotations. No index serves `q`, so a rare word reads the whole project. That takes under a tenth of a second for 50,000 photos, about a second if all their people have withdrawn, and about 3 seconds for 50,000 of the longest quotations, which was measured by hand.
 - test/renewal.py checks, renews and takes down a report of 2,000 placements, and one of 100 crowds of 1,000 people. Each request takes about a second at most. It also races renewals of 2,000 placements with withdrawals.
