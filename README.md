@@ -145,5 +145,5 @@ All but "at most once" are triggers, so the role that runs the migrations has to
 - That no other reply gives a name away. An editor's replies are compared in two worlds that differ only in two people's names.
 - That a placement which races a withdrawal or a change to who is in its item is either refused or listed, that a withdrawal which races such a change lists the placement, and that a retried withdrawal is recorded once. Also that a renewal which races a withdrawal is either refused or listed, and that it can't cross with a placement that its terms rule out.
 - Size: test/large.py runs the built server on 50,000 photos, 120,000 people, a withdrawal of 2,000 placements, and a correction that touches 1,000 withdrawals. It then adds 800 crowds that aren't cleared, 8,000 withdrawals by one person, two more copies that start at once on 1,050 people's lists while the first takes withdrawals, and a list that's too large for one reply. Its slowest request takes a few seconds. Looking for replacements can read a whole project once for each set of uses, which takes about half a second for 50,000 photos. A start takes up to about 3 ms for each withdrawal of someone who is on a page that it doesn't list, which includes those who have agreed again.
-- test/words.py searches for a word in 50,000 photos, in 50,000 whose people have withdrawn, in 800 crowds, and in 2,000 of the longest quotations. No index serves `q`, so a rare word reads the whole project. That takes under a tenth of a second for 50,000 photos, about a second if all their people have withdrawn, and about 3 seconds for 50,000 of the longest quotations, which was measured by hand.
+- test/words.py searches for a word in 50,000 photos, in 50,000 whose people have withdrawn, in 800 crowds, and in 2,000 of the longest quotations. No index serves `q`, so a rare word reads the whole project. That takes up to a quarter of a second for 50,000 photos, about a second if all their people have withdrawn, and about 3 seconds for 50,000 of the longest quotations, which was measured by hand.
 - test/renewal.py checks, renews and takes down a report of 2,000 placements, and one of 100 crowds of 1,000 people. Each request takes about a second at most. It also races renewals of 2,000 placements with withdrawals.
