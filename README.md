@@ -102,33 +102,40 @@ Each request has a bearer token. An admin may call every route.
 ## What's proved, and what's tested
 ### Proved of the functions that decide, for any records that they're given
 - An item is judged cleared exactly when everyone in it has, for every intended use, a consent that comes from the right person, lasts through the end date, and is dated at least two days after each withdrawal of that use.
-- Nobody is covered by a form whose date had begun, in any time zone up to UTC+14, before the day on which they withdrew that use was over in UTC.
-- Each consent that's judged lacking really is, none is left out, and none is given twice unless the item has a person twice, which the database's keys prevent.
+- A form that may have been signed before a withdrawal never counts for the withdrawn use, in any time zone up to UTC+14.
+- Each consent that's judged lacking really is, and none is left out. None is given twice, as long as the item has each person once, which the database ensures.
 - A consent that was given under the age of 18 counts only if it's from a recorded guardian, who was adult. Any other counts only if it's the person's own. None counts if it's dated before the person's birth.
 - The reason for a lacking consent is `withdrawn` exactly when the person withdrew that use, and nobody with the right to has agreed to it since.
 - A withdrawal leaves none of the person's consents standing for its uses.
-- The set of placements that a withdrawal affects has exactly those that put the person to a withdrawn use that they haven't agreed to again through the end date. That's any use of a current placement, and any but print of an overdue one. So if they haven't agreed again at all, no web page with such a use is left out, however long ago it ended. Once the withdrawal is on record, it has none that the person's records allow through the end date.
-- Of the items that a search without `q` loads, `cleared` has exactly those that are cleared, and `lacking_one` exactly those that lack one consent, each with that consent. An item's title and content are empty if someone in it has withdrawn an intended use and hasn't agreed to it again. Otherwise it's as it was loaded.
-- An item has an excerpt exactly when the word is in its title or, for a quotation, its words. The excerpt is an unaltered piece of that text: the first match, with up to 20 characters on each side, from the title if that matches. A match is the word as it was typed, or with its accents stored the other way, after Unicode's case folding and with no further accent.
+- A withdrawal affects exactly the placements that still put the person to a withdrawn use, unless they've agreed to it again through the end date. That means any use of a current placement, and any but print of an overdue one.
+- So if they haven't agreed again, no web page that goes against their withdrawal is left out, however long ago it ended. A placement that their consents allow through its end date is never included.
+- Of the items that it loads, a search without `q` puts in `cleared` exactly those that are cleared, and in `lacking_one` exactly those that lack one consent, each with that consent. It empties an item's title and content if someone in it has withdrawn an intended use and hasn't agreed to it again. It changes nothing else in an item.
+- An item has an excerpt exactly when the word matches in its title or a quotation's words. The excerpt is the first match, unaltered, with up to 20 characters on each side, from the title if that matches.
+- A word matches wherever it's stored just as it was typed, apart from each letter's case, unless an accent follows it. Only the marks U+0300 to U+036F count as accents there, which leaves out those of Arabic, Hindi and Japanese. Matching a word whose accents are stored another way isn't proved.
 - A placement is judged `flagged` exactly when it's current and not cleared, and `cleared` exactly when it's current and cleared. It's `overdue` exactly when it's up after its end date and has `web` among its uses, and then it lacks nothing exactly when its uses other than print are covered that day.
-- `ask` has everyone who lacks a consent in a blocked placement that lacks nothing as `withdrawn`. Each entry has exactly the uses that its person lacks in those placements, and how many of them they hold up.
-- An item that's picked from a batch as a replacement is cleared for the page's uses and end date, and isn't among those that the publication was found to have.
+- A renewal's `ask` has everyone who lacks a consent in a blocked placement, apart from placements that someone has withdrawn from. Each entry has exactly the uses that its person lacks there, and how many of those placements they hold up.
+- An item that's picked as a replacement is cleared for the page's uses and end date, and isn't one that the publication was found to have.
 
 ### Proved of what the server saves and reads
-- No route saves a placement unless it's cleared for its uses, which include all of its publication's, through that publication's end date, on records that were read in the same transaction. If those records show that it's cleared, the server goes on to save it.
-- No route saves a renewal unless every placement that was found to be up is cleared for its own uses and the publication's new ones, through the new date, on records that were read in the same transaction. It's saved with the date and the added uses that were asked for, and never drops a use or brings the date forward.
-- A renewal's check never asks for a use if the records that it read show that the person has withdrawn it, and hasn't agreed to it again.
-- A withdrawal is saved for the person and the uses that were asked for, it isn't backdated, and none of the consents on record is dated after it. The request doesn't succeed unless its list is saved too.
-- What any route adds to a withdrawal's list is exactly the set that it affects that day, among the placements that were found to show the person. When someone's lists are updated, that's done for each of their withdrawals that was found.
-- No correction of a person, a guardian or an item's people succeeds without updating lists. For the first two, those include the person's own.
-- The server doesn't serve until it has updated the lists of everyone who was found on a current or overdue page that their withdrawal doesn't list. Finding them is only tested.
-- The database is opened with serializable transactions.
-- A search's reply has no title or content of an item if the records that it read show that someone in it has withdrawn a use that was asked for, and hasn't agreed to it again.
-- With `q`, a search's reply has no entry at all for such an item, and so no excerpt.
-- With `q`, each list has just those entries that the loaded items would give it without `q` and that have the word, in the same order and with the same `names` or `lacks`. Each has its own item's excerpt. Without `q`, none has an excerpt. Which items are loaded is only tested.
-- A search looks up the names only of people whose consent to be named stands that day.
+Each of these goes by the rows that the server read. For a placement or a renewal, those are read in the transaction that saves it.
 
-These proofs stop at the SQL. They know what each statement's function is given and what it returns, but not which rows it reads or writes. They don't cover another program that writes to the database.
+- No placement is saved unless it's cleared through its publication's end date, for the publication's uses and its own. Once the records show that it's cleared, the server goes on to save it.
+- No renewal is saved unless every placement that's up is cleared through the new date, for the publication's new uses and its own. It's saved as it was asked for, and never drops a use or brings the date forward.
+- A renewal's check never asks anyone for a use that they've withdrawn and haven't agreed to again.
+- A withdrawal is saved for the person and the uses that were asked for, it isn't backdated, and none of the consents on record is dated after it. The request doesn't succeed unless its list is saved too.
+- What's added to a withdrawal's list is exactly the placements that it affects that day. When someone's lists are updated, none of their withdrawals is skipped.
+- Correcting a person, or removing their guardian, updates that person's lists. Correcting who is in an item updates lists too, but whose is only tested.
+- The server doesn't serve until it has updated the lists of everyone who was found on a current or overdue page that their withdrawal doesn't list. Finding them is only tested.
+- The database is opened with serializable transactions, so requests behave as if they ran one at a time.
+- A search never gives out an item's title or content if someone in it has withdrawn a use that was asked for, and hasn't agreed to it again. With `q`, it has no entry at all for such an item.
+- A word only narrows the lists that the loaded items were sorted into. Each keeps just its entries that have the word, in the same order and with the same `names` or `lacks`, and gives each its own item's excerpt. Without `q`, no entry has an excerpt.
+- A search looks up the names only of people whose consent to be named stands on the day of the search. That it also lasts through the end date is only tested.
+
+### What the proofs leave out
+- They stop at the SQL. They know what each statement's function is given and what it returns, but not which rows it reads or writes. So finding the right items, people, placements and withdrawals is only tested.
+- That a search's items are judged by exactly the uses and end date that were asked for is only tested. So is whether a proposed replacement is shown beside the right placement.
+- They don't say that a reply comes in time. REVIEWS.md has an archive on which a withdrawal's list, the flags and a search don't.
+- They don't cover another program that writes to the database.
 
 ### Checked by Postgres at each commit
 - A withdrawal lists a placement at most once, and neither a withdrawal nor an entry in its list is changed or deleted.
@@ -139,7 +146,8 @@ All but "at most once" are triggers, so the role that runs the migrations has to
 
 ### Only tested
 - The SQL, including the part that narrows a search, how its rows are put together for the functions that decide, and how their answers get into a reply. Also that each correction updates the right people's lists, and which batches replacements are taken from. These are compared with a plain model, over random histories of consents, withdrawals, placements, replacements, renewals, corrections, and restarts on rows that were saved with no check and no update of a list. After each step, the test compares a search with its names and text, the same search for a word, the flags, and every withdrawal's list.
-- That the SQL finds every item that has a word, and that following `next` gives each once. Those are compared with a plain model on random texts. Also that `next` doesn't tell whether a withdrawn item has the word, that a word is found however its accents are stored, and the limits on `q`.
+- That the SQL finds every item that has a word, and that following `next` gives each once. Those are compared with a plain model on random texts. Also that `next` doesn't tell whether a withdrawn item has the word, and the limits on `q`.
+- That a word is found if its accents are all stored as part of their letters, or all as marks. A mix of the two can be missed, as can some Bengali, Greek and Hindi letters (see REVIEWS.md).
 - That a renewal isn't refused when all is cleared, which placements its check gives as `blocked`, and that `ask` has each person once, in order, and nobody else. The random histories compare those too.
 - The other reasons for a lacking consent, refusing a form or a placement for its dates, and each role's rights.
 - That no other reply gives a name away. An editor's replies are compared in two worlds that differ only in two people's names.
