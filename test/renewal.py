@@ -3,7 +3,7 @@
 import time
 from concurrent.futures import ThreadPoolExecutor
 
-from serving import PORT, call, run_sql, running, send, wait_for_server
+from serving import PORT, call, promptly, run_sql, running, send, wait_for_server
 
 RENEWAL = {"ends_on": "2999-12-31", "add_uses": ["web"]}
 CHECK = "renewal?ends_on=2999-12-31&add_uses=web"
@@ -30,13 +30,6 @@ def add_report(photos, people_in_each):
         select {report}, id::text, id, '{{print}}' from item where id >= {item} order by item.id;
       analyze person, consent, item, appearance, publication, placement""")
     return f"/publications/{report}", person, placement
-
-
-def promptly(method, path, body=None):
-    started = time.monotonic()
-    reply = call(method, path, body)
-    assert time.monotonic() - started < 10
-    return reply
 
 
 def check_large_report(photos, people_in_each):

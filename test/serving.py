@@ -30,6 +30,13 @@ def call(method, path, body=None):
     return reply
 
 
+def promptly(method, path, body=None):
+    started = time.monotonic()
+    reply = call(method, path, body)
+    assert time.monotonic() - started < 10
+    return reply
+
+
 def run_sql(statements):
     return subprocess.run(["psql", "-qAt", "-v", "ON_ERROR_STOP=1", os.environ["DATABASE_URL"]],
                           input=statements, stdout=subprocess.PIPE, text=True, check=True).stdout.strip()
