@@ -149,15 +149,27 @@ pub fn Person.missing(self, use: Use, through: Date) -> Reason? {
   // them again by mistake.
   claim (result == :withdrawn) == has_withdrawn(self, use)
 
-  given = @consents.filter(consent => consent.uses.has(use))
-  standing =
-    given.filter(consent => not @withdrawals.any(withdrawal => withdrawal.ends(consent, use)))
-  valid = standing.filter(consent => @accepts_consent_from(consent.given_by, consent.given_on))
-
+  valid = @valid_consents(use)
   if valid.any(consent => through <= consent.last_day) { return none }
   if not valid.is_empty() { return :ends_too_soon }
   if @withdrawals.any(withdrawal => withdrawal.uses.has(use)) { return :withdrawn }
-  if given.is_empty() { :never_given } else { :wrong_giver }
+  if @consents.any(consent => consent.uses.has(use)) { :wrong_giver } else { :never_given }
+}
+
+// Returns the last day through which `use` is covered, if there is one.
+pub fn Person.last_day(self, use: Use) -> Date? {
+  claim every through: Date {
+    has_consented(self, use, through) == (result is some(last) and through <= last)
+  }
+
+  @valid_consents(use).map(consent => consent.last_day).max()
+}
+
+fn Person.valid_consents(self, use: Use) -> List<Consent> {
+  given = @consents.filter(consent => consent.uses.has(use))
+  standing =
+    given.filter(consent => not @withdrawals.any(withdrawal => withdrawal.ends(consent, use)))
+  standing.filter(consent => @accepts_consent_from(consent.given_by, consent.given_on))
 }
 
 // Ends every consent on record for these uses, and returns the withdrawal to save.

@@ -1,68 +1,127 @@
 // Proposes items to put in place of those that are no longer cleared.
+import arrays
 import sql { Row }
 import time { Date }
-import server/db { Tx }
+import server/db { PageRequest, Tx }
 import ./access
 import ./clearance { Purpose }
-import ./consent { Use }
+import ./consent { Person, Use }
 import ./items { Item, Kind }
 import ./publications { Placement }
 import ./records { People }
+import ./sieve
 
 const most_proposed = 3
-const batch_size = 20
+const first_batch_size = 20
+
+// Any item may be a crowd, so only this many items' people are loaded at once.
+const most_checked_at_once = 100
 
 // Where replacements are looked for.
-pub data Shelf { project_id: Int, kind: Kind, uses: List<Use> }
+pub data Shelf { project_id: Int, kind: Kind }
 
 // All that a proposal depends on, so placements with equal needs can share one.
-pub data Need { shelf: Shelf, publication_id: Int, ends_on: Date }
+pub data Need { shelf: Shelf, publication_id: Int, uses: List<Use>, ends_on: Date }
 
 pub fn need_of(placement: Placement, item: Item) -> Need {
-  claim result.shelf.uses == placement.uses and result.ends_on == placement.ends_on
+  claim result.uses == placement.uses and result.ends_on == placement.ends_on
 
-  shelf = Shelf { project_id: item.project_id, kind: item.kind, uses: placement.uses }
-  Need { shelf, publication_id: placement.publication_id, ends_on: placement.ends_on }
+  shelf = Shelf { project_id: item.project_id, kind: item.kind }
+  Need {
+    shelf,
+    publication_id: placement.publication_id,
+    uses: placement.uses,
+    ends_on: placement.ends_on,
+  }
 }
 
 // Returns, for each need, the newest items on its shelf that are cleared, and that its publication
 // doesn't have already.
 pub fn propose(edit tx: Tx, needs: [Need]) -> Map<Need, List<Item>> {
+  var shortlists = Map.of(needs, need => (need, List<Int>()))
+  for shelf, alike in shortlists.keys().group_by(need => need.shelf) {
+    search_shelf(edit tx, shelf, alike, edit shortlists)
+  }
+
+  // A shortlist rests on verdicts, so each of its items is checked against the records themselves.
   var proposals = Map.of(needs, need => (need, List<Item>()))
-  for shelf, alike in proposals.keys().group_by(need => need.shelf) {
-    search_shelf(edit tx, shelf, alike, edit proposals)
+  newest_first = Set.of(shortlists.values().join([])).keys().sorted().reversed()
+  for ids in newest_first.chunks(most_checked_at_once) {
+    found = tx.all<Item>("select * from {items.all()} where id = any({ids}) order by id desc")
+    (people, in_use) = (records.people_in(edit tx, found), find_in_use(edit tx, ids))
+    for need, shortlist in shortlists {
+      edit proposed = proposals.get(need) else panic("each need has an entry")
+      top_up(edit proposed, need, found.filter(item => shortlist.has(item.id)), people, in_use)
+    }
   }
 
   proposals
 }
 
-data InUse is Row { publication_id: Int, item_id: Int }
+// For each use, the number of the last day through which some people have all agreed to it.
+data Cover { last_days: [Int; 4] }
+
+fn Cover.of(person: Person) -> Cover {
+  Cover {
+    last_days: arrays.map(Use.all, use => {
+      if person.last_day(use) is some(day) { Int(day.day_number()) } else { Int.min_value() }
+    }),
+  }
+}
+
+fn Cover.shared_by(covers: [Cover]) -> Cover {
+  var last_days = [Int.max_value(); 4]
+  for cover in covers {
+    for at, edit day in last_days { day = min(day, cover.last_days[at]) }
+  }
+
+  Cover { last_days }
+}
+
+fn Cover.meets(self, need: Need) -> Bool {
+  need.uses.all(use => need.ends_on.day_number() <= @last_days[Int(use)])
+}
 
 // A shelf with few cleared items is read to its end, so all of its needs share one pass.
-fn search_shelf(edit tx: Tx, shelf: Shelf, needs: [Need], edit proposals: Map<Need, List<Item>>) {
-  var unmet = copy needs, before = Int.max_value()
-  while unmet.map(need => need.ends_on).min() is some(earliest_end) {
-    batch = candidates(edit tx, shelf, earliest_end, before)
-    people = records.people_in(edit tx, batch)
-    in_use = Set.of(tx.all<InUse>("""
-      select publication_id, item_id from {access.placements()}
-      where item_id = any({batch.map(item => item.id)}) and removed_at is null
-      """))
+fn search_shelf(edit tx: Tx, shelf: Shelf, needs: [Need], edit shortlists: Map<Need, List<Int>>) {
+  rows = items.all().where("project_id = {shelf.project_id} and kind = {shelf.kind}")
+  var unmet = copy needs, sifting = sieve.start<Cover>(PageRequest { limit: first_batch_size })
+  while not unmet.is_empty() {
+    // What meets none of these meets no need at all.
+    easiest =
+      unmet.group_by(need => need.uses).filter_map((_, alike) => alike.min_by(need => need.ends_on))
+    batch = sifting.next_batch(edit tx, rows, Cover.of, covers => {
+      cover = Cover.shared_by(covers)
+      if easiest.any(need => cover.meets(need)) { cover } else { none }
+    }) else return
 
+    in_use = find_in_use(edit tx, batch.map(((id, _)) => id))
     unmet.retain(need => {
-      edit proposed = proposals.get(need) else panic("each need has an entry")
-      top_up(edit proposed, need, batch, people, in_use)
-      proposed.size < most_proposed
-    })
+      edit shortlist = shortlists.get(need) else panic("each need has an entry")
+      for (item_id, cover) in batch {
+        if not cover.meets(need) { continue }
+        if in_use.has(InUse { publication_id: need.publication_id, item_id }) { continue }
+        shortlist.push(item_id)
+        if shortlist.size == most_proposed { return false }
+      }
 
-    if batch.size < batch_size { return }
-    before = batch[batch_size - 1].id
+      true
+    })
   }
+}
+
+data InUse is Row { publication_id: Int, item_id: Int }
+
+fn find_in_use(edit tx: Tx, item_ids: [Int]) -> Set<InUse> {
+  Set.of(tx.all<InUse>("""
+    select publication_id, item_id from {access.placements()}
+    where item_id = any({item_ids}) and removed_at is null
+    """))
 }
 
 // The item is cleared for the page that's in need, and its publication doesn't have it already.
 spec fn suits(item: Item, need: Need, people: People, in_use: Set<InUse>) -> Bool {
-  people.clears(item, Purpose { uses: need.shelf.uses, through: need.ends_on })
+  people.clears(item, Purpose { uses: need.uses, through: need.ends_on })
     and not in_use.has(InUse { publication_id: need.publication_id, item_id: item.id })
 }
 
@@ -82,18 +141,10 @@ fn top_up(
     if suits(item, need, people, in_use) { proposed.has(item) }
   }
 
-  purpose = Purpose { uses: copy need.shelf.uses, through: need.ends_on }
+  purpose = Purpose { uses: copy need.uses, through: need.ends_on }
   for item in batch {
     if proposed.size >= most_proposed { return }
     if in_use.has(InUse { publication_id: need.publication_id, item_id: item.id }) { continue }
     if people.gaps(item, purpose).is_empty() { proposed.push(item) }
   }
-}
-
-// Returns the next items, newest first, that may be cleared through that day.
-fn candidates(edit tx: Tx, shelf: Shelf, through: Date, before: Int) -> List<Item> {
-  rows = items.all()
-    .where("project_id = {shelf.project_id} and kind = {shelf.kind} and id < {before}")
-    .where(records.may_lack_at_most(0, Purpose { uses: shelf.uses, through }))
-  tx.all<Item>("select * from {rows} order by id desc limit {batch_size}")
 }
