@@ -108,7 +108,7 @@ pub fn Person.accepts_consent_from(self, giver: Int, day: Date) -> Bool {
 
 // A form has only a local date, and a withdrawal has UTC's. So a form that's dated the next day may
 // have been signed first.
-pub const days_until_new_consent = 2
+const days_until_new_consent = 2
 
 fn Withdrawal.ends(self, consent: Consent, use: Use) -> Bool {
   claim result == (@uses.has(use) and not follows(consent, self))

@@ -66,17 +66,6 @@ pub fn may_have(phrase: Phrase) -> sql.Where<Item> {
   "title ~ {pattern} or (kind = {Kind.quotation} and content ~ {pattern})"
 }
 
-// `is true` and `offset 0` keep Postgres from making joins of these. With stale statistics, those
-// can go through all of `people` for each item.
-pub fn without_any_of(people: [Int]) -> sql.Where<Item> {
-  """
-    not exists (
-      select 1 from {access.appearances()}
-      where item_id = item.id and (person_id in (select unnest({people}::bigint[]))) is true
-      offset 0)
-    """
-}
-
 type Content = Text
   where not it.is_blank() and it.char_count() <= 10_000, "must have 1 to 10,000 characters"
 

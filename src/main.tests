@@ -496,7 +496,7 @@ test "a word's pages don't tell whether a withdrawn item has it" {
     (child, unasked) = (team.add_person("Zawadi", "2018-01-01"), team.add_person("Ben"))
     _ = (team.add_guardian(child, mother), team.withdraw_all(amina), team.withdraw_all(child))
 
-    // The child's new form stops counting, though the SQL that narrows a search takes it as good.
+    // The child's new form stops counting, so the withdrawal is their last word again.
     skip_days(2)
     _ = added(team.send_consent(child, ["print"], mother, "2027-03-03", form_end))
     _ = team.remove_guardian(child, mother)

@@ -62,19 +62,6 @@ pub fn person(edit tx: Tx, id: Int) -> Person {
   error.found(people.swap_remove(id))
 }
 
-// Returns those in a project who have withdrawn one of the uses, and haven't agreed to it again.
-pub fn withdrawn_in(edit tx: Tx, project_id: Int, purpose: Purpose) -> List<Int> {
-  ids = tx.all<Int>("""
-    select distinct person_id from {access.withdrawals()}
-    where uses && {purpose.uses}::text[] and exists (
-      select 1 from {access.appearances()} join {access.items()} on item.id = item_id
-      where appearance.person_id = withdrawal.person_id and project_id = {project_id})
-    """)
-  load_people(edit tx, ids).filter_map((id, who) => {
-    if purpose.uses.any(use => who.missing(use, purpose.through) == :withdrawn) { id } else { none }
-  })
-}
-
 // Everyone who appears in some items.
 pub type People { by_id: Map<Int, Person> }
   claim every id, person in @by_id { person.id == id }
@@ -151,26 +138,4 @@ pub fn People.consented_names(self, edit tx: Tx, purpose: Purpose) -> Map<Int, N
 // read one.
 fn find_names(edit tx: Tx, ids: [Int]) -> List<Named> {
   tx.all<Named>("select id as person_id, name from {access.all_people()} where id = any({ids})")
-}
-
-// Skips the items that certainly lack more than `most` consents, so that a search needn't load
-// them. It doesn't look at who gave a consent, so `People.gaps` still has to judge what's left.
-// The offset stops at the first lacking consent too many, where a count would read a whole crowd.
-pub fn may_lack_at_most(most: Int, purpose: Purpose) -> sql.Where<Item> {
-  """
-    not exists (
-      select 1
-      from {access.appearances()}, unnest({consent.each_once(purpose.uses)}::text[]) as wanted (use)
-      where appearance.item_id = item.id and not exists (
-        select 1 from {access.all_consents()}
-        where consent.person_id = appearance.person_id
-          and wanted.use = any(consent.uses)
-          and consent.last_day >= {purpose.through}
-          and not exists (
-            select 1 from {access.withdrawals()}
-            where withdrawal.person_id = consent.person_id
-              and wanted.use = any(withdrawal.uses)
-              and consent.given_on < withdrawal.withdrawn_on + {consent.days_until_new_consent}::int))
-      offset {most})
-    """
 }

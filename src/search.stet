@@ -1,15 +1,17 @@
 // An editor's search of one project, for what's cleared and what lacks just one consent.
 import json { Json }
-import server/db { Page, Tx }
+import sql
+import server/db { Page, PageRequest, Tx }
 import server/http { SignedIn }
 import server/verbs { Verbs }
 import ./clearance { Gap, Purpose }
-import ./consent { Use }
+import ./consent { Person, Use }
 import ./fields { Day, Paging }
 import ./items { Item, Kind }
 import ./phrases { Phrase, Typed }
 import ./projects
 import ./records { Named, People }
+import ./sieve
 
 pub fn add_routes(edit router: http.Router<Text>) {
   router.query("GET /projects/:id/search", search)
@@ -70,20 +72,56 @@ fn search(
   purpose = fields.purpose(wanted.use, wanted.through)
   phrase = words.q.map(typed => Phrase(typed))
 
-  var rows = items.all().where("project_id = {id}").where(records.may_lack_at_most(1, purpose))
+  var rows = items.all().where("project_id = {id}")
   if wanted.kind is some(kind) { rows = rows.where("kind = {kind}") }
-  if phrase is some(sought) {
-    // If a withdrawn item took a place in the page, `next` would tell that it has the phrase.
-    withdrawn = records.withdrawn_in(edit tx, id, purpose)
-    rows = rows.where(items.without_any_of(withdrawn)).where(items.may_have(sought))
-  }
+  if phrase is some(sought) { rows = rows.where(items.may_have(sought)) }
 
-  page = tx.page<Item>(rows, "id desc", paging.page())
+  // If a withdrawn item took a place in the page, `next` would tell that it has the phrase.
+  page = find_page(edit tx, rows, purpose, paging.page(), skips_withdrawn: phrase is not none)
 
   people = records.people_in(edit tx, page.items)
   names = people.consented_names(edit tx, purpose)
   found = sort_out(page, people, purpose, names)
   if phrase is some(sought) { found.narrowed(sought) } else { found }
+}
+
+// Returns a page of the items that lack one consent at most.
+fn find_page(
+  edit tx: Tx,
+  rows: sql.Rows<Item>,
+  purpose: Purpose,
+  wanted: PageRequest,
+  skips_withdrawn: Bool,
+) -> Page<Item> {
+  // One more than a page tells whether there's a next.
+  enough = wanted.limit + 1
+  var ids = List<Int>(), sifting = sieve.start<Lack>(PageRequest { ..wanted, limit: enough })
+  while ids.size < enough {
+    batch = sifting.next_batch(
+      edit tx,
+      rows,
+      person => Lack.of(person, purpose),
+      lacks => {
+        lack = Lack.total(lacks)
+        if lack.count > 1 or (skips_withdrawn and lack.is_withdrawn) { none } else { lack }
+      },
+    ) else break
+    ids.extend(batch.map(((id, _)) => id))
+  }
+
+  tx.page<Item>(items.all().where("id = any({ids.first_items(enough)})"), "id desc", wanted)
+}
+
+// How many consents some people lack, and whether any of those was withdrawn.
+data Lack { count: Int, is_withdrawn: Bool }
+
+fn Lack.of(person: Person, purpose: Purpose) -> Lack {
+  reasons = purpose.uses.filter_map(use => person.missing(use, purpose.through))
+  Lack { count: reasons.size, is_withdrawn: reasons.has(:withdrawn) }
+}
+
+fn Lack.total(lacks: [Lack]) -> Lack {
+  Lack { count: lacks.sum(lack => lack.count), is_withdrawn: lacks.any(lack => lack.is_withdrawn) }
 }
 
 // Each list has just those of its own entries that have the phrase, in order, each with its

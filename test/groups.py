@@ -19,7 +19,7 @@ insert into appearance
   select id, 1 + (id * 40 + k) % 10000 from item, generate_series(1, 40) k where title = 'Group';
 insert into withdrawal (person_id, uses, withdrawn_on, recorded_by)
   select id, '{web}', '2024-01-01', 1 from person where id % 50 = 0;
-vacuum analyze;
+vacuum analyze person, guardianship, consent, withdrawal, item, appearance;
 """
 
 # A head teacher has signed for 1,000 children, who are in 20,000 class photos.
@@ -32,7 +32,7 @@ insert into consent (person_id, given_by, given_on, last_day, uses, evidence, re
   from generate_series(1, 1000) n, generate_series(0, 2) k;
 insert into item (project_id, kind, title, content) select 1, 'photo', 'Class', 'x.jpg' from generate_series(1, 20000);
 insert into appearance select n, 1 + (n * 30 + k) % 1000 from generate_series(1, 20000) n, generate_series(1, 30) k;
-vacuum analyze;
+vacuum analyze person, guardianship, consent, withdrawal, item, appearance;
 """
 
 
