@@ -1242,6 +1242,39 @@ test "of a renewal and a placement that its terms rule out, only one is saved" {
   })
 }
 
+fn expect_unknown(reply: Reply, name: Str) {
+  expect reply.status() == 400 and reply.text_at("field") == name
+}
+
+test "a misspelled query parameter is refused, and changes nothing" {
+  with_server(() => {
+    team = Charity()
+    amina = team.add_signer("Amina", ["print"])
+    (report, photo) = (team.add_publication(["print"], report_end), team.add_item([amina]))
+    placement = added(team.place(report, photo))
+
+    searching = "/projects/1/search?through={report_end}&use=print"
+    for (path, name) in [
+      ("{searching}&uses=web", "uses"),
+      ("{searching}&query=pump", "query"),
+      ("/publications/{report}/renewal?ends_on=2031-12-31&add_use=web", "add_use"),
+      ("/withdrawals?person=1", "person"),
+      ("/flags?limt=1", "limt"),
+    ] {
+      expect_unknown(team.editor.get(path), name)
+      expect anonymous().get(path).status() == 401
+    }
+
+    withdrawing = "/people/{amina}/withdrawals?uses=web"
+    expect_unknown(team.worker.post(withdrawing, `{}`), "uses")
+    expect anonymous().post(withdrawing, `{}`).status() == 401
+    expect team.worker.get("/withdrawals?person_id={amina}").json_at("items") == "[]"
+
+    expect lacking_one(team.search(["print", "web"], report_end)) == [photo]
+    expect blocked(team.check_renewal(report, "2031-12-31", ["web"])) == [placement]
+  })
+}
+
 // Sends a statement that no route does, and returns why the database refused it, if it did.
 fn refusal_of(statement: sql.Statement) -> Text? {
   with db.Pool = db.new_pool(), Db = test_db.of_scene() {
