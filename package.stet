@@ -9,3 +9,6 @@ limits src/main.stet
   only src/access may use server/tables
   only src/records may use src/access.all_people, src/access.all_guardianships, src/access.all_consents
   nobody may use db.unchecked
+
+  // The library's callers let a request's query have names that nothing reads. Ours refuse those.
+  nobody may use http.SignedIn.admit, http.Staff.admit, http.Anyone.admit

@@ -9,10 +9,11 @@ import server/auth
 import server/http { SignedIn, Staff }
 import server/tables
 import server/verbs
+import ./queries
 
 // ## Callers
-// A handler's first parameter is a SignedIn (any role), a FieldWorker, an Editor, or a Staff for
-// an admin.
+// A handler's first parameter is an AnyRole, a FieldWorker, an Editor or an Admin. Each checks the
+// role, and then that the query has only names that the route takes.
 
 // The library knows a role by its position, and counts the last as staff. An admin may do all that
 // the others may.
@@ -20,14 +21,29 @@ pub type Role = editor | field_worker | admin
 pub Role is Json
 pub Role is Row
 
+pub data Asked { request: http.Request }
+
+// Anyone who has an account.
+pub check AnyRole { pub account_id: Int }
+
+pub AnyRole is verbs.Caller<Text> {
+  checks = []
+
+  fn admit(take by: SignedIn<Text>, given: Asked, edit _tx: verbs.NoDatabase) -> AnyRole {
+    queries.require_known_names(given.request)
+    AnyRole { account_id: account_id(by) }
+  }
+}
+
 // Someone who may record people, what they agreed to, and the items that they're in.
 pub check FieldWorker { pub account_id: Int }
 
 pub FieldWorker is verbs.Caller<Text> {
   checks = ["field_worker"]
 
-  fn admit(take by: SignedIn<Text>, _given: (), edit _tx: verbs.NoDatabase) -> FieldWorker {
+  fn admit(take by: SignedIn<Text>, given: Asked, edit _tx: verbs.NoDatabase) -> FieldWorker {
     require_role(by, :field_worker)
+    queries.require_known_names(given.request)
     FieldWorker { account_id: account_id(by) }
   }
 }
@@ -38,9 +54,22 @@ pub check Editor {}
 pub Editor is verbs.Caller<Text> {
   checks = ["editor"]
 
-  fn admit(take by: SignedIn<Text>, _given: (), edit _tx: verbs.NoDatabase) -> Editor {
+  fn admit(take by: SignedIn<Text>, given: Asked, edit _tx: verbs.NoDatabase) -> Editor {
     require_role(by, :editor)
+    queries.require_known_names(given.request)
     Editor {}
+  }
+}
+
+// Someone who may add accounts, and hand out their tokens.
+pub check Admin { staff: Staff<Text> }
+
+pub Admin is verbs.Caller<Text> {
+  checks = []
+
+  fn admit(take by: Staff<Text>, given: Asked, edit _tx: verbs.NoDatabase) -> Admin {
+    queries.require_known_names(given.request)
+    Admin { staff: by }
   }
 }
 
@@ -50,7 +79,7 @@ fn require_role(caller: SignedIn<Text>, role: Role) {
   }
 }
 
-pub fn account_id(caller: SignedIn<Text>) -> Int {
+fn account_id(caller: SignedIn<Text>) -> Int {
   caller.id.to_int() else panic("sign_in names each caller by their account's id")
 }
 
@@ -85,8 +114,8 @@ Accounts is tables.OfMember {
   member_column = "id"
 }
 
-pub fn accounts_for_admin(admin: Staff<Text>) -> sql.Writable<Accounts, sql.Everyone> {
-  Accounts.whole().for_staff(admin)
+pub fn accounts_for_admin(admin: Admin) -> sql.Writable<Accounts, sql.Everyone> {
+  Accounts.whole().for_staff(admin.staff)
 }
 
 pub type Projects {}
@@ -157,9 +186,7 @@ Withdrawals is tables.Shared {
 
 pub fn withdrawals() -> sql.Rows<Withdrawals> { Withdrawals.rows().read_only() }
 
-pub fn withdrawals_for(_: SignedIn<Text>) -> sql.Writable<Withdrawals, sql.Everyone> {
-  Withdrawals.rows()
-}
+pub fn withdrawals_for(_: AnyRole) -> sql.Writable<Withdrawals, sql.Everyone> { Withdrawals.rows() }
 
 // The placements that each withdrawal lists. No caller chooses these rows, so any may add them.
 pub type Affected {}

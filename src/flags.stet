@@ -4,8 +4,9 @@ import json { Json }
 import sql
 import time { Date }
 import server/db { Page, PageRequest, Tx }
-import server/http { SignedIn }
+import server/http
 import server/verbs { Verbs }
+import ./access { AnyRole }
 import ./clearance { Gap, Purpose }
 import ./fields
 import ./items { Item }
@@ -144,13 +145,13 @@ pub fn list(
 }
 
 // The editors' list of what to act on, whether a withdrawal, a correction or the date is the cause.
-fn list_flagged(_: SignedIn<Text>, edit tx: Tx, portion: Portion) -> Page<Standing> {
+fn list_flagged(_: AnyRole, edit tx: Tx, portion: Portion) -> Page<Standing> {
   in_use = publications.placements()
     .where("not is_removed and (ends_on >= {fields.today()} or 'web' = any(uses))")
   list(edit tx, in_use, portion, standing => standing.status is :flagged | :overdue)
 }
 
-fn show_placement(_: SignedIn<Text>, edit tx: Tx, id: Int) -> Standing {
+fn show_placement(_: AnyRole, edit tx: Tx, id: Int) -> Standing {
   placement = error.found(tx.find<Placement>(publications.placements(), id))
   var standings = assess(edit tx, [placement], fields.today())
   add_replacements(edit tx, edit standings)

@@ -1278,7 +1278,7 @@ test "a misspelled query parameter is refused, and changes nothing" {
 // Each name that some route takes, some that only a body or a path has, and some slips.
 const query_names: List<Text> = [
   "add_uses", "after", "ends_on", "kind", "limit", "name", "person_id", "q", "through", "use",
-  "uses", "id", "Limit", "use[]", "é", "",
+  "uses", "id", "Limit", "use[]", "é",
 ]
 
 // The value isn't UTF-8, so a route that reads it has to refuse it, as does one that doesn't take
@@ -1303,8 +1303,14 @@ test "no route ignores anything in its query, and a caller's rights are checked 
 
       for client in [anonymous(), team.worker, team.editor] {
         usual = client.call(method, path, "").status()
-        expect client.call(method, "{path}stray", "").status()
-          == if usual is 401 | 403 { usual } else { 400 }
+        for stray in ["web", "=web", "%ff=1"] {
+          reply = client.call(method, "{path}{stray}", "")
+          if usual is 401 | 403 {
+            expect reply.status() == usual
+          } else {
+            expect reply.status() == 400 and reply.text_at("code") == "unknown_name"
+          }
+        }
       }
     }
   })

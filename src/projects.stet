@@ -3,9 +3,9 @@ import error
 import json { Json }
 import sql { Row }
 import server/db { Page, Tx }
-import server/http { Created, SignedIn }
+import server/http { Created }
 import server/verbs { Verbs }
-import ./access { FieldWorker }
+import ./access { AnyRole, FieldWorker }
 import ./fields { Added, Name, Paging }
 
 pub fn add_routes(edit router: http.Router<Text>) {
@@ -24,7 +24,7 @@ fn add_project(worker: FieldWorker, edit tx: Tx, new: NewProject) -> Created<Add
   Created(added else fail error.conflict("a project already has that name", code: "name_taken"))
 }
 
-fn list_projects(_: SignedIn<Text>, paging: Paging) -> Page<Project> {
+fn list_projects(_: AnyRole, paging: Paging) -> Page<Project> {
   db.page<Project>(access.projects(), "id", paging.page())
 }
 

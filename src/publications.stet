@@ -4,11 +4,11 @@ import json { Json }
 import sql { Row }
 import time { Date }
 import server/db { Page, Tx }
-import server/http { Created, SignedIn }
+import server/http { Created }
 import server/row
 import server/row_ids
 import server/verbs { Verbs }
-import ./access { Editor }
+import ./access { AnyRole, Editor }
 import ./clearance { Purpose }
 import ./consent { Use }
 import ./fields { Added, Day, Name, Paging, Uses }
@@ -39,7 +39,7 @@ fn add_publication(editor: Editor, edit tx: Tx, new: NewPublication) -> Created<
     """)))
 }
 
-fn list_publications(_: SignedIn<Text>, paging: Paging) -> Page<Publication> {
+fn list_publications(_: AnyRole, paging: Paging) -> Page<Publication> {
   db.page<Publication>(access.publications(), "id", paging.page())
 }
 
@@ -144,7 +144,7 @@ fn save_placement(
   added else fail error.conflict("that item is already on that page", code: "already_placed")
 }
 
-fn list_placements(_: SignedIn<Text>, edit tx: Tx, id: Int, paging: Paging) -> Page<Placement> {
+fn list_placements(_: AnyRole, edit tx: Tx, id: Int, paging: Paging) -> Page<Placement> {
   publication = find_publication(edit tx, id)
   rows = placements().where("publication_id = {publication.id} and not is_removed")
   tx.page<Placement>(rows, "id", paging.page())

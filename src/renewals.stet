@@ -3,9 +3,9 @@ import error
 import json { Json }
 import time { Date }
 import server/db { Tx }
-import server/http { SignedIn }
+import server/http
 import server/verbs { Verbs }
-import ./access { Editor }
+import ./access { AnyRole, Editor }
 import ./clearance { Purpose }
 import ./consent { Use }
 import ./fields { Day }
@@ -130,7 +130,7 @@ fn find_blocked(edit tx: Tx, batch: [Placement], today: Date) -> List<Standing> 
 data Proposal is http.Query { ends_on: Day, add_uses: List<Use> = [] }
 data Obstacles is Json { blocked: List<Standing>, ask: List<Visit> }
 
-fn check_renewal(_: SignedIn<Text>, edit tx: Tx, id: Int, wanted: Proposal) -> Obstacles {
+fn check_renewal(_: AnyRole, edit tx: Tx, id: Int, wanted: Proposal) -> Obstacles {
   // Nobody is told to ask me for a use that I've withdrawn and haven't agreed to again.
   claim if succeeds {
     every visit in result.ask {

@@ -2,8 +2,9 @@
 import json { Json }
 import sql
 import server/db { Page, PageRequest, Tx }
-import server/http { SignedIn }
+import server/http
 import server/verbs { Verbs }
+import ./access { AnyRole }
 import ./clearance { Gap, Purpose }
 import ./consent { Person, Use }
 import ./fields { Day, Paging }
@@ -35,14 +36,7 @@ spec fn respects_withdrawals(item: Item, people: People, purpose: Purpose) -> Bo
   (item.title == "" and item.content == "") or not people.has_withdrawn_from(item, purpose)
 }
 
-fn search(
-  _: SignedIn<Text>,
-  edit tx: Tx,
-  id: Int,
-  wanted: Wanted,
-  words: Words,
-  paging: Paging,
-) -> Found {
+fn search(_: AnyRole, edit tx: Tx, id: Int, wanted: Wanted, words: Words, paging: Paging) -> Found {
   // A search for a use that I've withdrawn never gives out the text of an item that I'm in.
   spec asked = Purpose { uses: wanted.use, through: wanted.through }
   claim if succeeds {

@@ -4,10 +4,10 @@ import json { Json }
 import sql { Row }
 import time { Date }
 import server/db { Page, Tx }
-import server/http { Created, SignedIn }
+import server/http { Created }
 import server/row
 import server/verbs { Verbs }
-import ./access
+import ./access { AnyRole }
 import ./consent { Person, Use, Withdrawal }
 import ./fields { Paging, Uses }
 import ./flags { Portion, Standing }
@@ -32,7 +32,7 @@ data Recorded is Json, Row {
 }
 
 fn withdraw(
-  caller: SignedIn<Text>,
+  caller: AnyRole,
   edit tx: Tx,
   id: Int,
   new: NewWithdrawal,
@@ -146,16 +146,11 @@ pub fn complete_lists() {
 // ## Statements
 // The claims above can't see into these, so keep each to one that does just what its name says.
 
-fn save_withdrawal(
-  edit tx: Tx,
-  caller: SignedIn<Text>,
-  person_id: Int,
-  withdrawal: Withdrawal,
-) -> Int {
+fn save_withdrawal(edit tx: Tx, caller: AnyRole, person_id: Int, withdrawal: Withdrawal) -> Int {
   row.required(tx.execute_one<Int>("""
     insert into {access.withdrawals_for(caller)} (person_id, uses, withdrawn_on, recorded_by)
     values ({person_id}, {withdrawal.uses}::text[], {withdrawal.withdrawn_on},
-      {access.account_id(caller)})
+      {caller.account_id})
     returning id
     """))
 }
@@ -210,17 +205,17 @@ fn report(edit tx: Tx, id: Int, portion: Portion) -> Report {
 }
 
 // This runs after the commit, so a withdrawal is saved even if its report can't be made.
-fn show_added(_: SignedIn<Text>, edit tx: Tx, id: Int) -> Created<Report>? {
+fn show_added(_: AnyRole, edit tx: Tx, id: Int) -> Created<Report>? {
   Created(report(edit tx, id, Portion {}))
 }
 
-fn show_withdrawal(_: SignedIn<Text>, edit tx: Tx, id: Int, portion: Portion) -> Report {
+fn show_withdrawal(_: AnyRole, edit tx: Tx, id: Int, portion: Portion) -> Report {
   report(edit tx, id, portion)
 }
 
 data PersonFilter is http.Query { person_id: Int? = none }
 
-fn list_withdrawals(_: SignedIn<Text>, filter: PersonFilter, paging: Paging) -> Page<Recorded> {
+fn list_withdrawals(_: AnyRole, filter: PersonFilter, paging: Paging) -> Page<Recorded> {
   var rows = access.withdrawals()
   if filter.person_id is some(id) { rows = rows.where("person_id = {id}") }
   db.page<Recorded>(rows, "id desc", paging.page())
