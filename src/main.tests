@@ -441,6 +441,41 @@ test "a word is found however its accents are stored" {
   })
 }
 
+test "a word is found in any mix of spellings, and its excerpt is as it was entered" {
+  with_server(() => {
+    team = Charity()
+    (house, house_apart) = ("\u{9ac}\u{9be}\u{9dc}\u{9bf}", "\u{9ac}\u{9be}\u{9a1}\u{9bc}\u{9bf}")
+    for title in [house, house_apart] { _ = team.add_titled(title) }
+    for q in [house_apart, house] { expect excerpts(team.search_for(q)) == [house_apart, house] }
+
+    for (title, q) in [
+      ("Vi\u{ea}\u{323}t Nam", "Vi\u{1ec7}t"),
+      ("Caf\u{e9} de l'E\u{301}cole", "caf\u{e9} de l'\u{e9}cole"),
+      ("Τα\u{390}ζω", "ΤΑ\u{3aa}\u{301}ΖΩ"),
+    ] {
+      _ = team.add_titled(title)
+      expect excerpts(team.search_for(q)) == [title]
+    }
+  })
+}
+
+test "a letter isn't found without its accent in any script, but a vowel sign is no accent" {
+  with_server(() => {
+    team = Charity()
+    for (apart, joined, q) in [
+      ("\u{30cf}\u{309a}\u{30f3}", "\u{30d1}\u{30f3}", "\u{30cf}"),
+      ("\u{91c}\u{93c}\u{92e}\u{940}\u{928}", "\u{95b}\u{92e}\u{940}\u{928}", "\u{91c}"),
+      ("\u{642}\u{631}\u{627}\u{654}", "\u{642}\u{631}\u{623}", "\u{642}\u{631}\u{627}"),
+    ] {
+      _ = (team.add_titled(apart), team.add_titled(joined))
+      expect team.search_for(q).body == nothing_found
+    }
+
+    with_vowel_sign = team.add_titled("\u{91c}\u{93e}\u{928}")
+    expect cleared(team.search_for("\u{91c}")) == [with_vowel_sign]
+  })
+}
+
 test "an excerpt has 20 characters on each side, however many bytes they take" {
   with_server(() => {
     team = Charity()
