@@ -107,3 +107,10 @@ fn Phrase.first_match(self, chars: [Char]) -> (Int, Int)? {
 
 // These marks make a different letter of the one before them.
 fn has_accent_at(text: [Char], at: Int) -> Bool { text.get(at) is some('\u{300}'..='\u{36f}') }
+
+// Two texts have the same NFD exactly when Unicode calls them canonically equivalent.
+pub proof fn spelling_makes_no_difference(typed: Str, retyped: Str, text: Str, respelled: Str) {
+  require unicode.nfd(unicode.trim(typed)) == unicode.nfd(unicode.trim(retyped))
+  require unicode.nfd(text) == unicode.nfd(respelled)
+  claim (Phrase(typed).excerpt(text) is none) == (Phrase(retyped).excerpt(respelled) is none)
+}
