@@ -1,8 +1,10 @@
 // Scenes that run the real server. Their helpers are in charity.tests.
 import json
 import keys { FakeKeys }
+import random
 import sql
 import tasks
+import unicode
 import server/access_test { Customer }
 import server/db { Db, Schema }
 import server/scenarios { Reply, anonymous, kill, start }
@@ -13,6 +15,7 @@ import ./charity {
   gaps, ints, lacking_one, skip_days, statuses, withheld, wording_at,
 }
 import ./model
+import ./phrases { Phrase }
 
 with scenarios
 
@@ -1433,6 +1436,39 @@ test "the server agrees with a plain model, over a random history" (seed: u64) {
 test "a search for a word agrees with a plain model, over random texts" (seed: u64) {
   set_time_limit(2m)
   with_server(() => model.search_random_texts(seed))
+}
+
+// Letters and marks that may be stored together, or in another order.
+const awkward_scripts: List<Text> = [
+  "eÊệ\u{323}\u{302}\u{344}\u{34f}\u{591}",
+  "\u{5d0}\u{fb2e}\u{fb30}\u{5b0}\u{5b7}\u{5bc}",
+  "\u{fb2}\u{f76}\u{f71}\u{f72}\u{f73}\u{f80}",
+  "\u{cc6}\u{cc2}\u{cca}\u{ccb}\u{cd5}\u{ccd}\u{cbc}",
+  "\u{1112}\u{1161}\u{11ab}하한",
+]
+
+test "the SQL that narrows a search leaves out no title that has the word" (seed: u64) {
+  set_time_limit(2m)
+  with_server(() => {
+    var rng = random.new(seed)
+    team = Charity()
+    var titles = List<Text>()
+    for script in awkward_scripts {
+      chars = script.char_list()
+      texts = List.filled_by(8, _ => List.filled_by(4, _ => chars[rng.below(chars.size)]))
+      for text in texts {
+        titles.push(Text.from_chars(text))
+        _ = team.add_titled(Text.from_chars(text))
+      }
+
+      for text in texts {
+        parts = unicode.nfd(Text.from_chars(text)).char_list()
+        q = Text.from_chars(parts[rng.below(3)..].first_items(1 + rng.below(3)))
+        expect excerpts(team.search_for(q))
+          == titles.reversed().filter_map(title => Phrase(q).excerpt(title))
+      }
+    }
+  })
 }
 
 // The test has the field worker send forms of its own, which may agree to `name`. So both people

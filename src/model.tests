@@ -525,7 +525,11 @@ pub fn play_history(seed: u64) {
 // Each row has the ways to write one letter.
 const alphabet: List<List<Text>> = [
   ["e", "E"],
-  ["é", "É"],
+  ["é", "É", "e\u{301}", "E\u{341}"],
+  ["ê", "E\u{302}"],
+  ["ệ", "Ệ", "ê\u{323}", "Ẹ\u{302}", "e\u{302}\u{323}"],
+  ["ハ"],
+  ["パ", "ハ\u{309a}"],
   ["σ", "ς", "Σ"],
   ["k", "K", "\u{212a}"],
   ["𐐨", "𐐀"],
@@ -555,7 +559,9 @@ fn written(letters: [Letter]) -> Text { letters.map(letter => letter.written).jo
 fn excerpt_in(text: [Letter], q: [Letter]) -> Text? {
   for at in 0..text.size {
     if text[at..].first_items(q.size).map(letter => letter.row) == q.map(letter => letter.row) {
-      return written(text[..at].last_items(20)) + written(text[at..].first_items(q.size + 20))
+      (before, after) = (written(text[..at]).char_list(), written(text[at + q.size..]).char_list())
+      found = written(text[at..at + q.size])
+      return Text.from_chars(before.last_items(20)) + found + Text.from_chars(after.first_items(20))
     }
   }
 

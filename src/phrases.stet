@@ -1,75 +1,66 @@
-// Finds a word or a phrase in a text, whatever its case. Nothing here reads the database.
+// Finds a word or a phrase in a text, whatever its case and however its accents are stored. Nothing
+// here reads the database.
 import unicode
+import ./letters { spelled, splits_letter }
 
 pub type Typed = Text
   where 1 <= unicode.trim(it).char_count() <= 100, "must have 1 to 100 characters"
 
-// An accent may be stored as part of its letter or as a mark after it, so there's a spelling for
-// each.
-pub type Phrase { spellings: List<List<Char>> }
+pub type Phrase { word: List<Char> }
 
 pub fn Phrase.new(typed: Str) -> Phrase {
-  spec sought = unicode.trim(typed)
-  claim result.spellings.has(folded(sought.char_list()))
-  claim every letters in result.spellings {
-    letters == folded(sought.char_list())
-      or letters == folded(unicode.nfc(sought).char_list())
-      or letters == folded(unicode.nfd(sought).char_list())
-  }
+  claim result.word == spelled(unicode.trim(typed))
 
-  word = unicode.trim(typed)
-  forms: List<Text> = [word, unicode.nfc(word), unicode.nfd(word)]
-  var spellings = List<List<Char>>()
-  for form in forms { spellings.push_unique(folded(form.char_list())) }
-  Phrase { spellings }
+  Phrase { word: spelled(unicode.trim(typed)) }
 }
 
-// Each character stays in its place, which `unicode.lower` doesn't promise.
-fn folded(chars: [Char]) -> List<Char> { chars.map(c => unicode.fold_char(c)) }
+// Returns a regular expression for Postgres, which matches every text that has the phrase.
+pub fn Phrase.pattern(self) -> Text { letters.pattern(@word) }
 
-// Returns a regular expression for Postgres, which matches every text that has the phrase. It lists
-// each letter's cases, since what `ilike` and `lower` know of them depends on the database's
-// locale.
-pub fn Phrase.pattern(self) -> Text {
-  @spellings.map(letters => letters.map(in_any_case).join("")).join("|")
+// The spelled text has the phrase at `start`, in whole letters.
+spec fn Phrase.is_at(self, text: [Char], start: Int) -> Bool {
+  end = start + @word.size
+  0 <= start
+    and end <= text.size
+    and text[start..end] == @word
+    and not splits_letter(text, start)
+    and not splits_letter(text, end)
 }
 
-const case_pairs: List<Int> = unicode.case_pairs()
-
-fn in_any_case(letter: Char) -> Text {
-  others =
-    case_pairs.chunks(2).filter_map(pair => if pair[0] == Int(letter) { pair[1] } else { none })
-  "[{([Int(letter)] + others).map(code => "\\U{code.hex(8)}").join("")}]"
-}
-
-// The text has the phrase from `start` to `end`, in some case, and with no further accent.
-spec fn Phrase.is_at(self, text: [Char], start: Int, end: Int) -> Bool {
-  0 <= start < text.size
-    and start <= end <= text.size
-    and @spellings.has(text[start..end].map(c => unicode.fold_char(c)))
-    and not (end < text.size and 0x300 <= Int(unicode.fold_char(text[end])) <= 0x36f)
+spec fn Phrase.is_first_at(self, text: [Char], start: Int) -> Bool {
+  @is_at(text, start) and every earlier in 0..start { not @is_at(text, earlier) }
 }
 
 pub spec fn Phrase.is_in(self, text: Str) -> Bool {
-  chars = text.char_list()
-  any start in 0..chars.size {
-    any end in start..=chars.size { @is_at(chars, start, end) }
-  }
+  any start in 0..=spelled(text).size { @is_at(spelled(text), start) }
 }
 
 // The excerpt is an unaltered piece of the text: its first match, and up to 20 characters each
 // side.
 pub spec fn Phrase.is_excerpt(self, excerpt: Str, text: Str) -> Bool {
   chars = text.char_list()
-  any start in 0..chars.size {
-    any end in start..=chars.size {
-      @is_at(chars, start, end)
-        and excerpt.char_list() == chars[max(start - 20, 0)..min(end + 20, chars.size)]
-        and every earlier in 0..start {
-          every stop in earlier..=chars.size { not @is_at(chars, earlier, stop) }
-        }
+  any start in 0..=spelled(text).size {
+    @is_first_at(spelled(text), start) and any to in 0..=chars.size {
+      is_end_of(spelled(text)[..start + @word.size], chars, to) and any from in 0..=to {
+        @is_start_in(chars[..to], from)
+          and excerpt.char_list() == chars[max(from - 20, 0)..min(to + 20, chars.size)]
+      }
     }
   }
+}
+
+// The characters before `to` spell all of `opening`, and one fewer wouldn't.
+spec fn is_end_of(opening: [Char], chars: [Char], to: Int) -> Bool {
+  0 <= to <= chars.size
+    and spells_all_of(chars[..to], opening)
+    and (to == 0 or not spells_all_of(chars[..to - 1], opening))
+}
+
+// The characters from `from` on have the phrase's letters, and one fewer wouldn't.
+spec fn Phrase.is_start_in(self, chars: [Char], from: Int) -> Bool {
+  0 <= from <= chars.size
+    and @is_spelled_in(chars[from..])
+    and (from == chars.size or not @is_spelled_in(chars[from + 1..]))
 }
 
 const chars_on_each_side = 20
@@ -79,34 +70,59 @@ pub fn Phrase.excerpt(self, text: Str) -> Text? {
   claim (result is not none) == @is_in(text)
   claim if result is some(excerpt) { @is_excerpt(excerpt, text) }
 
-  chars = text.char_list()
-  (start, end) = try @first_match(chars)
+  (chars, spelling) = (text.char_list(), spelled(text))
+  start = try @first_match(spelling)
+
+  // Spelling splits some characters and reorders others, so the match has to be found among those
+  // that were entered.
+  to = fewest(chars.size, count => spells_all_of(chars[..count], spelling[..start + @word.size]))
+  from = to - fewest(to, count => @is_spelled_in(chars[to - count..to]))
   Text.from_chars(
-    chars[max(start - chars_on_each_side, 0)..min(end + chars_on_each_side, chars.size)]
+    chars[max(from - chars_on_each_side, 0)..min(to + chars_on_each_side, chars.size)]
   )
 }
 
-fn Phrase.first_match(self, chars: [Char]) -> (Int, Int)? {
-  claim if result is some((start, end)) { @is_at(chars, start, end) }
-  claim every start in 0..(if result is some((first, _)) { first } else { chars.size }) {
-    every end in start..=chars.size { not @is_at(chars, start, end) }
+fn Phrase.first_match(self, text: [Char]) -> Int? {
+  claim if result is some(start) { @is_first_at(text, start) }
+  claim if result is none {
+    every start in 0..=text.size { not @is_at(text, start) }
   }
 
-  text = folded(chars)
-  for start in 0..text.size {
-    for letters in @spellings {
-      end = start + letters.size
-      if end <= text.size and text[start..end] == letters and not has_accent_at(text, end) {
-        return (start, end)
-      }
+  for start in 0..text.size - @word.size + 1 {
+    end = start + @word.size
+    if text[start..end] == @word
+        and not splits_letter(text, start)
+        and not splits_letter(text, end) {
+      return start
     }
   }
 
   none
 }
 
-// These marks make a different letter of the one before them.
-fn has_accent_at(text: [Char], at: Int) -> Bool { text.get(at) is some('\u{300}'..='\u{36f}') }
+fn spells_all_of(chars: [Char], opening: [Char]) -> Bool {
+  spelled(Text.from_chars(chars)).first_items(opening.size) == opening
+}
+
+fn Phrase.is_spelled_in(self, chars: [Char]) -> Bool {
+  text = spelled(Text.from_chars(chars))
+  for start in 0..text.size - @word.size + 1 {
+    if text[start..start + @word.size] == @word { return true }
+  }
+
+  false
+}
+
+// Returns the least count that's enough, given that `most` is.
+fn fewest(most: Size, is_enough: fn(Size) -> Bool) -> Size {
+  var too_few = -1, enough = most
+  while too_few + 1 < enough {
+    middle = (too_few + enough) / 2
+    if is_enough(middle) { enough = middle } else { too_few = middle }
+  }
+
+  enough
+}
 
 // Two texts have the same NFD exactly when Unicode calls them canonically equivalent.
 pub proof fn spelling_makes_no_difference(typed: Str, retyped: Str, text: Str, respelled: Str) {

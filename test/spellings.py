@@ -69,8 +69,8 @@ def add_titles(titles):
 
 def check_every_letter():
     """A letter is found by each of its spellings, and not by a part of one."""
-    for start in range(0, len(COMPOSED), 40):
-        letters = COMPOSED[start:start + 40]
+    for start in range(0, len(COMPOSED), 30):
+        letters = COMPOSED[start:start + 30]
         title = "".join(f"<{letter}>" for letter in letters)
         find = add_titles([title, normalize("NFD", title), respell(title)])
         for letter in letters:
