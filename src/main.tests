@@ -85,6 +85,31 @@ test "field workers record people and find them by name, and editors can't" {
   })
 }
 
+fn Charity.look_up(self, name: Str) -> Reply { @worker.get("/people?name={name.percent_encode()}") }
+
+fn Charity.people_called(self, name: Str) -> List<Int> { ints(@look_up(name), "items", "id") }
+
+test "a name is found as a word is, whatever its case, its outer spaces and its accents' form" {
+  with_server(() => {
+    team = Charity()
+    for name in ["Amina", "Jos\u{e9}", "Jose\u{301}", "Joseph"] { _ = team.add_person(name) }
+
+    for name in ["amina", "amina ", " amina"] { expect team.people_called(name) == [1] }
+    for name in ["JOS\u{c9}", "jose\u{301}"] { expect team.people_called(name) == [2, 3] }
+    expect team.people_called("jose") == [4] and team.people_called("jos") == [2, 3, 4]
+    expect team.people_called("%") == []
+    expect ints(team.worker.get("/people?name=jose&limit=1"), "items", "id") == [4]
+
+    expect team.people_called("") == [1, 2, 3, 4]
+    expect ints(team.worker.get("/people"), "items", "id") == [1, 2, 3, 4]
+    for name in [" ", "\u{a0}", "a".repeat(201)] { expect team.look_up(name).status() == 400 }
+    for name in ["ệ".repeat(200), "한".repeat(200), "e{"\u{344}".repeat(199)}"] {
+      person = team.add_person(name)
+      expect team.people_called(name) == [person]
+    }
+  })
+}
+
 test "a guardian is another person, who is adult" {
   with_server(() => {
     team = Charity()
