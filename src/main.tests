@@ -1472,7 +1472,7 @@ const awkward_scripts: List<Text> = [
   "\u{1112}\u{1161}\u{11ab}하한",
 ]
 
-test "the SQL that narrows a search leaves out no title that has the word" (seed: u64) {
+test "a word finds every title that has it, and the same text as anyone's name" (seed: u64) {
   set_time_limit(2m)
   with_server(() => {
     var rng = random.new(seed)
@@ -1483,14 +1483,17 @@ test "the SQL that narrows a search leaves out no title that has the word" (seed
       texts = List.filled_by(8, _ => List.filled_by(4, _ => chars[rng.below(chars.size)]))
       for text in texts {
         titles.push(Text.from_chars(text))
-        _ = team.add_titled(Text.from_chars(text))
+        expect team.add_titled(Text.from_chars(text)) == team.add_person(Text.from_chars(text))
       }
 
       for text in texts {
         parts = unicode.nfd(Text.from_chars(text)).char_list()
         q = Text.from_chars(parts[rng.below(3)..].first_items(1 + rng.below(3)))
-        expect excerpts(team.search_for(q))
-          == titles.reversed().filter_map(title => Phrase(q).excerpt(title))
+        found = team.search_for(q)
+        expect excerpts(found) == titles.reversed().filter_map(title => Phrase(q).excerpt(title))
+        for name in [q, " {unicode.nfc(unicode.upper(q))}\t"] {
+          expect team.people_called(name) == cleared(found).reversed()
+        }
       }
     }
   })
