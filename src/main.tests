@@ -102,7 +102,10 @@ test "a name is found as a word is, whatever its case, its outer spaces and its 
 
     expect team.people_called("") == [1, 2, 3, 4]
     expect ints(team.worker.get("/people"), "items", "id") == [1, 2, 3, 4]
-    for name in [" ", "\u{a0}", "a".repeat(201)] { expect team.look_up(name).status() == 400 }
+    for name in [" ", "\u{a0}\u{85}\u{b}\u{2028}", "a".repeat(201)] {
+      expect team.look_up(name).status() == 400
+    }
+
     for name in ["ệ".repeat(200), "한".repeat(200), "e{"\u{344}".repeat(199)}"] {
       person = team.add_person(name)
       expect team.people_called(name) == [person]

@@ -10,6 +10,7 @@ import server/verbs { Verbs }
 import ./access { FieldWorker }
 import ./consent
 import ./fields { Added, Day, Name, Paging }
+import ./phrases { Phrase }
 
 pub fn add_routes(edit router: http.Router<Text>) {
   router.change("POST /people", add_person)
@@ -37,12 +38,13 @@ fn add_person(worker: FieldWorker, edit tx: Tx, new: NewPerson) -> Created<Added
 data NameFilter is http.Query { name: Name? = none }
 
 fn list_people(worker: FieldWorker, filter: NameFilter, paging: Paging) -> Page<Identity> {
-  var rows = access.people_for(worker)
-  if filter.name is some(part) {
-    rows = rows.where("name ilike '%' || {db.escape_like(part)} || '%'")
-  }
+  everyone = access.people_for(worker)
+  name = filter.name else return db.page<Identity>(everyone, "id", paging.page())
 
-  db.page<Identity>(rows, "id", paging.page())
+  phrase = Phrase(name)
+  var page = db.page<Identity>(everyone.where("name ~ {phrase.pattern()}"), "id", paging.page())
+  page.items.retain(person => phrase.excerpt(person.name) is not none)
+  page
 }
 
 data PersonView is Json { id: Int, name: Text, born_on: Date, guardians: List<Identity> }
