@@ -162,7 +162,7 @@ pub fn Person.last_day(self, use: Use) -> Date? {
     has_consented(self, use, through) == (result is some(last) and through <= last)
   }
 
-  @valid_consents(use).map(consent => consent.last_day).max()
+  @valid_consents(use).max_by(consent => consent.last_day)?.last_day
 }
 
 fn Person.valid_consents(self, use: Use) -> List<Consent> {

@@ -20,7 +20,7 @@ pub fn Phrase.pattern(self) -> Text { letters.pattern(@word) }
 // The spelled text has the phrase at `start`, in whole letters.
 spec fn Phrase.is_at(self, text: [Char], start: Int) -> Bool {
   end = start + @word.size
-  0 <= start
+  0 <= start < text.size
     and end <= text.size
     and text[start..end] == @word
     and not splits_letter(text, start)
@@ -32,34 +32,55 @@ spec fn Phrase.is_first_at(self, text: [Char], start: Int) -> Bool {
 }
 
 pub spec fn Phrase.is_in(self, text: Str) -> Bool {
-  any start in 0..=spelled(text).size { @is_at(spelled(text), start) }
+  opaque
+
+  claim if text.is_empty() { not result }
+
+  any start in 0..spelled(text).size { @is_at(spelled(text), start) }
 }
 
 // The excerpt is an unaltered piece of the text: its first match, and up to 20 characters each
 // side.
 pub spec fn Phrase.is_excerpt(self, excerpt: Str, text: Str) -> Bool {
-  chars = text.char_list()
-  any start in 0..=spelled(text).size {
-    @is_first_at(spelled(text), start) and any to in 0..=chars.size {
-      is_end_of(spelled(text)[..start + @word.size], chars, to) and any from in 0..=to {
-        @is_start_in(chars[..to], from)
-          and excerpt.char_list() == chars[max(from - 20, 0)..min(to + 20, chars.size)]
-      }
+  opaque
+  any start in 0..spelled(text).size {
+    @is_first_at(spelled(text), start)
+      and @is_cut_from(excerpt, text.char_list(), spelled(text)[..start + @word.size])
+  }
+}
+
+// `opening` is the spelled text, up to the end of the match.
+spec fn Phrase.is_cut_from(self, excerpt: Str, chars: [Char], opening: [Char]) -> Bool {
+  opaque
+  any to in 0..=chars.size {
+    is_end_of(opening, chars, to) and any from in 0..=to {
+      @is_start_in(chars[..to], from)
+        and excerpt.char_list() == chars[max(from - 20, 0)..min(to + 20, chars.size)]
     }
   }
 }
 
-// The characters before `to` spell all of `opening`, and one fewer wouldn't.
+// The characters before `to` spell all of `opening`, as the whole text does, and one fewer
+// wouldn't.
 spec fn is_end_of(opening: [Char], chars: [Char], to: Int) -> Bool {
+  opaque
+
+  claim if result { 0 <= to <= chars.size }
+
   0 <= to <= chars.size
-    and spells_all_of(chars[..to], opening)
+    and (to == chars.size or spells_all_of(chars[..to], opening))
     and (to == 0 or not spells_all_of(chars[..to - 1], opening))
 }
 
-// The characters from `from` on have the phrase's letters, and one fewer wouldn't.
+// The characters from `from` on have the phrase's letters, as all of them do, and one fewer
+// wouldn't.
 spec fn Phrase.is_start_in(self, chars: [Char], from: Int) -> Bool {
+  opaque
+
+  claim if result { 0 <= from <= chars.size }
+
   0 <= from <= chars.size
-    and @is_spelled_in(chars[from..])
+    and (from == 0 or @is_spelled_in(chars[from..]))
     and (from == chars.size or not @is_spelled_in(chars[from + 1..]))
 }
 
@@ -70,27 +91,33 @@ pub fn Phrase.excerpt(self, text: Str) -> Text? {
   claim (result is not none) == @is_in(text)
   claim if result is some(excerpt) { @is_excerpt(excerpt, text) }
 
-  (chars, spelling) = (text.char_list(), spelled(text))
+  spelling = spelled(text)
   start = try @first_match(spelling)
+  @cut_from(text.char_list(), spelling[..start + @word.size])
+}
 
-  // Spelling splits some characters and reorders others, so the match has to be found among those
-  // that were entered.
-  to = fewest(chars.size, count => spells_all_of(chars[..count], spelling[..start + @word.size]))
-  from = to - fewest(to, count => @is_spelled_in(chars[to - count..to]))
-  Text.from_chars(
-    chars[max(from - chars_on_each_side, 0)..min(to + chars_on_each_side, chars.size)]
-  )
+// Spelling splits some characters and reorders others, so the match has to be found among those
+// that were entered.
+fn Phrase.cut_from(self, chars: [Char], opening: [Char]) -> Text {
+  claim @is_cut_from(result, chars, opening)
+
+  to = end_of(opening, chars)
+  from = @start_in(chars[..to])
+  piece = chars[max(from - chars_on_each_side, 0)..min(to + chars_on_each_side, chars.size)]
+  prove is_end_of(opening, chars, to) and @is_start_in(chars[..to], from)
+  Text.from_chars(piece)
 }
 
 fn Phrase.first_match(self, text: [Char]) -> Int? {
   claim if result is some(start) { @is_first_at(text, start) }
   claim if result is none {
-    every start in 0..=text.size { not @is_at(text, start) }
+    every start in 0..text.size { not @is_at(text, start) }
   }
 
-  for start in 0..text.size - @word.size + 1 {
+  for start in 0..text.size {
     end = start + @word.size
-    if text[start..end] == @word
+    if end <= text.size
+        and text[start..end] == @word
         and not splits_letter(text, start)
         and not splits_letter(text, end) {
       return start
@@ -98,6 +125,18 @@ fn Phrase.first_match(self, text: [Char]) -> Int? {
   }
 
   none
+}
+
+fn end_of(opening: [Char], chars: [Char]) -> Size {
+  claim is_end_of(opening, chars, result)
+
+  fewest(chars.size, count => spells_all_of(chars[..count], opening))
+}
+
+fn Phrase.start_in(self, chars: [Char]) -> Size {
+  claim @is_start_in(chars, result)
+
+  chars.size - fewest(chars.size, count => @is_spelled_in(chars[chars.size - count..]))
 }
 
 fn spells_all_of(chars: [Char], opening: [Char]) -> Bool {
@@ -114,9 +153,13 @@ fn Phrase.is_spelled_in(self, chars: [Char]) -> Bool {
 }
 
 // Returns the least count that's enough, given that `most` is.
-fn fewest(most: Size, is_enough: fn(Size) -> Bool) -> Size {
+inline fn fewest(most: Size, is_enough: fn(Size) -> Bool) -> Size {
   var too_few = -1, enough = most
   while too_few + 1 < enough {
+    invariant -1 <= too_few < enough <= most
+    invariant enough == most or is_enough(enough)
+    invariant too_few == -1 or not is_enough(too_few)
+
     middle = (too_few + enough) / 2
     if is_enough(middle) { enough = middle } else { too_few = middle }
   }
@@ -128,5 +171,5 @@ fn fewest(most: Size, is_enough: fn(Size) -> Bool) -> Size {
 pub proof fn spelling_makes_no_difference(typed: Str, retyped: Str, text: Str, respelled: Str) {
   require unicode.nfd(unicode.trim(typed)) == unicode.nfd(unicode.trim(retyped))
   require unicode.nfd(text) == unicode.nfd(respelled)
-  claim (Phrase(typed).excerpt(text) is none) == (Phrase(retyped).excerpt(respelled) is none)
+  claim Phrase(typed).is_in(text) == Phrase(retyped).is_in(respelled)
 }
