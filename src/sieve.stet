@@ -66,8 +66,8 @@ data Cast is Row { id: Int, people: List<Int> }
 
 fn first_people(edit tx: Tx, item_ids: [Int], most: Int) -> List<Cast> {
   tx.all<Cast>("""
-    select id,
-      array(select person_id from {access.appearances()} where item_id = id order by 1 limit {most}) as people
-    from unnest({item_ids}::bigint[]) as id
+    select wanted.id, array(
+      select person_id from {access.appearances()} where item_id = wanted.id order by 1 limit {most}) as people
+    from unnest({item_ids}::bigint[]) as wanted (id)
     """)
 }
