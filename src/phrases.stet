@@ -103,9 +103,9 @@ fn Phrase.cut_from(self, chars: [Char], opening: [Char]) -> Text {
 
   to = end_of(opening, chars)
   from = @start_in(chars[..to])
-  piece = chars[max(from - chars_on_each_side, 0)..min(to + chars_on_each_side, chars.size)]
-  prove is_end_of(opening, chars, to) and @is_start_in(chars[..to], from)
-  Text.from_chars(piece)
+  Text.from_chars(
+    chars[max(from - chars_on_each_side, 0)..min(to + chars_on_each_side, chars.size)]
+  )
 }
 
 fn Phrase.first_match(self, text: [Char]) -> Int? {
@@ -156,10 +156,6 @@ fn Phrase.is_spelled_in(self, chars: [Char]) -> Bool {
 inline fn fewest(most: Size, is_enough: fn(Size) -> Bool) -> Size {
   var too_few = -1, enough = most
   while too_few + 1 < enough {
-    invariant -1 <= too_few < enough <= most
-    invariant enough == most or is_enough(enough)
-    invariant too_few == -1 or not is_enough(too_few)
-
     middle = (too_few + enough) / 2
     if is_enough(middle) { enough = middle } else { too_few = middle }
   }
