@@ -3,6 +3,7 @@
 import time
 from concurrent.futures import ThreadPoolExecutor
 from itertools import combinations
+from urllib.parse import quote
 
 from serving import PORT, call, run_sql, running, send, wait_for_server
 
@@ -43,6 +44,11 @@ def check_searches():
 
     found = call("GET", f"/projects/2/search?use=web&use=print&use=name&through={END}")
     assert [len(entry["names"]) for entry in found["cleared"]] == [1000] * 100
+
+
+def check_names():
+    assert [person["id"] for person in call("GET", "/people?name=PERSON+120000+")["items"]] == [120000]
+    assert call("GET", "/people?name=" + quote("ệ" * 200))["items"] == []
 
 
 def check_withdrawal():
@@ -209,6 +215,7 @@ with running(PORT):
     wait_for_server(PORT)
     run_sql(ARCHIVE)
     check_searches()
+    check_names()
     check_withdrawal()
     check_largest_item()
     check_corrections()
