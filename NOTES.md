@@ -1,7 +1,8 @@
 # Notes
 
 ## Open questions
-- Should a search for a word find an item that has been withdrawn? Its ticket gives an excerpt to every entry in `lacking_one`, but rule 7 keeps such an item's text from a search. Even listing it with no excerpt would tell the searcher that it has the word, and a few more searches would spell out the rest. So rule 7 is kept, and with `q` the item is left out.
+- Should the limits on `q` and `name` count an accent that's stored apart? They count code points, and the ticket says that `name`'s limits stay. So a phrase of 100 accented letters is refused with 400 if its accents are typed as marks, and accepted if they aren't.
+- Are Thai tone marks accents? They can be stored only one way, so they're still treated as vowel signs are, and "ไม" finds "ไม่".
 
 ## Rules that must always hold
 1. My photo or my words are cleared only if I, and everyone else in them, agreed to every intended use, through the publication's end date.
@@ -16,6 +17,9 @@
 10. Nobody is told to ask me for a use that I've withdrawn and haven't agreed to again.
 11. Typing a word only narrows my search. It never brings in an item that the same search wouldn't give without it, or moves one to the other list.
 12. An excerpt is a piece of that item's own text, unaltered, with my word in it.
+13. I can read my withdrawal's list, however many of the project's other photos aren't cleared.
+14. Nothing that I put in a request's query is silently ignored.
+15. Whether a word or a name is found never depends on how its accents are stored.
 
 ## Other rules
 - Days are UTC's.
@@ -30,10 +34,12 @@
 - After a withdrawal, any recorded guardian may sign again for a child.
 - A photo of nobody is cleared for everything. A quotation needs at least one person.
 - An item that lacks one consent because it was withdrawn is still returned by a search without `q`, with that reason, so that nobody asks again by mistake. A later form that doesn't count leaves the reason as it is.
-- A search's `q` is compared a letter at a time, by Unicode's case folding and no one language's. So `Σ`, `σ` and `ς` are the same, but `ß` isn't `ss`, and Turkish `İ` and `ı` aren't `i`.
-- An accent may be stored as part of its letter, or as a mark after it. `q` finds a word that's written either way, and never matches a letter without the accent that follows it.
-- Any white space at the ends of `q` is dropped, such as a tab or a no-break space. Inside it, white space has to match exactly.
-- A character is a Unicode code point, in limits and in excerpts.
+- A search's `q` and a person's `name` are compared a letter at a time, by Unicode's case folding and no one language's. So `Σ`, `σ` and `ς` are the same, but `ß` isn't `ss`, and Turkish `İ` and `ı` aren't `i`.
+- A match never takes part of a letter. So it can't leave out an accent that follows it, or be a piece of what Unicode can store as one character, such as a Korean syllable.
+- The accents are Unicode's combining diacritical marks (Greek's iota subscript is one), Hebrew's dagesh, rafe, and shin and sin dots, Arabic's madda and hamza, India's nuktas, and Japanese voicing marks. Any other mark, such as a vowel sign or a virama, may follow a match.
+- Any white space at the ends of `q` or `name` is dropped, such as a tab or a no-break space. Inside it, white space has to match exactly.
+- A character is a Unicode code point, in limits and in excerpts. The spaces at the ends of `name` count toward its 200, unlike those of `q`.
+- An empty `after`, `kind`, `name` or `person_id` in a query means the same as none.
 - The same item on two pages is two placements. It can't be on one page twice.
 - A placement is up until it's taken down. It's current through its end date. After that it's overdue if `web` is among its uses, even as an extra one, and otherwise it has ended.
 - Print stops at the end date, and an overdue placement's other uses go on.

@@ -68,7 +68,7 @@ Each request has a bearer token. An admin may call every route.
 | `POST /projects` | field worker | Takes a `name` |
 | `GET /projects` | any | |
 | `POST /people`, `PUT /people/:id` | field worker | Adds or corrects a `name` and `born_on` |
-| `GET /people?name=`, `GET /people/:id` | field worker | Finds people, or shows one with their guardians |
+| `GET /people?name=`, `GET /people/:id` | field worker | Finds people, or shows one with their guardians. `name` matches as a search's `q` does, and has up to 200 characters. Without it, or if it's empty, everyone is listed |
 | `PUT`, `DELETE /people/:id/guardians/:guardian_id` | field worker | |
 | `POST`, `GET /people/:id/consents` | field worker | Takes `given_by`, `given_on`, `last_day`, `uses` and `evidence` |
 | `POST`, `GET /projects/:id/items` | field worker | Takes a `kind` of `photo` or `quotation`, `title`, `content` and `people` |
@@ -93,10 +93,11 @@ Each request has a bearer token. An admin may call every route.
 - A lacking consent's `reason` is `never_given`, `ends_too_soon`, `wrong_giver` or `withdrawn`.
 - For a withdrawn use, a form counts only if it's dated at least two days after the withdrawal's day, whenever it was entered. That's because a withdrawal's day is UTC's and a form's date is local: in Fiji, a form signed at 8 in the morning on 7 January comes before a withdrawal at 10, whose day is the 6th. The dates can't tell that from a real change of heart, so someone who agrees again sooner has to sign a later form. An earlier form is still recorded, and counts for its other uses.
 - If an item lacks a consent that's `withdrawn`, a search gives its `title` and `content` as empty text, whoever searches. Any other item keeps them, so that an editor can judge whether it's worth asking for. So do flags, placements and withdrawals' lists, so that an editor can find it on the page, and a field worker's list of items.
-- A search's `q` is one word or phrase, in plain text, of 1 to 100 characters once the spaces at its ends are dropped. It keeps the items that have it in their title or a quotation's words, even inside a longer word. Case makes no difference, but an accent does. Each entry then has an `excerpt`: the first match as it was entered, with up to 20 characters on each side, from the title if that matches.
+- A search's `q` is one word or phrase, in plain text, of 1 to 100 characters once the spaces at its ends are dropped. It keeps the items that have it in their title or a quotation's words, even inside a longer word. Case makes no difference, but an accent does. How an accent is stored doesn't: spellings that Unicode calls canonically equivalent find, and are found by, the same things. Each entry then has an `excerpt`: the first match as it was entered, with up to 20 characters on each side, from the title if that matches.
 - A search with `q` leaves out any item whose text it would withhold, since finding it would tell what it says. Search without `q` to see those.
 - Lists and searches come in pages of up to 100 (`limit`). Pass a reply's `next` as `after` until there's none, even if a page is short. `/flags` and a withdrawal's placements come whole, unless a GET passes `limit`.
 - If one of those two is too large or too slow for one reply, it gets a 5xx, so ask for it in pages. A new withdrawal is saved even then, and `GET /withdrawals?person_id=` finds it.
+- A query parameter that a route doesn't take is 400, with the `code` `unknown_name` and its name as `field`, and nothing is changed. No route that writes takes any. A caller without the right to the route gets 401 or 403 first.
 - A write that's repeated under the same `Idempotency-Key` header is done once.
 
 ## What's proved, and what's tested
@@ -111,9 +112,11 @@ Each request has a bearer token. An admin may call every route.
 - So if they haven't agreed again, no web page that goes against their withdrawal is left out, however long ago it ended. A placement that their consents allow through its end date is never included.
 - Of the items that it loads, a search without `q` puts in `cleared` exactly those that are cleared, and in `lacking_one` exactly those that lack one consent, each with that consent. It empties an item's title and content if someone in it has withdrawn an intended use and hasn't agreed to it again. It changes nothing else in an item.
 - An item has an excerpt exactly when the word matches in its title or a quotation's words. The excerpt is the first match, unaltered, with up to 20 characters on each side, from the title if that matches.
-- A word matches wherever it's stored just as it was typed, apart from each letter's case, unless an accent follows it. Only the marks U+0300 to U+036F count as accents there, which leaves out those of Arabic, Hindi and Japanese. Matching a word whose accents are stored another way isn't proved.
+- Whether a word matches a text is the same for all canonically equivalent spellings of either.
+- A word matches exactly where the text has its characters, once both are decomposed and put in one case, unless that would take part of a letter. It never matches just before one of the marks U+0300 to U+036F. What else counts as part of a letter, and which characters are cases of each other, is only tested.
 - A placement is judged `flagged` exactly when it's current and not cleared, and `cleared` exactly when it's current and cleared. It's `overdue` exactly when it's up after its end date and has `web` among its uses, and then it lacks nothing exactly when its uses other than print are covered that day.
 - A renewal's `ask` has everyone who lacks a consent in a blocked placement, apart from placements that someone has withdrawn from. Each entry has exactly the uses that its person lacks there, and how many of those placements they hold up.
+- The last day that's worked out for a person and a use, when replacements are looked for, is exactly the last through which they've consented to it.
 - An item that's picked as a replacement is cleared for the page's uses and end date, and isn't one that the publication was found to have.
 
 ### Proved of what the server saves and reads
@@ -134,7 +137,7 @@ Each of these goes by the rows that the server read. For a placement or a renewa
 ### What the proofs leave out
 - They stop at the SQL. They know what each statement's function is given and what it returns, but not which rows it reads or writes. So finding the right items, people, placements and withdrawals is only tested.
 - That a search's items are judged by exactly the uses and end date that were asked for is only tested. So is whether a proposed replacement is shown beside the right placement.
-- They don't say that a reply comes in time. REVIEWS.md has an archive on which a withdrawal's list, the flags and a search don't.
+- They don't say that a reply comes in time. The times that were measured are below.
 - They don't cover another program that writes to the database.
 
 ### Checked by Postgres at each commit
@@ -145,13 +148,24 @@ Each of these goes by the rows that the server read. For a placement or a renewa
 All but "at most once" are triggers, so the role that runs the migrations has to be able to create those.
 
 ### Only tested
-- The SQL, including the part that narrows a search, how its rows are put together for the functions that decide, and how their answers get into a reply. Also that each correction updates the right people's lists, and which batches replacements are taken from. These are compared with a plain model, over random histories of consents, withdrawals, placements, replacements, renewals, corrections, and restarts on rows that were saved with no check and no update of a list. After each step, the test compares a search with its names and text, the same search for a word, the flags, and every withdrawal's list.
+- The SQL, the sieve that chooses which items a search loads, how the rows are put together for the functions that decide, and how their answers get into a reply. Also that each correction updates the right people's lists, and that replacements are the newest that suit. These are compared with a plain model, over random histories of consents, withdrawals, placements, replacements, renewals, corrections, and restarts on rows that were saved with no check and no update of a list. After each step, the test compares a search with its names and text, the same search for a word, the flags, and every withdrawal's list.
 - That the SQL finds every item that has a word, and that following `next` gives each once. Those are compared with a plain model on random texts. Also that `next` doesn't tell whether a withdrawn item has the word, and the limits on `q`.
-- That a word is found if its accents are all stored as part of their letters, or all as marks. A mix of the two can be missed, as can some Bengali, Greek and Hindi letters (see REVIEWS.md).
+- That the SQL finds a word in every spelling, and that `name` finds just what `q` would. Both are tried on random texts. test/spellings.py also tries a search for each letter that Python's Unicode tables give two spellings (of Korean's syllables, one in a hundred), and random texts in a dozen scripts.
+- That no route ignores a name in its query. Every route is sent each name that any route takes, and some that none does.
 - That a renewal isn't refused when all is cleared, which placements its check gives as `blocked`, and that `ask` has each person once, in order, and nobody else. The random histories compare those too.
 - The other reasons for a lacking consent, refusing a form or a placement for its dates, and each role's rights.
 - That no other reply gives a name away. An editor's replies are compared in two worlds that differ only in two people's names.
 - That a placement which races a withdrawal or a change to who is in its item is either refused or listed, that a withdrawal which races such a change lists the placement, and that a retried withdrawal is recorded once. Also that a renewal which races a withdrawal is either refused or listed, and that it can't cross with a placement that its terms rule out.
-- Size: test/large.py runs the built server on 50,000 photos, 120,000 people, a withdrawal of 2,000 placements, and a correction that touches 1,000 withdrawals. It then adds 800 crowds that aren't cleared, 8,000 withdrawals by one person, two more copies that start at once on 1,050 people's lists while the first takes withdrawals, and a list that's too large for one reply. Its slowest request takes a few seconds. Looking for replacements can read a whole project once for each set of uses, which takes about half a second for 50,000 photos. A start takes up to about 3 ms for each withdrawal of someone who is on a page that it doesn't list, which includes those who have agreed again.
-- test/words.py searches for a word in 50,000 photos, in 50,000 whose people have withdrawn, in 800 crowds, and in 2,000 of the longest quotations. No index serves `q`, so a rare word reads the whole project. That takes up to a quarter of a second for 50,000 photos, about a second if all their people have withdrawn, and about 3 seconds for 50,000 of the longest quotations, which was measured by hand.
+- Size: test/large.py runs the built server on 50,000 photos, 120,000 people, a withdrawal of 2,000 placements, and a correction that touches 1,000 withdrawals. It then adds 800 crowds that aren't cleared, 8,000 withdrawals by one person, two more copies that start at once on 1,050 people's lists while the first takes withdrawals, and a list that's too large for one reply. Its slowest request takes a few seconds. A start takes up to about 3 ms for each withdrawal of someone who is on a page that it doesn't list, which includes those who have agreed again.
+- test/words.py searches for a word in 50,000 photos, in 50,000 whose people have withdrawn, in 800 crowds, and in 2,000 of the longest quotations. No index serves `q`, so a rare word reads the whole project. That takes up to a quarter of a second for 50,000 photos, up to 2 seconds if all their people have withdrawn, and 3 to 4 seconds for 50,000 of the longest quotations, which was measured by hand. A page of 100 excerpts from the longest quotations takes about a second.
 - test/renewal.py checks, renews and takes down a report of 2,000 placements, and one of 100 crowds of 1,000 people. Each request takes about a second at most. It also races renewals of 2,000 placements with withdrawals.
+- Projects in which next to nothing is cleared. A search, or a look for replacements, then reads the whole project once, however many placements and sets of uses there are. So its time grows with the number of items and of people in them. These were measured on four cores with Postgres 15, and the scripts fail if a request takes ten seconds.
+
+| Project | Requests | Time | Measured by |
+|-|-|-|-|
+| 10,000 photos of 40 people, whose forms end too soon or were withdrawn | A withdrawal, its list, the flags, a search | 0.1 s each | test/groups.py |
+| 20,000 photos of 30 children, whose guardian was removed | The flags with five placements, a renewal's check, a withdrawal, a search | 0.15 s each | test/groups.py |
+| The same | 16 requests for the flags at once, and a withdrawal among them | Under 1 s each | test/groups.py |
+| 15,000 photos of 30 people, of whom only the last lacks a consent, or which the publication has already | A withdrawal with up to 15 sets of uses, a search | 0.6 to 1.1 s | test/uncleared.py |
+| 50,000 photos of three people each, no two the same | A flagged placement, a search | 1 to 1.5 s | Hand |
+| 200,000 photos of ten, from 200,000 people | A flagged placement, a search | 1.3 to 2.1 s | Hand |
