@@ -169,3 +169,4 @@ All but "at most once" are triggers, so the role that runs the migrations has to
 | 15,000 photos of 30 people, of whom only the last lacks a consent, or which the publication has already | A withdrawal with up to 15 sets of uses, a search | 0.6 to 1.1 s | test/uncleared.py |
 | 50,000 photos of three people each, no two the same | A flagged placement, a search | 1 to 1.5 s | Hand |
 | 200,000 photos of ten, from 200,000 people | A flagged placement, a search | 1.3 to 2.1 s | Hand |
+| 50,000 photos of ten, all in one publication, and one of them flagged in 2,000 publications | The withdrawal, and the flags, which judge all 52,000 placements | 1.5 s and 5 s | Hand |

@@ -1,5 +1,4 @@
 // Proposes items to put in place of those that are no longer cleared.
-import arrays
 import sql { Row }
 import time { Date }
 import server/db { PageRequest, Tx }
@@ -62,11 +61,12 @@ pub fn propose(edit tx: Tx, needs: [Need]) -> Map<Need, List<Item>> {
 data Cover { last_days: [Int; 4] }
 
 fn Cover.of(person: Person) -> Cover {
-  Cover {
-    last_days: arrays.map(Use.all, use => {
-      if person.last_day(use) is some(day) { Int(day.day_number()) } else { Int.min_value() }
-    }),
+  var last_days = [Int.min_value(); 4]
+  for use in Use.all {
+    if person.last_day(use) is some(day) { last_days[Int(use)] = day.day_number() }
   }
+
+  Cover { last_days }
 }
 
 fn Cover.shared_by(covers: [Cover]) -> Cover {
