@@ -5,6 +5,12 @@ import server/scenarios { Reply, TestClient, as_user, day, kill, start, wait }
 
 pub const admin_token: Str = "the admin's token for tests"
 
+// A form lasts through 2029, unless a test gives its last day. A report that runs to `report_end`
+// outlasts that, so its people's forms run to `form_end`.
+const usual_last_day: Str = "2029-12-31"
+pub const report_end: Str = "2030-12-31"
+pub const form_end: Str = "2035-12-31"
+
 fn with_token(name: Str, token: Str) -> TestClient {
   as_user(name).with_header("authorization", "Bearer {token}")
 }
@@ -21,6 +27,10 @@ pub fn add_account(name: Str, role: Str) -> TestClient {
 pub fn added(reply: Reply) -> Int {
   expect reply.status() == 201
   reply.int_at("id")
+}
+
+pub fn expect_not_cleared(reply: Reply) {
+  expect reply.status() == 409 and reply.text_at("code") == "not_cleared"
 }
 
 // A field worker and an editor, who start with one project.
@@ -46,7 +56,7 @@ pub fn Charity.send_consent(
   uses: [Str],
   given_by: Int? = none,
   given_on: Str = "2027-02-01",
-  last_day: Str = "2029-12-31",
+  last_day: Str = usual_last_day,
 ) -> Reply {
   body = json.object()
     .put("given_by", given_by else person)
@@ -84,10 +94,10 @@ pub fn Charity.add_item(self, people: [Int], kind: Str = "photo") -> Int {
   added(@send_item(people, kind))
 }
 
-// Adds an adult who has agreed to these uses through 2029.
-pub fn Charity.add_consenting(self, name: Str, uses: [Str]) -> Int {
+// Adds an adult who has agreed to these uses through that day.
+pub fn Charity.add_consenting(self, name: Str, uses: [Str], last_day: Str = usual_last_day) -> Int {
   person = @add_person(name)
-  _ = added(@send_consent(person, uses))
+  _ = added(@send_consent(person, uses, last_day: last_day))
   person
 }
 
@@ -101,7 +111,7 @@ pub fn Charity.add_titled(self, title: Str, people: [Int] = []) -> Int {
 }
 
 pub fn Charity.search_for(self, q: Str, uses: [Str] = ["print"], more: Str = "") -> Reply {
-  @search(uses, "2030-12-31", "&q={q.percent_encode()}{more}")
+  @search(uses, report_end, "&q={q.percent_encode()}{more}")
 }
 
 // Follows `next` to the end, one item at a time.

@@ -12,7 +12,8 @@ import server/test_db
 import server/two_worlds
 import ./charity {
   Charity, Wording, add_account, added, admin, admin_token, affected, blocked, cleared, excerpts,
-  gaps, ints, lacking_one, skip_days, statuses, withheld, wording_at,
+  expect_not_cleared, form_end, report_end, gaps, ints, lacking_one, skip_days, statuses, withheld,
+  wording_at,
 }
 import ./model
 import ./phrases { Phrase }
@@ -263,8 +264,8 @@ test "an item is placed only if it's cleared for that page, through the end date
     site = team.add_publication(["web"])
     expect team.place(site, item, extra_uses: ["name"]).text_at("error")
       == "person 1 has no consent for name: never_given"
-    expect team.place(team.add_publication(["web", "print"]), item).status() == 409
-    expect team.place(team.add_publication(["web"], "2030-01-01"), item).status() == 409
+    expect_not_cleared(team.place(team.add_publication(["web", "print"]), item))
+    expect_not_cleared(team.place(team.add_publication(["web"], "2030-01-01"), item))
     expect team.place(site, 99).status() == 400 and team.place(99, item).status() == 404
     expect Charity { ..team, editor: team.worker }.place(site, item).status() == 403
     expect team.placed_items(site) == []
@@ -324,7 +325,7 @@ test "a withdrawal ends consent for its own uses, or for all if it names none" {
 
     expect team.withdraw(amina, ["web"]).status() == 201
     expect team.search(["web"]).text_at("lacking_one.0.lacks.reason") == "withdrawn"
-    expect team.place(team.add_publication(["web"]), item).text_at("code") == "not_cleared"
+    expect_not_cleared(team.place(team.add_publication(["web"]), item))
     expect cleared(team.search(["print"])) == [item]
 
     expect team.editor.post("/people/{amina}/withdrawals", `{}`).status() == 201
@@ -334,14 +335,11 @@ test "a withdrawal ends consent for its own uses, or for all if it names none" {
   })
 }
 
-const form_end: Str = "2035-12-31"
-const report_end: Str = "2030-12-31"
 const story = Wording { title: "Amina's story", content: "I, Amina, was ill" }
 
 // Amina agrees to print and web, and is alone in a quotation. Returns her id and the item's.
 fn Charity.add_story(self) -> (Int, Int) {
-  amina = @add_person("Amina")
-  _ = added(@send_consent(amina, ["print", "web"], last_day: form_end))
+  amina = @add_consenting("Amina", ["print", "web"], form_end)
   (amina, added(@send_item([amina], "quotation", story)))
 }
 
@@ -408,7 +406,7 @@ test "a quotation's excerpt is from its title, or else from its words" {
   with_server(() => {
     team = Charity()
     content = "Before the well came I walked four hours. Now the pump is beside our school, and the pump never fails."
-    amina = team.add_signer("Amina", ["print"])
+    amina = team.add_consenting("Amina", ["print"], form_end)
     _ = added(team.send_item([amina], "quotation", Wording { title: "Mornings", content }))
 
     expect excerpts(team.search_for("pump")) == ["four hours. Now the pump is beside our schoo"]
@@ -428,8 +426,8 @@ test "a quotation's excerpt is from its title, or else from its words" {
 test "a word narrows both lists, and leaves what's lacking and the names as they are" {
   with_server(() => {
     team = Charity()
-    amina = team.add_signer("Amina", ["print", "web", "name"])
-    (ben, chloe) = (team.add_signer("Ben", ["print"]), team.add_person("Chloe"))
+    amina = team.add_consenting("Amina", ["print", "web", "name"], form_end)
+    (ben, chloe) = (team.add_consenting("Ben", ["print"], form_end), team.add_person("Chloe"))
     (morning, noon) =
       (team.add_titled("Pump, morning", [amina]), team.add_titled("Pump, noon", [ben]))
     _ = (team.add_titled("Pump, evening", [chloe]), team.add_titled("Market", [ben]))
@@ -558,7 +556,7 @@ test "a word's pages skip the items that don't have it, and give each of the oth
 test "a word's pages don't tell whether a withdrawn item has it" {
   with_server(() => {
     team = Charity()
-    (amina, mother) = (team.add_signer("Amina", ["print"]), team.add_person("Mother"))
+    (amina, mother) = (team.add_consenting("Amina", ["print"], form_end), team.add_person("Mother"))
     (child, unasked) = (team.add_person("Zawadi", "2018-01-01"), team.add_person("Ben"))
     _ = (team.add_guardian(child, mother), team.withdraw_all(amina), team.withdraw_all(child))
 
@@ -623,8 +621,7 @@ test "a form that's dated the day after a withdrawal doesn't undo it, but a late
 
     _ = added(team.send_consent(sela, ["print"], given_on: "2027-03-02", last_day: form_end))
     expect_lacking(team.search(["print"], report_end), "withdrawn", withheld)
-    refused = team.place(report, photo)
-    expect refused.status() == 409 and refused.text_at("code") == "not_cleared"
+    expect_not_cleared(team.place(report, photo))
 
     _ = added(team.send_consent(sela, ["print"], given_on: "2027-03-03", last_day: form_end))
     found = team.search(["print"], report_end)
@@ -741,7 +738,7 @@ test "a placement that races a withdrawal is either refused or listed" {
 
     placed = [0, 2, 3].filter_map(at => {
       if replies[at].status() == 201 { return replies[at].int_at("id") }
-      expect replies[at].text_at("code") == "not_cleared"
+      expect_not_cleared(replies[at])
       none
     })
 
@@ -787,8 +784,8 @@ test "a withdrawal proposes cleared items of the same project and kind, that are
 test "each publication gets its own proposals, however far back they are" {
   with_server(() => {
     team = Charity()
-    (amina, ben) = (team.add_consenting("Amina", ["web"]), team.add_person("Ben"))
-    _ = added(team.send_consent(ben, ["web"], last_day: "2027-12-31"))
+    amina = team.add_consenting("Amina", ["web"])
+    ben = team.add_consenting("Ben", ["web"], "2027-12-31")
     (oldest, photo) = (team.add_item([]), team.add_item([amina]))
     of_ben = List.filled_by(45, _ => team.add_item([ben]))
     (short, long) = (team.add_publication(["web"]), team.add_publication(["web"], "2028-01-01"))
@@ -810,7 +807,7 @@ test "a replacement takes the old item's place, only if it's still cleared" {
     placement = added(team.place(site, photos[0]))
     for person in people[..2] { _ = team.withdraw(person, ["web"]) }
 
-    expect team.replace(placement, photos[1]).text_at("code") == "not_cleared"
+    expect_not_cleared(team.replace(placement, photos[1]))
     expect team.placed_items(site) == [photos[0]]
 
     expect team.replace(placement, photos[2]).status() == 201
@@ -981,7 +978,8 @@ test "a placement that races a correction is either refused or listed" {
     if replies[1].status() == 201 {
       expect listed == [replies[1].int_at("id")]
     } else {
-      expect replies[1].text_at("code") == "not_cleared" and listed == []
+      expect_not_cleared(replies[1])
+      expect listed == []
     }
   })
 }
@@ -989,7 +987,7 @@ test "a placement that races a correction is either refused or listed" {
 test "a web page is overdue from the day after its end date, until it's taken down" {
   with_server(() => {
     team = Charity()
-    amina = team.add_signer("Amina", ["print", "web"], "2027-03-03")
+    amina = team.add_consenting("Amina", ["print", "web"], "2027-03-03")
     (photo, spare) = (team.add_item([amina]), team.add_item([]))
     site = team.add_publication(["web"], "2027-03-01")
     leaflet = team.add_publication(["print"], "2027-03-01")
@@ -1021,8 +1019,8 @@ test "a web page is overdue from the day after its end date, until it's taken do
 test "a page whose extra use is web is overdue too, and is in the flags in order of id" {
   with_server(() => {
     team = Charity()
-    (amina, ben) = (team.add_consenting("Amina", ["print"]), team.add_person("Ben"))
-    _ = added(team.send_consent(ben, ["print", "web", "name"], last_day: "2027-03-01"))
+    amina = team.add_consenting("Amina", ["print"])
+    ben = team.add_consenting("Ben", ["print", "web", "name"], "2027-03-01")
     (report, of_amina) = (team.add_publication(["print"]), team.add_item([amina]))
     (leaflet, of_ben) = (team.add_publication(["print"], "2027-03-01"), team.add_item([ben]))
     first = added(team.place(report, of_amina, "1"))
@@ -1040,7 +1038,7 @@ test "a page whose extra use is web is overdue too, and is in the flags in order
 // Amina agrees to print, web and name, and her photo is on page 12 of a report, with her name.
 // Each has the id 1.
 fn Charity.add_named_photo(self, uses: [Str], ends_on: Str) {
-  amina = @add_signer("Amina", ["print", "web", "name"])
+  amina = @add_consenting("Amina", ["print", "web", "name"], form_end)
   _ = added(@place(@add_publication(uses, ends_on), @add_item([amina]), "12", ["name"]))
 }
 
@@ -1104,10 +1102,6 @@ test "an upgrade adds an overdue page to the list of a withdrawal that came afte
   })
 }
 
-fn expect_not_cleared(reply: Reply) {
-  expect reply.status() == 409 and reply.text_at("code") == "not_cleared"
-}
-
 // Returns a publication's or a placement's uses and end date, as in `["web"] 2030-12-31`.
 fn terms(reply: Reply, path: Str) -> Text {
   "{reply.json_at("{path}.uses")} {reply.text_at("{path}.ends_on")}"
@@ -1131,7 +1125,9 @@ test "a renewal keeps the placements, and its terms govern them and any new one"
     expect terms(shown, "placement") == `["print","web","name"] 2035-12-31`
     expect_not_cleared(team.renew(1, "2036-01-01"))
 
-    expect_not_cleared(team.place(1, team.add_item([team.add_signer("Ben", ["print"])])))
+    expect_not_cleared(team.place(1, team.add_item([
+      team.add_consenting("Ben", ["print"], form_end),
+    ])))
     expect affected(team.withdraw(1, ["web"])) == [1]
   })
 }
@@ -1190,20 +1186,13 @@ test "a renewal can't shorten a publication or end in the past, but may change n
   })
 }
 
-// Adds an adult who has agreed to these uses through that day.
-fn Charity.add_signer(self, name: Str, uses: [Str], last_day: Str = form_end) -> Int {
-  person = @add_person(name)
-  _ = added(@send_consent(person, uses, last_day: last_day))
-  person
-}
-
 // People 1 to 4 are in a print report, whose placements are 1 to 5. Only the last would be cleared
 // for the web through 2032.
 fn Charity.add_mixed_report(self) -> Int {
-  amina = @add_signer("Amina", ["print"])
-  ben = @add_signer("Ben", ["print", "web"], "2031-12-31")
-  chloe = @add_signer("Chloe", ["print", "web"])
-  dan = @add_signer("Dan", ["print"], "2031-12-31")
+  amina = @add_consenting("Amina", ["print"], form_end)
+  ben = @add_consenting("Ben", ["print", "web"], "2031-12-31")
+  chloe = @add_consenting("Chloe", ["print", "web"], form_end)
+  dan = @add_consenting("Dan", ["print"], "2031-12-31")
   _ = @withdraw(chloe, ["web"])
 
   report = @add_publication(["print"], report_end)
@@ -1244,8 +1233,8 @@ test "a renewal goes through once people have signed, and what was withdrawn is 
   with_server(() => {
     team = Charity()
     report = team.add_mixed_report()
-    of_eve = team.add_item([team.add_signer("Eve", ["print", "web"])])
-    _ = team.add_item([team.add_signer("Femi", ["print"])])
+    of_eve = team.add_item([team.add_consenting("Eve", ["print", "web"], form_end)])
+    _ = team.add_item([team.add_consenting("Femi", ["print"], form_end)])
     first = team.check_renewal(report, "2032-12-31", ["web"])
     for at in 0..4 {
       expect ints(first, "blocked.{at}.replacements", "id") == [of_eve]
@@ -1315,7 +1304,7 @@ fn expect_bad_field(reply: Reply, name: Str) {
 test "a misspelled query parameter is refused, and changes nothing" {
   with_server(() => {
     team = Charity()
-    amina = team.add_signer("Amina", ["print"])
+    amina = team.add_consenting("Amina", ["print"], form_end)
     (report, photo) = (team.add_publication(["print"], report_end), team.add_item([amina]))
     placement = added(team.place(report, photo))
 
@@ -1563,7 +1552,7 @@ test "an editor can't tell what someone is called, unless they agree to be named
     )
 
     for item in [pair, alone] {
-      expect team.place(site, item, extra_uses: ["name"]).text_at("code") == "not_cleared"
+      expect_not_cleared(team.place(site, item, extra_uses: ["name"]))
     }
 
     expect cleared(team.search(["web"])) == [alone, pair]
@@ -1571,7 +1560,7 @@ test "an editor can't tell what someone is called, unless they agree to be named
     checked = Charity { ..team, worker: team.editor }.check_renewal(site, report_end)
     expect ints(checked, "ask", "person_id") == [never_asked, withdrew]
     expect affected(team.withdraw(never_asked, ["web"])) == [placement]
-    expect team.replace(placement, pair).text_at("code") == "not_cleared"
+    expect_not_cleared(team.replace(placement, pair))
   })
 }
 

@@ -7,8 +7,8 @@ import server/db { Db }
 import server/scenarios { Reply }
 import server/test_db
 import ./charity {
-  Charity, Wording, added, affected, blocked, cleared, excerpts, ints, lacking_one, skip_days,
-  texts, withheld, wording_at,
+  Charity, Wording, added, affected, blocked, cleared, excerpts, expect_not_cleared, form_end, ints,
+  lacking_one, skip_days, texts, withheld, wording_at,
 }
 
 const all_uses: List<Text> = ["print", "web", "name"]
@@ -354,7 +354,7 @@ fn Play.renew(edit self) {
   if stuck.is_empty() {
     expect reply.status() == 200
   } else {
-    expect reply.text_at("code") == "not_cleared"
+    expect_not_cleared(reply)
     @model = before
   }
 
@@ -577,8 +577,7 @@ fn Texts.excerpt(self, q: [Letter]) -> Text? {
 pub fn search_random_texts(seed: u64) {
   var rng = random.new(seed), items = List<Texts>()
   team = Charity()
-  amina = team.add_person("Amina")
-  _ = added(team.send_consent(amina, ["print"], last_day: "2035-12-31"))
+  amina = team.add_consenting("Amina", ["print"], form_end)
 
   while items.size < 6 {
     (title, content) = (some_letters(edit rng, 25), some_letters(edit rng, 90))
