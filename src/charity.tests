@@ -1,9 +1,15 @@
 // Helpers for the tests that run the real server, beside an empty database and on a simulated
 // network and clock. Each scene starts on 2027-03-01.
 import json
+import keys { FakeKeys }
 import server/scenarios { Reply, TestClient, as_user, day, kill, start, wait }
 
-pub const admin_token: Str = "the admin's token for tests"
+const admin_token: Str = "the admin's token for tests"
+
+// The test database accepts any client, so its password is empty.
+pub fn fake_keys() -> FakeKeys {
+  FakeKeys.with_keys([("DATABASE_URL", "".bytes), ("ADMIN_TOKEN", admin_token.bytes)])
+}
 
 // A form lasts through 2029, unless a test gives its last day. A report that runs to `report_end`
 // outlasts that, so its people's forms run to `form_end`.
@@ -45,6 +51,12 @@ pub fn Charity.new() -> Charity {
 pub fn Charity.add_person(self, name: Str, born_on: Str = "1990-05-05") -> Int {
   added(@worker.post("/people", json.object().put("name", name).put("born_on", born_on).finish()))
 }
+
+pub fn Charity.look_up(self, name: Str) -> Reply {
+  @worker.get("/people?name={name.percent_encode()}")
+}
+
+pub fn Charity.people_called(self, name: Str) -> List<Int> { ints(@look_up(name), "items", "id") }
 
 pub fn Charity.add_guardian(self, child: Int, guardian: Int) -> Reply {
   @worker.put("/people/{child}/guardians/{guardian}", "")

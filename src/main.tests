@@ -1,6 +1,5 @@
 // Scenes that run the real server. Their helpers are in charity.tests.
 import json
-import keys { FakeKeys }
 import random
 import sql
 import tasks
@@ -11,7 +10,7 @@ import server/scenarios { Reply, anonymous, kill, start }
 import server/test_db
 import server/two_worlds
 import ./charity {
-  Charity, Wording, add_account, added, admin, admin_token, affected, blocked, cleared, excerpts,
+  Charity, Wording, add_account, added, admin, affected, blocked, cleared, excerpts,
   expect_not_cleared, form_end, report_end, gaps, ints, lacking_one, skip_days, statuses, withheld,
   wording_at,
 }
@@ -20,32 +19,10 @@ import ./phrases { Phrase }
 
 with scenarios
 
-// The test database accepts any client, so its password is empty.
-with Keys, KeyChecks =
-  FakeKeys.with_keys([("DATABASE_URL", "".bytes), ("ADMIN_TOKEN", admin_token.bytes)])
+with Keys, KeyChecks = charity.fake_keys()
 
-fn with_server(scene: fn()) { test_db.run(main, database.Migrations.steps, scene) }
-
-test "only an admin hands out tokens, and a new token ends the last one" {
-  with_server(() => {
-    ann = add_account("ann", "field_worker")
-    expect ann.get("/projects").status() == 200 and anonymous().get("/projects").status() == 401
-    for client in [ann, add_account("ed", "editor")] {
-      expect client.post("/accounts", `{"name":"me","role":"admin"}`).status() == 403
-      expect client.post("/accounts/2/token", "").status() == 403
-    }
-
-    expect admin().post("/accounts/2/token", "").status() == 201
-    expect ann.get("/projects").status() == 401
-  })
-}
-
-test "the first admin can't be given a token beside the one in the settings" {
-  with_server(() => {
-    refused = admin().post("/accounts/1/token", "")
-    expect refused.status() == 409 and refused.text_at("code") == "token_is_a_setting"
-    expect admin().get("/projects").status() == 200
-  })
+pub fn with_server(scene: fn()) {
+  with Keys, KeyChecks = charity.fake_keys() { test_db.run(main, database.Migrations.steps, scene) }
 }
 
 test "an upgrade ends a token that was stored for the first admin, and no other" {
@@ -57,141 +34,6 @@ test "an upgrade ends a token that was stored for the first admin, and no other"
 
   test_db.run(main, steps, inserts: inserts, () => {
     expect test_db.rows("select id from account where token_hash is not null") == [["2"]]
-  })
-}
-
-test "field workers add projects, each under its own name" {
-  with_server(() => {
-    team = Charity()
-    expect team.worker.post("/projects", `{"name":"Wells"}`).text_at("code") == "name_taken"
-    expect team.worker.post("/projects", `{"name":" "}`).status() == 400
-    expect team.editor.post("/projects", `{"name":"Schools"}`).status() == 403
-    expect team.editor.get("/projects").json_at("items") == `[{"id":1,"name":"Wells"}]`
-  })
-}
-
-test "field workers record people and find them by name, and editors can't" {
-  with_server(() => {
-    team = Charity()
-    (amina, _) = (team.add_person("Amina Yusuf"), team.add_person("Ben"))
-    expect team.worker.get("/people?name=yus").json_at("items")
-      == `[{"id":1,"name":"Amina Yusuf","born_on":"1990-05-05"}]`
-    expect team.editor.get("/people").status() == 403
-    expect team.editor.get("/people/{amina}").status() == 403
-
-    for born_on in ["2027-03-02", "0216-01-01", "2015-02-30"] {
-      body = json.object().put("name", "Cy").put("born_on", born_on).finish()
-      expect team.worker.post("/people", body).status() == 400
-    }
-  })
-}
-
-fn Charity.look_up(self, name: Str) -> Reply { @worker.get("/people?name={name.percent_encode()}") }
-
-fn Charity.people_called(self, name: Str) -> List<Int> { ints(@look_up(name), "items", "id") }
-
-test "a name is found as a word is, whatever its case, its outer spaces and its accents' form" {
-  with_server(() => {
-    team = Charity()
-    for name in ["Amina", "Jos\u{e9}", "Jose\u{301}", "Joseph"] { _ = team.add_person(name) }
-
-    for name in ["amina", "amina ", " amina"] { expect team.people_called(name) == [1] }
-    for name in ["JOS\u{c9}", "jose\u{301}"] { expect team.people_called(name) == [2, 3] }
-    expect team.people_called("jose") == [4] and team.people_called("jos") == [2, 3, 4]
-    expect team.people_called("%") == []
-    expect ints(team.worker.get("/people?name=jose&limit=1"), "items", "id") == [4]
-
-    expect team.people_called("") == [1, 2, 3, 4]
-    expect ints(team.worker.get("/people"), "items", "id") == [1, 2, 3, 4]
-    for name in [" ", "\u{a0}\u{85}\u{b}\u{2028}", "a".repeat(201)] {
-      expect team.look_up(name).status() == 400
-    }
-
-    for name in ["ệ".repeat(200), "한".repeat(200), "e{"\u{344}".repeat(199)}"] {
-      person = team.add_person(name)
-      expect team.people_called(name) == [person]
-    }
-  })
-}
-
-test "a guardian is another person, who is adult" {
-  with_server(() => {
-    team = Charity()
-    (mother, child) = (team.add_person("Amina"), team.add_person("Zawadi", "2018-01-01"))
-    expect team.add_guardian(mother, mother).text_at("code") == "unfit_guardian"
-    expect team.add_guardian(mother, child).text_at("code") == "unfit_guardian"
-    expect team.add_guardian(child, 99).status() == 404
-
-    for _ in 0..2 { expect team.add_guardian(child, mother).status() == 204 }
-    expect team.worker.get("/people/{child}").json_at("guardians")
-      == `[{"id":1,"name":"Amina","born_on":"1990-05-05"}]`
-  })
-}
-
-test "a consent is recorded with who entered it, and only field workers reach it" {
-  with_server(() => {
-    team = Charity()
-    amina = team.add_person("Amina")
-    expect team.send_consent(amina, ["web", "print", "web"]).status() == 201
-
-    listed = team.worker.get("/people/{amina}/consents")
-    expect listed.json_at("items.0.uses") == `["print","web"]`
-    expect listed.int_at("items.0.recorded_by") == 2
-    expect team.editor.get("/people/{amina}/consents").status() == 403
-    expect Charity { ..team, worker: team.editor }.send_consent(amina, ["web"]).status() == 403
-  })
-}
-
-test "a consent that makes no sense is refused" {
-  with_server(() => {
-    team = Charity()
-    amina = team.add_person("Amina")
-    expect team.send_consent(amina, []).status() == 400
-    expect team.send_consent(amina, ["radio"]).status() == 400
-    expect team.send_consent(amina, ["web"], given_on: "2027-03-02").status() == 400
-    expect team.send_consent(amina, ["web"], given_on: "1990-05-04").status() == 400
-    expect team.send_consent(amina, ["web"], last_day: "2027-01-31").status() == 400
-    expect team.send_consent(99, ["web"]).status() == 404
-  })
-}
-
-test "a child's consent is refused unless it's from a recorded guardian" {
-  with_server(() => {
-    team = Charity()
-    (mother, child) = (team.add_person("Amina"), team.add_person("Zawadi", "2018-01-01"))
-    expect team.send_consent(child, ["web"]).text_at("code") == "wrong_giver"
-    expect team.send_consent(child, ["web"], given_by: mother).text_at("code") == "wrong_giver"
-
-    _ = team.add_guardian(child, mother)
-    expect team.send_consent(child, ["web"], given_by: mother).status() == 201
-    expect team.send_consent(mother, ["web"], given_by: child).text_at("code") == "wrong_giver"
-  })
-}
-
-test "an item lists each person in it once" {
-  with_server(() => {
-    team = Charity()
-    (amina, ben) = (team.add_person("Amina"), team.add_person("Ben"))
-    _ = (team.add_item([ben, amina, ben]), team.add_item([]))
-
-    listed = team.worker.get("/projects/1/items")
-    expect listed.json_at("items.0.people") == "[1,2]" and listed.json_at("items.1.people") == "[]"
-    expect team.editor.get("/projects/1/items").status() == 403
-    expect team.worker.get("/projects/2/items").status() == 404
-  })
-}
-
-test "an item is refused unless it says who is in it" {
-  with_server(() => {
-    team = Charity()
-    expect team.send_item([team.add_person("Amina"), 99]).text_at("error") == "there's no person 99"
-    expect team.send_item([], "quotation").status() == 400
-
-    unsaid = `{"kind":"photo","title":"Well","content":"1.jpg"}`
-    expect team.worker.post("/projects/1/items", unsaid).status() == 400
-    expect team.worker.post("/projects/1/items", unsaid.replace("}", `,"people":null}`)).status()
-      == 400
-    expect team.worker.get("/projects/1/items").int_at("items.size") == 0
   })
 }
 
@@ -1385,7 +1227,7 @@ test "a stray query parameter is refused in a repeat too, and doesn't use up the
 
 // Sends a statement that no route does, and returns why the database refused it, if it did.
 fn refusal_of(statement: sql.Statement) -> Text? {
-  with db.Pool = db.new_pool(), Db = test_db.of_scene() {
+  with Keys, KeyChecks = charity.fake_keys(), db.Pool = db.new_pool(), Db = test_db.of_scene() {
     db.transaction(tx => tx.must_change(statement)) catch e { return "{e}" }
   }
 
