@@ -113,6 +113,14 @@ pub fn Charity.add_consenting(self, name: Str, uses: [Str], last_day: Str = usua
   person
 }
 
+pub const story = Wording { title: "Amina's story", content: "I, Amina, was ill" }
+
+// Amina agrees to print and web, and is alone in a quotation. Returns her id and the item's.
+pub fn Charity.add_story(self) -> (Int, Int) {
+  amina = @add_consenting("Amina", ["print", "web"], form_end)
+  (amina, added(@send_item([amina], "quotation", story)))
+}
+
 pub fn Charity.search(self, uses: [Str], through: Str = "2027-12-31", more: Str = "") -> Reply {
   query = uses.map(use => "use={use}&").join("")
   @editor.get("/projects/{@project_id}/search?{query}through={through}{more}")
@@ -149,6 +157,13 @@ pub fn texts(reply: Reply, list: Str, field: Str) -> List<Text> {
 pub fn cleared(found: Reply) -> List<Int> { ints(found, "cleared", "item.id") }
 pub fn lacking_one(found: Reply) -> List<Int> { ints(found, "lacking_one", "item.id") }
 pub fn excerpts(found: Reply, list: Str = "cleared") -> List<Text> { texts(found, list, "excerpt") }
+
+// Checks that a search found just one item, which lacks a consent for this reason.
+pub fn expect_lacking(found: Reply, reason: Str, wording: Wording) {
+  expect cleared(found) == [] and lacking_one(found).size == 1
+  expect found.text_at("lacking_one.0.lacks.reason") == reason
+  expect wording_at(found, "lacking_one.0.item") == wording
+}
 
 pub fn Charity.add_publication(self, uses: [Str], ends_on: Str = "2027-12-31") -> Int {
   body = json.object().put("title", "Impact report").put("uses", uses).put("ends_on", ends_on)
