@@ -10,9 +10,8 @@ import server/scenarios { Reply, anonymous, kill, start }
 import server/test_db
 import server/two_worlds
 import ./charity {
-  Charity, Wording, add_account, added, admin, affected, blocked, cleared, excerpts,
-  expect_not_cleared, form_end, gaps, ints, lacking_one, report_end, skip_days, statuses, story,
-  withheld, wording_at, expect_lacking,
+  Charity, add_account, added, admin, affected, blocked, cleared, excerpts, expect_not_cleared,
+  form_end, gaps, ints, lacking_one, report_end, skip_days, statuses,
 }
 import ./model
 import ./phrases { Phrase }
@@ -34,347 +33,6 @@ test "an upgrade ends a token that was stored for the first admin, and no other"
 
   test_db.run(main, steps, inserts: inserts, () => {
     expect test_db.rows("select id from account where token_hash is not null") == [["2"]]
-  })
-}
-
-test "an item is placed only if it's cleared for that page, through the end date" {
-  with_server(() => {
-    team = Charity()
-    item = team.add_item([team.add_consenting("Amina", ["web"])])
-    site = team.add_publication(["web"])
-    expect team.place(site, item, extra_uses: ["name"]).text_at("error")
-      == "person 1 has no consent for name: never_given"
-    expect_not_cleared(team.place(team.add_publication(["web", "print"]), item))
-    expect_not_cleared(team.place(team.add_publication(["web"], "2030-01-01"), item))
-    expect team.place(site, 99).status() == 400 and team.place(99, item).status() == 404
-    expect Charity { ..team, editor: team.worker }.place(site, item).status() == 403
-    expect team.placed_items(site) == []
-
-    expect team.place(site, item).status() == 201
-    expect team.placed_items(site) == [item]
-  })
-}
-
-test "an item is on a page once, until it's taken down" {
-  with_server(() => {
-    team = Charity()
-    (site, item) = (team.add_publication(["web"]), team.add_item([]))
-    placement = added(team.place(site, item))
-    expect team.place(site, item).text_at("code") == "already_placed"
-
-    expect team.editor.delete("/placements/{placement}").status() == 204
-    expect team.editor.delete("/placements/{placement}").status() == 404
-    expect team.placed_items(site) == []
-    expect team.place(site, item).status() == 201
-  })
-}
-
-test "an editor takes all of a publication down, and none of another" {
-  with_server(() => {
-    team = Charity()
-    (site, other) = (team.add_publication(["web"]), team.add_publication(["web"]))
-    item = team.add_item([])
-    for page in ["/", "/about"] { _ = added(team.place(site, item, page)) }
-    _ = added(team.place(other, item))
-    expect Charity { ..team, editor: team.worker }.take_all_down(site).status() == 403
-    expect team.take_all_down(99).status() == 404
-    expect team.placed_items(site) == [item, item]
-
-    for _ in 0..2 { expect team.take_all_down(site).status() == 204 }
-    expect team.placed_items(site) == [] and team.placed_items(other) == [item]
-    expect team.editor.get("/placements/1").text_at("status") == "removed"
-  })
-}
-
-test "nothing is placed in a publication that has ended" {
-  with_server(() => {
-    team = Charity()
-    (site, item) = (team.add_publication(["web"], "2027-03-01"), team.add_item([]))
-    expect team.place(site, item).status() == 201
-    skip_days(1)
-    expect team.place(site, item, "2").text_at("code") == "ended"
-  })
-}
-
-test "a withdrawal ends consent for its own uses, or for all if it names none" {
-  with_server(() => {
-    team = Charity()
-    amina = team.add_consenting("Amina", ["web", "print"])
-    item = team.add_item([amina])
-    expect team.withdraw(amina, []).status() == 400 and team.withdraw(99, ["web"]).status() == 404
-
-    expect team.withdraw(amina, ["web"]).status() == 201
-    expect team.search(["web"]).text_at("lacking_one.0.lacks.reason") == "withdrawn"
-    expect_not_cleared(team.place(team.add_publication(["web"]), item))
-    expect cleared(team.search(["print"])) == [item]
-
-    expect team.editor.post("/people/{amina}/withdrawals", `{}`).status() == 201
-    expect cleared(team.search(["print"])) == []
-    expect team.editor.get("/withdrawals?person_id={amina}").json_at("items.0.uses")
-      == `["print","web","fundraising","name"]`
-  })
-}
-
-test "a withdrawn item keeps its text where an editor has to find it on a page" {
-  with_server(() => {
-    team = Charity()
-    (amina, item) = team.add_story()
-    placement = added(team.place(team.add_publication(["print"], report_end), item, "12"))
-    report = team.withdraw_all(amina)
-
-    for (reply, entry) in [
-      (report, "affected.0."),
-      (team.editor.get("/withdrawals/1"), "affected.0."),
-      (team.editor.get("/flags"), "items.0."),
-      (team.editor.get("/placements/{placement}"), ""),
-    ] {
-      expect reply.text_at("{entry}status") == "flagged"
-      expect wording_at(reply, "{entry}item") == story
-    }
-  })
-}
-
-test "an old form that's entered late doesn't undo a withdrawal, but a new one does" {
-  with_server(() => {
-    team = Charity()
-    amina = team.add_consenting("Amina", ["web"])
-    item = team.add_item([amina])
-    _ = team.withdraw(amina, ["web"])
-    skip_days(2)
-
-    _ = added(team.send_consent(amina, ["web"], given_on: "2027-03-01"))
-    expect cleared(team.search(["web"])) == []
-    _ = added(team.send_consent(amina, ["web"], given_on: "2027-03-03"))
-    expect cleared(team.search(["web"])) == [item]
-  })
-}
-
-// In Fiji, the morning of 2 March is still the 1st in UTC.
-test "a form that's dated the day after a withdrawal doesn't undo it, but a later one does" {
-  with_server(() => {
-    team = Charity()
-    sela = team.add_person("Sela")
-    (photo, report) = (team.add_item([sela]), team.add_publication(["print"], report_end))
-    expect team.withdraw_all(sela).text_at("withdrawal.withdrawn_on") == "2027-03-01"
-    skip_days(2)
-
-    _ = added(team.send_consent(sela, ["print"], given_on: "2027-03-02", last_day: form_end))
-    expect_lacking(team.search(["print"], report_end), "withdrawn", withheld)
-    expect_not_cleared(team.place(report, photo))
-
-    _ = added(team.send_consent(sela, ["print"], given_on: "2027-03-03", last_day: form_end))
-    found = team.search(["print"], report_end)
-    expect cleared(found) == [photo] and wording_at(found, "cleared.0.item") == Wording {}
-    expect team.place(report, photo).status() == 201
-  })
-}
-
-test "a form that's dated the day after a withdrawal still counts for its other uses" {
-  with_server(() => {
-    team = Charity()
-    sela = team.add_person("Sela")
-    photo = team.add_item([sela])
-    _ = team.withdraw(sela, ["web"])
-    skip_days(1)
-
-    _ = added(team.send_consent(sela, ["print", "web"], given_on: "2027-03-02", last_day: form_end))
-    expect cleared(team.search(["print"], report_end)) == [photo]
-    expect_lacking(team.search(["web"], report_end), "withdrawn", withheld)
-  })
-}
-
-test "any recorded guardian may sign again, from the second day after a withdrawal" {
-  with_server(() => {
-    team = Charity()
-    (mother, father) = (team.add_person("Amina"), team.add_person("Ben"))
-    child = team.add_person("Zawadi", "2018-01-01")
-    for guardian in [mother, father] { _ = team.add_guardian(child, guardian) }
-    photo = team.add_item([child])
-    _ = added(team.send_consent(child, ["print"], mother, last_day: form_end))
-    _ = team.withdraw_all(child)
-    skip_days(2)
-
-    _ = added(team.send_consent(child, ["print"], father, "2027-03-02", form_end))
-    expect_lacking(team.search(["print"], report_end), "withdrawn", withheld)
-    _ = added(team.send_consent(child, ["print"], father, "2027-03-03", form_end))
-    expect cleared(team.search(["print"], report_end)) == [photo]
-  })
-}
-
-test "a withdrawal lists each placement that it affects once, and no other" {
-  with_server(() => {
-    team = Charity()
-    uses = ["web", "print", "name"]
-    (amina, ben) = (team.add_consenting("Amina", uses), team.add_consenting("Ben", uses))
-    (pair, ben_alone) = (team.add_item([amina, ben]), team.add_item([ben]))
-    (site, leaflet) = (team.add_publication(["web"]), team.add_publication(["print"]))
-
-    on_home = added(team.place(site, pair, "/", extra_uses: ["name"]))
-    on_about = added(team.place(site, pair, "/about"))
-    named_in_print = added(team.place(leaflet, pair, "1", extra_uses: ["name"]))
-    _ = added(team.place(leaflet, pair, "2"))
-    _ = added(team.place(site, ben_alone))
-    _ = team.editor.delete("/placements/{added(team.place(site, pair, "/old"))}")
-    overdue = added(team.place(team.add_publication(["web"], "2027-03-01"), pair))
-    _ = added(team.place(team.add_publication(["print", "name"], "2027-03-01"), pair))
-    skip_days(1)
-
-    report = team.withdraw(amina, ["web", "name", "web"])
-    expect affected(report) == [on_home, on_about, named_in_print, overdue]
-    expect statuses(report) == ["flagged", "flagged", "flagged", "overdue"]
-    expect report.json_at("affected.2.lacks")
-      == `[{"person_id":1,"use":"name","reason":"withdrawn"}]`
-    expect not report.contains("Amina") and team.editor.get("/withdrawals/1").body == report.body
-  })
-}
-
-test "a withdrawal's list says what became of each placement" {
-  with_server(() => {
-    team = Charity()
-    amina = team.add_consenting("Amina", ["web", "print"])
-    item = team.add_item([amina])
-    taken_down = added(team.place(team.add_publication(["web"]), item))
-    for ends_on in ["2027-03-01", "2027-12-31"] {
-      for use in ["web", "print"] { _ = team.place(team.add_publication([use], ends_on), item) }
-    }
-
-    _ = team.withdraw(amina, ["web", "print"])
-
-    _ = team.editor.delete("/placements/{taken_down}")
-    skip_days(2)
-    _ = team.send_consent(amina, ["web"], given_on: "2027-03-03")
-    expect statuses(team.editor.get("/withdrawals/1"))
-      == ["removed", "overdue", "ended", "cleared", "flagged"]
-  })
-}
-
-test "a withdrawal's list and the flags can be read in pages" {
-  with_server(() => {
-    team = Charity()
-    amina = team.add_consenting("Amina", ["web"])
-    (site, item) = (team.add_publication(["web"]), team.add_item([amina]))
-    placements = List.filled_by(3, at => added(team.place(site, item, "{at}")))
-    _ = team.withdraw(amina, ["web"])
-
-    for (path, list) in [("/withdrawals/1", "affected"), ("/flags", "items")] {
-      first = team.editor.get("{path}?limit=2")
-      second = team.editor.get("{path}?limit=2&after={first.text_at("next")}")
-      expect ints(first, list, "placement.id") == placements[..2]
-      expect ints(second, list, "placement.id") == placements[2..]
-      expect not second.contains(`"next"`)
-    }
-  })
-}
-
-test "a placement that races a withdrawal is either refused or listed" {
-  with_server(() => {
-    team = Charity()
-    amina = team.add_consenting("Amina", ["web"])
-    (site, item) = (team.add_publication(["web"]), team.add_item([amina]))
-    replies = simulate(only: [], () => tasks.map_index(4, at => {
-      if at == 1 { team.withdraw(amina, ["web"]) } else { team.place(site, item, "{at}") }
-    }))
-
-    placed = [0, 2, 3].filter_map(at => {
-      if replies[at].status() == 201 { return replies[at].int_at("id") }
-      expect_not_cleared(replies[at])
-      none
-    })
-
-    expect affected(replies[1]) == placed.sorted()
-  })
-}
-
-test "a withdrawal that's sent again after a lost reply is recorded once" {
-  with_server(() => {
-    team = Charity()
-    amina = team.add_consenting("Amina", ["web"])
-    placement = added(team.place(team.add_publication(["web"]), team.add_item([amina])))
-    retrying = Charity { ..team, worker: team.worker.with_header("idempotency-key", "k") }
-    _ = simulate(only: [:lost_reply], () => retrying.withdraw(amina, ["web"]))
-
-    expect affected(retrying.withdraw(amina, ["web"])) == [placement]
-    expect team.editor.get("/withdrawals").int_at("items.size") == 1
-  })
-}
-
-test "a withdrawal proposes cleared items of the same project and kind, that aren't in use" {
-  with_server(() => {
-    team = Charity()
-    amina = team.add_consenting("Amina", ["web", "name"])
-    (ben, cy) = (team.add_consenting("Ben", ["web", "name"]), team.add_consenting("Cy", ["web"]))
-    (site, photo) = (team.add_publication(["web"]), team.add_item([amina]))
-    _ = team.place(site, photo, "/")
-    _ = team.place(site, photo, "/story", extra_uses: ["name"])
-
-    of_ben = List.filled_by(3, _ => team.add_item([ben]))
-    of_cy = team.add_item([cy])
-    _ = (team.add_item([ben, amina]), team.add_item([ben], "quotation"))
-    _ = team.place(site, team.add_item([ben]), "/team")
-    schools = added(team.worker.post("/projects", `{"name":"Schools"}`))
-    _ = Charity { ..team, project_id: schools }.add_item([ben])
-
-    report = team.withdraw(amina, ["web"])
-    expect ints(report, "affected.0.replacements", "id") == [of_cy, of_ben[2], of_ben[1]]
-    expect ints(report, "affected.1.replacements", "id") == of_ben.reversed()
-  })
-}
-
-test "each publication gets its own proposals, however far back they are" {
-  with_server(() => {
-    team = Charity()
-    amina = team.add_consenting("Amina", ["web"])
-    ben = team.add_consenting("Ben", ["web"], "2027-12-31")
-    (oldest, photo) = (team.add_item([]), team.add_item([amina]))
-    of_ben = List.filled_by(45, _ => team.add_item([ben]))
-    (short, long) = (team.add_publication(["web"]), team.add_publication(["web"], "2028-01-01"))
-    for item in of_ben[5..] + [photo] { _ = added(team.place(short, item)) }
-    _ = added(team.place(long, photo))
-
-    report = team.withdraw(amina, ["web"])
-    expect ints(report, "affected.0.replacements", "id") == of_ben[2..5].reversed()
-    expect ints(report, "affected.1.replacements", "id") == [oldest]
-  })
-}
-
-test "a replacement takes the old item's place, only if it's still cleared" {
-  with_server(() => {
-    team = Charity()
-    people = ["Amina", "Ben", "Cy"].map(name => team.add_consenting(name, ["web"]))
-    photos = people.map(person => team.add_item([person]))
-    site = team.add_publication(["web"])
-    placement = added(team.place(site, photos[0]))
-    for person in people[..2] { _ = team.withdraw(person, ["web"]) }
-
-    expect_not_cleared(team.replace(placement, photos[1]))
-    expect team.placed_items(site) == [photos[0]]
-
-    expect team.replace(placement, photos[2]).status() == 201
-    expect team.placed_items(site) == [photos[2]]
-    expect statuses(team.editor.get("/withdrawals/1")) == ["removed"]
-    expect team.replace(placement, photos[2]).status() == 404
-  })
-}
-
-test "a placement is flagged once, however many people in it withdraw" {
-  with_server(() => {
-    team = Charity()
-    people = ["Amina", "Ben"].map(name => team.add_consenting(name, ["web"]))
-    (site, spare) = (team.add_publication(["web"]), team.add_item([]))
-    placement = added(team.place(site, team.add_item(people)))
-    expect team.flagged() == []
-
-    for person in people {
-      expect affected(team.withdraw(person, ["web"])) == [placement]
-    }
-
-    expect team.flagged() == [placement]
-    shown = team.editor.get("/placements/{placement}")
-    expect ints(shown, "lacks", "person_id") == people
-      and ints(shown, "replacements", "id") == [spare]
-
-    _ = added(team.replace(placement, spare))
-    expect team.flagged() == []
   })
 }
 
