@@ -2,6 +2,7 @@
 // network and clock. Each scene starts on 2027-03-01.
 import json
 import keys { FakeKeys }
+import tasks
 import server/scenarios { Reply, TestClient, as_user, day, kill, start, wait }
 
 const admin_token: Str = "the admin's token for tests"
@@ -37,6 +38,11 @@ pub fn added(reply: Reply) -> Int {
 
 pub fn expect_not_cleared(reply: Reply) {
   expect reply.status() == 409 and reply.text_at("code") == "not_cleared"
+}
+
+// Sends both requests at once, and returns their replies.
+pub fn race(first: concurrent fn() -> Reply, second: concurrent fn() -> Reply) -> List<Reply> {
+  simulate(only: [], () => tasks.map_index(2, at => if at == 0 { first() } else { second() }))
 }
 
 // A field worker and an editor, who start with one project.
@@ -179,6 +185,13 @@ pub fn Charity.place(
 ) -> Reply {
   body = json.object().put("item_id", item).put("page", page).put("extra_uses", extra_uses)
   @editor.post("/publications/{publication}/placements", body.finish())
+}
+
+// Amina agrees to print, web and name, and her photo is on page 12 of a report, with her name.
+// Each has the id 1.
+pub fn Charity.add_named_photo(self, uses: [Str], ends_on: Str) {
+  amina = @add_consenting("Amina", ["print", "web", "name"], form_end)
+  _ = added(@place(@add_publication(uses, ends_on), @add_item([amina]), "12", ["name"]))
 }
 
 pub fn Charity.placed_items(self, publication: Int) -> List<Int> {

@@ -11,7 +11,7 @@ import server/test_db
 import server/two_worlds
 import ./charity {
   Charity, add_account, added, admin, affected, blocked, cleared, excerpts, expect_not_cleared,
-  form_end, gaps, ints, lacking_one, report_end, skip_days, statuses,
+  form_end, ints, lacking_one, report_end, statuses,
 }
 import ./model
 import ./phrases { Phrase }
@@ -33,77 +33,6 @@ test "an upgrade ends a token that was stored for the first admin, and no other"
 
   test_db.run(main, steps, inserts: inserts, () => {
     expect test_db.rows("select id from account where token_hash is not null") == [["2"]]
-  })
-}
-
-test "someone who was overlooked in a photo has it listed under their earlier withdrawal" {
-  with_server(() => {
-    team = Charity()
-    (amina, photo) = (team.add_consenting("Amina", ["web"]), team.add_item([]))
-    placement = added(team.place(team.add_publication(["web"]), photo))
-    expect affected(team.withdraw(amina, ["web"])) == []
-
-    casts: List<List<Int>> = [[amina], [], [amina]]
-    for people in casts {
-      expect team.set_people(photo, people).status() == 204
-      expect affected(team.editor.get("/withdrawals/1")) == [placement]
-    }
-
-    expect team.set_people(photo, [99]).status() == 400
-    expect team.flagged() == [placement]
-  })
-}
-
-test "a consent stops counting if its giver turns out to be a child, or no guardian" {
-  with_server(() => {
-    team = Charity()
-    (teenager, neighbor) = (team.add_consenting("Ben", ["web"]), team.add_person("Cy"))
-    child = team.add_person("Zawadi", "2018-01-01")
-    _ = team.add_guardian(child, neighbor)
-    _ = added(team.send_consent(child, ["web"], given_by: neighbor))
-    (site, oldest) = (team.add_publication(["web"]), team.add_item([]))
-    placements = [teenager, child].map(person => added(team.place(site, team.add_item([person]))))
-    for _ in 0..25 { _ = team.add_item([child]) }
-
-    expect team.set_birth(teenager, "2010-01-01").status() == 204
-    expect team.remove_guardian(child, neighbor).status() == 204
-    expect team.flagged() == placements and cleared(team.search(["web"])) == [oldest]
-
-    flags = team.editor.get("/flags")
-    expect flags.text_at("items.0.lacks.0.reason") == "wrong_giver"
-    expect ints(flags, "items.0.replacements", "id") == [oldest]
-  })
-}
-
-// Each correction here shows that the consent which followed the withdrawal wasn't the giver's to
-// give.
-test "a withdrawal lists a placement once the consent that followed it turns out not to count" {
-  with_server(() => {
-    team = Charity()
-    (neighbor, child) = (team.add_person("Cy"), team.add_person("Zawadi", "2018-01-01"))
-    (teenager, site) = (team.add_person("Ben"), team.add_publication(["web"]))
-    _ = team.add_guardian(child, neighbor)
-    correction = each("no guardian", "guardian's age", "own age")
-    (person, giver) = if correction == "own age" { (teenager, teenager) } else { (child, neighbor) }
-
-    _ = team.withdraw(person, ["web"])
-    skip_days(2)
-    _ = added(team.send_consent(person, ["web"], given_by: giver, given_on: "2027-03-03"))
-    placement = added(team.place(site, team.add_item([person])))
-    expect affected(team.editor.get("/withdrawals/1")) == []
-
-    corrected = if correction == "no guardian" {
-      team.remove_guardian(child, neighbor)
-    } else {
-      team.set_birth(giver, "2010-01-01")
-    }
-
-    expect corrected.status() == 204
-    expect affected(team.editor.get("/withdrawals/1")) == [placement]
-
-    // A correction to some other item makes no difference.
-    expect team.set_people(team.add_item([]), [person]).status() == 204
-    expect affected(team.editor.get("/withdrawals/1")) == [placement]
   })
 }
 
@@ -143,134 +72,6 @@ test "an upgrade adds to a withdrawal's list what it now affects, once" {
   })
 }
 
-// Sends both requests at once, and returns their replies.
-fn race(first: concurrent fn() -> Reply, second: concurrent fn() -> Reply) -> List<Reply> {
-  simulate(only: [], () => tasks.map_index(2, at => if at == 0 { first() } else { second() }))
-}
-
-test "a withdrawal lists a photo that the person is added to at the same moment" {
-  with_server(() => {
-    team = Charity()
-    (amina, photo) = (team.add_person("Amina"), team.add_item([]))
-    placement = added(team.place(team.add_publication(["web"]), photo))
-    replies = race(() => team.set_people(photo, [amina]), () => team.withdraw(amina, ["web"]))
-    expect replies.map(reply => reply.status()) == [204, 201]
-
-    // A transaction that's run again uses up an id, so this needn't be 1.
-    id = replies[1].int_at("withdrawal.id")
-    expect affected(team.editor.get("/withdrawals/{id}")) == [placement]
-  })
-}
-
-test "a placement that races a correction is either refused or listed" {
-  with_server(() => {
-    team = Charity()
-    (amina, photo) = (team.add_person("Amina"), team.add_item([]))
-    site = team.add_publication(["web"])
-    _ = team.withdraw(amina, ["web"])
-    replies = race(() => team.set_people(photo, [amina]), () => team.place(site, photo))
-    expect replies[0].status() == 204
-
-    listed = affected(team.editor.get("/withdrawals/1"))
-    if replies[1].status() == 201 {
-      expect listed == [replies[1].int_at("id")]
-    } else {
-      expect_not_cleared(replies[1])
-      expect listed == []
-    }
-  })
-}
-
-test "a web page is overdue from the day after its end date, until it's taken down" {
-  with_server(() => {
-    team = Charity()
-    amina = team.add_consenting("Amina", ["print", "web"], "2027-03-03")
-    (photo, spare) = (team.add_item([amina]), team.add_item([]))
-    site = team.add_publication(["web"], "2027-03-01")
-    leaflet = team.add_publication(["print"], "2027-03-01")
-    (on_web, in_print) = (added(team.place(site, photo)), added(team.place(leaflet, photo)))
-    expect team.status(on_web) == "cleared" and team.status(in_print) == "cleared"
-
-    skip_days(1)
-    expect team.status(on_web) == "overdue" and team.status(in_print) == "ended"
-    expect gaps(team.show(on_web)) == [] and team.flagged() == [on_web]
-    expect team.replace(on_web, spare).text_at("code") == "ended"
-
-    skip_days(1)
-    expect gaps(team.show(on_web)) == []
-    skip_days(1)
-    expect gaps(team.show(on_web)) == ["1 web ends_too_soon"]
-    expect team.show(on_web).json_at("replacements") == "[]"
-
-    report = team.withdraw_all(amina)
-    expect affected(report) == [on_web] and statuses(report) == ["overdue"]
-    expect gaps(report, "affected.0.lacks") == ["1 web withdrawn"]
-    expect report.json_at("affected.0.replacements") == "[]"
-    for publication in [site, leaflet] { expect_not_cleared(team.renew(publication, report_end)) }
-
-    for _ in 0..2 { expect team.take_all_down(site).status() == 204 }
-    expect team.flagged() == [] and statuses(team.editor.get("/withdrawals/1")) == ["removed"]
-  })
-}
-
-test "a page whose extra use is web is overdue too, and is in the flags in order of id" {
-  with_server(() => {
-    team = Charity()
-    amina = team.add_consenting("Amina", ["print"])
-    ben = team.add_consenting("Ben", ["print", "web", "name"], "2027-03-01")
-    (report, of_amina) = (team.add_publication(["print"]), team.add_item([amina]))
-    (leaflet, of_ben) = (team.add_publication(["print"], "2027-03-01"), team.add_item([ben]))
-    first = added(team.place(report, of_amina, "1"))
-    online = added(team.place(leaflet, of_ben, "1", extra_uses: ["web", "name"]))
-    _ = added(team.place(leaflet, of_ben, "2", extra_uses: ["name"]))
-    last = added(team.place(report, of_amina, "2"))
-    _ = team.withdraw_all(amina)
-    skip_days(1)
-
-    expect team.flagged() == [first, online, last]
-    expect gaps(team.show(online)) == ["2 web ends_too_soon", "2 name ends_too_soon"]
-  })
-}
-
-// Amina agrees to print, web and name, and her photo is on page 12 of a report, with her name.
-// Each has the id 1.
-fn Charity.add_named_photo(self, uses: [Str], ends_on: Str) {
-  amina = @add_consenting("Amina", ["print", "web", "name"], form_end)
-  _ = added(@place(@add_publication(uses, ends_on), @add_item([amina]), "12", ["name"]))
-}
-
-test "a withdrawal lists an overdue page for any use but print" {
-  with_server(() => {
-    team = Charity()
-    team.add_named_photo(["print", "web"], "2027-03-01")
-    skip_days(1)
-
-    expect affected(team.withdraw(1, ["print"])) == []
-    expect team.status(1) == "overdue" and gaps(team.show(1)) == []
-    expect_not_cleared(team.renew(1, report_end))
-
-    report = team.withdraw(1, ["name"])
-    expect affected(report) == [1] and gaps(report, "affected.0.lacks") == ["1 name withdrawn"]
-
-    skip_days(1)
-    expect affected(team.editor.get("/withdrawals/1")) == []
-  })
-}
-
-test "someone who was overlooked on an overdue page has it listed under their earlier withdrawal" {
-  with_server(() => {
-    team = Charity()
-    (amina, photo) = (team.add_person("Amina"), team.add_item([]))
-    on_web = added(team.place(team.add_publication(["web"], "2027-03-01"), photo))
-    _ = added(team.place(team.add_publication(["print"], "2027-03-01"), photo))
-    _ = team.withdraw_all(amina)
-    skip_days(1)
-
-    expect team.set_people(photo, [amina]).status() == 204
-    expect affected(team.editor.get("/withdrawals/1")) == [on_web]
-  })
-}
-
 test "an upgrade adds an overdue page to the list of a withdrawal that came after its end, once" {
   inserts: List<Sql> = [
     "insert into project (name) values ('Wells')",
@@ -296,201 +97,6 @@ test "an upgrade adds an overdue page to the list of a withdrawal that came afte
       kill()
       start([])
     }
-  })
-}
-
-// Returns a publication's or a placement's uses and end date, as in `["web"] 2030-12-31`.
-fn terms(reply: Reply, path: Str) -> Text {
-  "{reply.json_at("{path}.uses")} {reply.text_at("{path}.ends_on")}"
-}
-
-test "a renewal keeps the placements, and its terms govern them and any new one" {
-  with_server(() => {
-    team = Charity()
-    team.add_named_photo(["print"], report_end)
-    expect team.check_renewal(1, form_end, ["web"]).body == `{"blocked":[],"ask":[]}`
-    expect terms(team.editor.get("/publications"), "items.0") == `["print"] 2030-12-31`
-
-    renewed = team.renew(1, form_end, ["web"])
-    expect renewed.status() == 200
-    expect renewed.body
-      == `{"id":1,"title":"Impact report","uses":["print","web"],"ends_on":"2035-12-31"}`
-    expect team.editor.get("/publications").json_at("items.0") == renewed.body
-
-    shown = team.show(1)
-    expect shown.text_at("placement.page") == "12" and shown.text_at("status") == "cleared"
-    expect terms(shown, "placement") == `["print","web","name"] 2035-12-31`
-    expect_not_cleared(team.renew(1, "2036-01-01"))
-
-    expect_not_cleared(team.place(1, team.add_item([
-      team.add_consenting("Ben", ["print"], form_end),
-    ])))
-    expect affected(team.withdraw(1, ["web"])) == [1]
-  })
-}
-
-test "a renewal brings back a publication that has ended" {
-  with_server(() => {
-    team = Charity()
-    team.add_named_photo(["print", "web"], "2027-03-01")
-    skip_days(1)
-    expect team.status(1) == "overdue"
-
-    expect team.editor.post("/publications/1/renewal", `{"ends_on":"2030-12-31"}`).status() == 200
-    expect team.status(1) == "cleared" and team.flagged() == []
-  })
-}
-
-test "a placement that was taken down blocks no renewal, and keeps the terms that it had" {
-  with_server(() => {
-    team = Charity()
-    (report, spare) = (team.add_publication(["print"]), team.add_item([]))
-    first = added(team.place(report, team.add_item([team.add_consenting("Amina", ["print"])])))
-    second = added(team.replace(first, spare))
-    expect team.renew(report, report_end, ["web"]).status() == 200
-    expect team.take_all_down(report).status() == 204
-    expect team.renew(report, form_end, ["name"]).status() == 200
-
-    expect terms(team.show(first), "placement") == `["print"] 2027-12-31`
-    expect terms(team.show(second), "placement") == `["print","web"] 2030-12-31`
-  })
-}
-
-test "a renewal can't shorten a publication or end in the past, but may change nothing" {
-  with_server(() => {
-    team = Charity()
-    (report, past) =
-      (team.add_publication(["print"], report_end), team.add_publication(["print"], "2027-03-01"))
-    skip_days(7)
-    before = team.editor.get("/publications").body
-
-    for (publication, ends_on, use, status) in [
-      (report, "2030-12-30", "print", 400),
-      (report, report_end, "radio", 400),
-      (past, "2027-03-07", "print", 400),
-      (99, report_end, "print", 404),
-      (report, report_end, "print", 200),
-    ] {
-      expect team.check_renewal(publication, ends_on, [use]).status() == status
-      expect team.renew(publication, ends_on, [use]).status() == status
-    }
-
-    expect team.editor.get("/publications/{report}/renewal").status() == 400
-    expect team.editor.post("/publications/{report}/renewal", `{}`).status() == 400
-    expect Charity { ..team, editor: team.worker }.renew(report, form_end).status() == 403
-    expect team.editor.get("/publications").body == before
-    expect team.renew(past, "2027-03-08").status() == 200
-  })
-}
-
-// People 1 to 4 are in a print report, whose placements are 1 to 5. Only the last would be cleared
-// for the web through 2032.
-fn Charity.add_mixed_report(self) -> Int {
-  amina = @add_consenting("Amina", ["print"], form_end)
-  ben = @add_consenting("Ben", ["print", "web"], "2031-12-31")
-  chloe = @add_consenting("Chloe", ["print", "web"], form_end)
-  dan = @add_consenting("Dan", ["print"], "2031-12-31")
-  _ = @withdraw(chloe, ["web"])
-
-  report = @add_publication(["print"], report_end)
-  casts: List<List<Int>> = [[amina], [ben], [ben, dan], [amina, chloe], []]
-  for people in casts { _ = added(@place(report, @add_item(people))) }
-  report
-}
-
-test "a renewal's check gives all that blocks it, and whom to ask" {
-  with_server(() => {
-    team = Charity()
-    report = team.add_mixed_report()
-    paths: List<Text> = ["/publications", "/publications/{report}/placements"]
-    before = paths.map(path => team.editor.get(path).body)
-
-    checked = team.check_renewal(report, "2032-12-31", ["web"])
-    expect blocked(checked) == [1, 2, 3, 4] and checked.text_at("blocked.0.status") == "flagged"
-    expect terms(checked, "blocked.0.placement") == `["print","web"] 2032-12-31`
-    expect gaps(checked, "blocked.2.lacks") == [
-      "2 print ends_too_soon",
-      "2 web ends_too_soon",
-      "4 print ends_too_soon",
-      "4 web never_given",
-    ]
-    expect gaps(checked, "blocked.3.lacks") == ["1 web never_given", "3 web withdrawn"]
-
-    expect checked.int_at("ask.size") == 3
-    expect checked.json_at("ask.0") == `{"person_id":2,"uses":["print","web"],"placements":2}`
-    expect checked.json_at("ask.1") == `{"person_id":1,"uses":["web"],"placements":1}`
-    expect checked.json_at("ask.2") == `{"person_id":4,"uses":["print","web"],"placements":1}`
-
-    expect_not_cleared(team.renew(report, "2032-12-31", ["web"]))
-    expect paths.map(path => team.editor.get(path).body) == before and team.flagged() == []
-  })
-}
-
-test "a renewal goes through once people have signed, and what was withdrawn is swapped out" {
-  with_server(() => {
-    team = Charity()
-    report = team.add_mixed_report()
-    of_eve = team.add_item([team.add_consenting("Eve", ["print", "web"], form_end)])
-    _ = team.add_item([team.add_consenting("Femi", ["print"], form_end)])
-    first = team.check_renewal(report, "2032-12-31", ["web"])
-    for at in 0..4 {
-      expect ints(first, "blocked.{at}.replacements", "id") == [of_eve]
-    }
-
-    for person in [1, 2, 4] {
-      _ = added(team.send_consent(person, ["print", "web"], last_day: form_end))
-    }
-
-    second = team.check_renewal(report, "2032-12-31", ["web"])
-    expect blocked(second) == [4] and second.json_at("ask") == "[]"
-
-    _ = added(team.replace(4, of_eve))
-    expect team.renew(report, "2032-12-31", ["web"]).status() == 200
-    expect team.status(4) == "removed"
-      and terms(team.show(4), "placement") == `["print"] 2030-12-31`
-  })
-}
-
-test "a renewal's check asks for a withdrawn use only once it has been agreed to again" {
-  with_server(() => {
-    team = Charity()
-    team.add_named_photo(["print"], "2027-03-01")
-    _ = team.withdraw(1, ["web"])
-    skip_days(2)
-
-    _ = added(team.send_consent(1, ["web"], given_on: "2027-03-02"))
-    checked = team.check_renewal(1, report_end, ["fundraising", "web"])
-    expect blocked(checked) == [1] and checked.json_at("ask") == "[]"
-
-    _ = added(team.send_consent(1, ["web"], given_on: "2027-03-03"))
-    expect team.check_renewal(1, report_end, ["fundraising", "web"]).json_at("ask")
-      == `[{"person_id":1,"uses":["web","fundraising"],"placements":1}]`
-  })
-}
-
-test "a renewal that races a withdrawal is either refused or listed" {
-  with_server(() => {
-    team = Charity()
-    team.add_named_photo(["print"], report_end)
-    replies = race(() => team.renew(1, form_end, ["web"]), () => team.withdraw(1, ["web"]))
-    if replies[0].status() == 200 {
-      expect affected(replies[1]) == [1]
-    } else {
-      expect_not_cleared(replies[0])
-      expect affected(replies[1]) == []
-    }
-  })
-}
-
-test "of a renewal and a placement that its terms rule out, only one is saved" {
-  with_server(() => {
-    team = Charity()
-    (report, photo) =
-      (team.add_publication(["print"]), team.add_item([team.add_consenting("Amina", ["print"])]))
-    replies = race(() => team.renew(report, report_end), () => team.place(report, photo))
-    codes = replies.map(reply => reply.status())
-    expect codes == [200, 409] or codes == [409, 201]
-    expect team.flagged() == []
   })
 }
 
