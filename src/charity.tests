@@ -1,16 +1,9 @@
 // Helpers for the tests that run the real server, beside an empty database and on a simulated
 // network and clock. Each scene starts on 2027-03-01.
 import json
-import keys { FakeKeys }
 import tasks
 import server/scenarios { Reply, TestClient, as_user, day, kill, start, wait }
-
-const admin_token: Str = "the admin's token for tests"
-
-// The test database accepts any client, so its password is empty.
-pub fn fake_keys() -> FakeKeys {
-  FakeKeys.with_keys([("DATABASE_URL", "".bytes), ("ADMIN_TOKEN", admin_token.bytes)])
-}
+import ./main { admin_token }
 
 // A form lasts through 2029, unless a test gives its last day. A report that runs to `report_end`
 // outlasts that, so its people's forms run to `form_end`.

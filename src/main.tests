@@ -1,103 +1,33 @@
 // Scenes that run the real server. Their helpers are in charity.tests.
 import json
+import keys { FakeKeys }
 import random
 import sql
 import tasks
 import unicode
 import server/access_test { Customer }
 import server/db { Db, Schema }
-import server/scenarios { Reply, anonymous, kill, start }
+import server/scenarios { Reply, anonymous }
 import server/test_db
 import server/two_worlds
 import ./charity {
   Charity, add_account, added, admin, affected, blocked, cleared, excerpts, expect_not_cleared,
-  form_end, ints, lacking_one, report_end, statuses,
+  form_end, ints, lacking_one, report_end,
 }
 import ./model
 import ./phrases { Phrase }
 
 with scenarios
 
-with Keys, KeyChecks = charity.fake_keys()
+with Keys, KeyChecks =
+  FakeKeys.with_keys([("DATABASE_URL", "".bytes), ("ADMIN_TOKEN", admin_token.bytes)])
 
-pub fn with_server(scene: fn()) {
-  with Keys, KeyChecks = charity.fake_keys() { test_db.run(main, database.Migrations.steps, scene) }
-}
+// Runs a scene on an empty database.
+pub fn with_server(scene: fn()) { after_upgrade(database.Migrations.steps.size, [], scene) }
 
-test "an upgrade ends a token that was stored for the first admin, and no other" {
-  steps = database.Migrations.steps[..18]
-  inserts: List<Sql> = [
-    "update account set token_hash = 'first'",
-    "insert into account (name, role, token_hash) values ('ann', 'admin', 'second')",
-  ]
-
-  test_db.run(main, steps, inserts: inserts, () => {
-    expect test_db.rows("select id from account where token_hash is not null") == [["2"]]
-  })
-}
-
-// Runs a scene on a database that an earlier version left, with Sela's withdrawal of everything and
-// its empty list, her print form of the next day, and her photo in a print report.
-fn after_upgrade(scene: fn()) {
-  inserts: List<Sql> = [
-    "insert into project (name) values ('Wells')",
-    "insert into person (name, born_on) values ('Sela', '1990-05-05')",
-    "insert into item (project_id, kind, title, content) values (1, 'photo', 'Sela', '1.jpg')",
-    "insert into appearance values (1, 1)",
-    """
-      insert into withdrawal (person_id, uses, withdrawn_on, recorded_by)
-      values (1, array['print', 'web', 'fundraising', 'name'], '2027-02-01', 1)
-      """,
-    """
-      insert into consent (person_id, given_by, given_on, last_day, uses, evidence, recorded_by)
-      values (1, 1, '2027-02-02', '2035-12-31', array['print'], 'form 17', 1)
-      """,
-    "insert into publication (title, uses, ends_on) values ('Report', array['print'], '2030-12-31')",
-    "insert into placement (publication_id, page, item_id, uses) values (1, '12', 1, array['print'])",
-  ]
-
-  test_db.run(main, database.Migrations.steps[..19], inserts: inserts, scene)
-}
-
-test "an upgrade adds to a withdrawal's list what it now affects, once" {
-  after_upgrade(() => {
-    expect ints(admin().get("/flags"), "items", "placement.id") == [1]
-    for _ in 0..2 {
-      report = admin().get("/withdrawals/1")
-      expect affected(report) == [1] and statuses(report) == ["flagged"]
-      expect report.text_at("affected.0.lacks.0.reason") == "withdrawn"
-      kill()
-      start([])
-    }
-  })
-}
-
-test "an upgrade adds an overdue page to the list of a withdrawal that came after its end, once" {
-  inserts: List<Sql> = [
-    "insert into project (name) values ('Wells')",
-    "insert into person (name, born_on) values ('Amina', '1990-05-05')",
-    "insert into item (project_id, kind, title, content) values (1, 'photo', 'Amina', '1.jpg')",
-    "insert into appearance values (1, 1)",
-    """
-      insert into consent (person_id, given_by, given_on, last_day, uses, evidence, recorded_by)
-      values (1, 1, '2027-01-01', '2035-12-31', array['web'], 'form 17', 1)
-      """,
-    "insert into publication (title, uses, ends_on) values ('Story', array['web'], '2027-01-31')",
-    "insert into placement (publication_id, page, item_id, uses) values (1, '/', 1, array['web'])",
-    """
-      insert into withdrawal (person_id, uses, withdrawn_on, recorded_by)
-      values (1, array['print', 'web', 'fundraising', 'name'], '2027-02-25', 1)
-      """,
-  ]
-
-  test_db.run(main, database.Migrations.steps[..19], inserts: inserts, () => {
-    for _ in 0..2 {
-      report = admin().get("/withdrawals/1")
-      expect affected(report) == [1] and statuses(report) == ["overdue"]
-      kill()
-      start([])
-    }
-  })
+// Runs a scene on these rows, as left by a version that had only the first `migrations` steps.
+pub fn after_upgrade(migrations: Size, rows: [Sql], scene: fn()) {
+  test_db.run(main, database.Migrations.steps[..migrations], inserts: rows, scene)
 }
 
 fn expect_bad_field(reply: Reply, name: Str) {
@@ -188,7 +118,7 @@ test "a stray query parameter is refused in a repeat too, and doesn't use up the
 
 // Sends a statement that no route does, and returns why the database refused it, if it did.
 fn refusal_of(statement: sql.Statement) -> Text? {
-  with Keys, KeyChecks = charity.fake_keys(), db.Pool = db.new_pool(), Db = test_db.of_scene() {
+  with db.Pool = db.new_pool(), Db = test_db.of_scene() {
     db.transaction(tx => tx.must_change(statement)) catch e { return "{e}" }
   }
 

@@ -1,7 +1,6 @@
 // A plain model of the requirements, which uses none of the server's code, and a random history
 // that's played on both. A day is its number in March 2027, and an id is a position plus one.
 import json
-import keys
 import random
 import sql
 import server/db { Db }
@@ -366,7 +365,7 @@ fn Play.renew(edit self) {
 
 // Runs a statement behind the server's back, and returns the id that it gives.
 fn save_directly(statement: sql.Statement<sql.Returning<Int>>) -> Int {
-  with Keys, KeyChecks = charity.fake_keys(), db.Pool = db.new_pool(), Db = test_db.of_scene() {
+  with db.Pool = db.new_pool(), Db = test_db.of_scene() {
     db.execute_one<Int>(statement) else panic("each of these statements changes a row")
   }
 }

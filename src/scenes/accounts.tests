@@ -3,7 +3,7 @@ import server/scenarios { anonymous }
 import ../charity { add_account, admin }
 import ../main { with_server }
 
-with scenarios
+with main
 
 test "only an admin hands out tokens, and a new token ends the last one" {
   with_server(() => {

@@ -1,9 +1,8 @@
 // Field workers' corrections, and what they do to the flags and to withdrawals' lists.
-import server/scenarios
 import ../charity { Charity, added, affected, cleared, expect_not_cleared, ints, race, skip_days }
 import ../main { with_server }
 
-with scenarios
+with main
 
 test "someone who was overlooked in a photo has it listed under their earlier withdrawal" {
   with_server(() => {

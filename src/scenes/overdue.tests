@@ -1,11 +1,10 @@
 // Web pages that are still up after their end date.
-import server/scenarios
 import ../charity {
   Charity, added, affected, expect_not_cleared, gaps, report_end, skip_days, statuses,
 }
 import ../main { with_server }
 
-with scenarios
+with main
 
 test "a web page is overdue from the day after its end date, until it's taken down" {
   with_server(() => {

@@ -1,9 +1,8 @@
 // Putting items on a publication's pages, and taking them down.
-import server/scenarios
 import ../charity { Charity, added, expect_not_cleared, skip_days }
 import ../main { with_server }
 
-with scenarios
+with main
 
 test "an item is placed only if it's cleared for that page, through the end date" {
   with_server(() => {

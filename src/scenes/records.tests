@@ -1,10 +1,9 @@
 // What field workers record: projects, people and their guardians, consent forms and items.
 import json
-import server/scenarios
 import ../charity { Charity, ints }
 import ../main { with_server }
 
-with scenarios
+with main
 
 // ## Projects
 

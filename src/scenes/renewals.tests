@@ -6,7 +6,7 @@ import ../charity {
 }
 import ../main { with_server }
 
-with scenarios
+with main
 
 // Returns a publication's or a placement's uses and end date, as in `["web"] 2030-12-31`.
 fn terms(reply: Reply, path: Str) -> Text {

@@ -1,9 +1,8 @@
 // What's proposed in place of a flagged item, and swapping it in.
-import server/scenarios
 import ../charity { Charity, added, expect_not_cleared, ints, statuses }
 import ../main { with_server }
 
-with scenarios
+with main
 
 test "a withdrawal proposes cleared items of the same project and kind, that aren't in use" {
   with_server(() => {

@@ -1,12 +1,11 @@
 // An editor's search of a project, for what's cleared and what lacks one consent.
-import server/scenarios
 import ../charity {
   Charity, added, admin, cleared, lacking_one, report_end, story, withheld, wording_at,
   expect_lacking,
 }
 import ../main { with_server }
 
-with scenarios
+with main
 
 test "a search returns what's cleared, and what lacks exactly one consent" {
   with_server(() => {

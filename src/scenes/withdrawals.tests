@@ -1,13 +1,12 @@
 // Withdrawals: which consents they end, and which placements they list.
 import tasks
-import server/scenarios
 import ../charity {
   Charity, Wording, added, affected, cleared, expect_not_cleared, form_end, ints, report_end,
   skip_days, statuses, story, withheld, wording_at, expect_lacking,
 }
 import ../main { with_server }
 
-with scenarios
+with main
 
 // ## What a withdrawal ends
 

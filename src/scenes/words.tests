@@ -1,11 +1,10 @@
 // Searching for a word, with `q`.
-import server/scenarios
 import ../charity {
   Charity, Wording, added, cleared, excerpts, form_end, lacking_one, report_end, skip_days, story,
 }
 import ../main { with_server }
 
-with scenarios
+with main
 
 const nothing_found: Str = `{"cleared":[],"lacking_one":[]}`
 
