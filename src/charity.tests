@@ -33,6 +33,10 @@ pub fn expect_not_cleared(reply: Reply) {
   expect reply.status() == 409 and reply.text_at("code") == "not_cleared"
 }
 
+pub fn expect_bad_field(reply: Reply, name: Str) {
+  expect reply.status() == 400 and reply.text_at("field") == name
+}
+
 // Sends both requests at once, and returns their replies.
 pub fn race(first: concurrent fn() -> Reply, second: concurrent fn() -> Reply) -> List<Reply> {
   simulate(only: [], () => tasks.map_index(2, at => if at == 0 { first() } else { second() }))
