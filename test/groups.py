@@ -4,7 +4,8 @@ import time
 from concurrent.futures import ThreadPoolExecutor
 from contextlib import contextmanager
 
-from serving import PORT, call, promptly, run_sql, running, send, wait_for_server
+from charity import add_consenting, add_item, add_project, add_publication, place, placement_ids, replacement_ids, search
+from serving import PORT, promptly, run_sql, running, send, wait_for_server
 
 END = "2030-12-31"
 
@@ -42,50 +43,32 @@ def afresh():
     run_sql("set client_min_messages = warning; drop schema public cascade; create schema public")
     with running(PORT):
         wait_for_server(PORT)
-        call("POST", "/projects", {"name": "Schools"})
+        add_project("Schools")
         yield
 
 
-def add_photo(people):
-    return call("POST", "/projects/1/items", {"kind": "photo", "title": "Photo", "content": "x.jpg", "people": people})["id"]
-
-
-def search(query):
-    """Follows `next` to the end, and returns the ids in `cleared` and in `lacking_one`."""
-    cleared, lacking_one, after = [], [], ""
-    while after is not None:
-        page = promptly("GET", f"/projects/1/search?{query}&through={END}&after={after}")
-        cleared += [entry["item"]["id"] for entry in page["cleared"]]
-        lacking_one += [entry["item"]["id"] for entry in page["lacking_one"]]
-        after = page.get("next")
-    return cleared, lacking_one
-
-
 def check_group_photos(has_photo_of_nobody):
-    spare = [add_photo([])] if has_photo_of_nobody else []
+    spare = [add_item(1, [])] if has_photo_of_nobody else []
     run_sql(GROUPS)
     uses = ["print", "web", "fundraising"]
-    woman = call("POST", "/people", {"name": "Amina", "born_on": "1990-01-01"})["id"]
-    form = {"given_by": woman, "given_on": "2020-01-01", "last_day": "2035-12-31", "uses": uses, "evidence": "form"}
-    call("POST", f"/people/{woman}/consents", form)
-    call("POST", "/publications", {"title": "Report", "uses": uses, "ends_on": END})
-    call("POST", "/publications/1/placements", {"item_id": add_photo([woman]), "page": "1"})
+    woman = add_consenting(uses, "2035-12-31")
+    place(add_publication(uses, END), add_item(1, [woman]))
 
     [entry] = promptly("POST", f"/people/{woman}/withdrawals", {})["affected"]
     assert (entry["placement"]["id"], entry["status"]) == (1, "flagged")
-    assert [item["id"] for item in entry["replacements"]] == spare
+    assert replacement_ids(entry) == spare
     assert promptly("GET", "/withdrawals/201")["affected"] == [entry]
     assert promptly("GET", "/flags")["items"] == [entry]
     assert promptly("GET", "/flags?limit=1")["items"] == [entry]
     assert promptly("GET", "/placements/1") == entry
-    assert search("use=print&use=web&use=fundraising") == (spare, [])
+    assert search(1, uses, END) == (spare, [])
 
 
 def check_class_photos():
     run_sql(CLASSES)
-    call("POST", "/publications", {"title": "Yearbook", "uses": ["print"], "ends_on": END})
+    yearbook = add_publication(["print"], END)
     for page, extra_uses in enumerate([[], ["web"], ["name"], ["fundraising"], ["web", "name"]]):
-        call("POST", "/publications/1/placements", {"item_id": 1, "page": str(page), "extra_uses": extra_uses})
+        place(yearbook, 1, page, extra_uses)
     for child in range(1, 1001):
         assert send("DELETE", f"/people/{child}/guardians/1001")[0] == 204
 
@@ -95,7 +78,7 @@ def check_class_photos():
     assert {gap["reason"] for entry in flags for gap in entry["lacks"]} == {"wrong_giver"}
 
     checked = promptly("GET", "/publications/1/renewal?ends_on=2031-12-31")
-    assert [entry["placement"]["id"] for entry in checked["blocked"]] == [1, 2, 3, 4, 5]
+    assert placement_ids(checked["blocked"]) == [1, 2, 3, 4, 5]
     assert checked["ask"] == [
         {"person_id": child, "uses": ["print", "web", "fundraising", "name"], "placements": 5} for child in range(32, 62)]
 
@@ -107,8 +90,8 @@ def check_class_photos():
         assert all(reader.result()["items"] == flags for reader in readers)
 
     affected = promptly("POST", "/people/32/withdrawals", {})["affected"]
-    assert [entry["placement"]["id"] for entry in affected] == [1, 2, 3, 4, 5]
-    assert search("use=print") == ([], [])
+    assert placement_ids(affected) == [1, 2, 3, 4, 5]
+    assert search(1, ["print"], END) == ([], [])
 
 
 with afresh():

@@ -2,13 +2,12 @@
 """Runs the built server on a large archive, with the largest items, and with real races."""
 import time
 from concurrent.futures import ThreadPoolExecutor
-from itertools import combinations
 from urllib.parse import quote
 
+from charity import (
+    END, USES, add_consenting, add_item, add_project, add_publication, entries, item_ids, pages, place, placement_ids,
+    replacement_ids, sets_of)
 from serving import PORT, call, run_sql, running, send, wait_for_server
-
-END = "2999-12-31"
-USES = ["print", "web", "fundraising", "name"]
 
 # Project 1 has 50,000 photos, of three people each, and only its oldest is cleared for print.
 # Person 1 is in 2,000 of them, which are placed in 200 publications. Project 2 has 100 crowds, each
@@ -40,7 +39,7 @@ def check_searches():
     assert len(found["cleared"]) == 100 and found["next"]
 
     found = call("GET", f"/projects/1/search?use=fundraising&use=name&through={END}&limit=1")
-    assert [entry["item"]["id"] for entry in found["lacking_one"]] == [2001]
+    assert item_ids(found["lacking_one"]) == [2001]
 
     found = call("GET", f"/projects/2/search?use=web&use=print&use=name&through={END}")
     assert [len(entry["names"]) for entry in found["cleared"]] == [1000] * 100
@@ -53,8 +52,8 @@ def check_names():
 
 def check_withdrawal():
     affected = call("POST", "/people/1/withdrawals", {})["affected"]
-    assert [entry["placement"]["id"] for entry in affected] == list(range(1, 2001))
-    assert all([item["id"] for item in entry["replacements"]] == [1] for entry in affected)
+    assert placement_ids(affected) == list(range(1, 2001))
+    assert all(replacement_ids(entry) == [1] for entry in affected)
     assert call("GET", "/flags")["items"] == affected
 
 
@@ -77,12 +76,11 @@ def check_corrections():
     """A correction works out again the lists of everyone whom it touches."""
     call("PUT", "/people/1", {"name": "Person 1", "born_on": "1991-01-01"})
     affected = call("GET", "/withdrawals/1")["affected"]
-    assert [entry["placement"]["id"] for entry in affected] == list(range(1, 2001))
+    assert placement_ids(affected) == list(range(1, 2001))
 
     crowd = list(range(30001, 31001))
-    body = {"kind": "photo", "title": "Overlooked", "content": "crowd.jpg", "people": []}
-    item = call("POST", "/projects/2/items", body)["id"]
-    placement = call("POST", "/publications/1/placements", {"item_id": item, "page": "crowd"})["id"]
+    item = add_item(2, [])
+    placement = place(1, item)
     earlier = [withdraw(person) for person in crowd[3:]]
 
     # This correction takes long enough for the last three withdrawals to arrive in the middle of it.
@@ -94,14 +92,12 @@ def check_corrections():
 
     for withdrawal in [earlier[0], earlier[-1]] + meanwhile:
         affected = call("GET", f"/withdrawals/{withdrawal}")["affected"]
-        assert [entry["placement"]["id"] for entry in affected] == [placement]
+        assert placement_ids(affected) == [placement]
 
 
 def check_races():
     for person in range(100, 110):
-        body = {"kind": "photo", "title": "Race", "content": "race.jpg", "people": [person]}
-        item = send("POST", "/projects/1/items", body)[1]["id"]
-        site = send("POST", "/publications", {"title": "Site", "uses": ["web"], "ends_on": END})[1]["id"]
+        item, site = add_item(1, [person]), add_publication(["web"])
         calls = [(f"/publications/{site}/placements", {"item_id": item, "page": str(n)}) for n in range(8)]
         calls.insert(4, (f"/people/{person}/withdrawals", {}))
         with ThreadPoolExecutor(len(calls)) as pool:
@@ -111,7 +107,7 @@ def check_races():
         assert status == 201, report
         assert all(status == 201 or reply.get("code") == "not_cleared" for status, reply in replies), replies
         placed = sorted(reply["id"] for status, reply in replies if status == 201)
-        assert [entry["placement"]["id"] for entry in report["affected"]] == placed
+        assert placement_ids(report["affected"]) == placed
 
 
 def check_repeated_withdrawals():
@@ -121,16 +117,9 @@ def check_repeated_withdrawals():
     call("PUT", "/people/50", {"name": "Person 50", "born_on": "2015-01-01"})
 
 
-def add_consenting():
-    person = call("POST", "/people", {"name": "Amina", "born_on": "1990-01-01"})["id"]
-    form = {"given_by": person, "given_on": "2020-01-01", "last_day": END, "uses": USES, "evidence": "form"}
-    call("POST", f"/people/{person}/consents", form)
-    return person
-
-
 def check_every_set_of_uses():
-    """Replacements are looked for once for each set of uses, here among crowds that suit none."""
-    project, person = call("POST", "/projects", {"name": "Rallies"})["id"], add_consenting()
+    """A photo is on a page for each set of uses, and one pass over 800 crowds finds that none can replace it."""
+    project, person = add_project("Rallies"), add_consenting()
     run_sql(f"""
       with crowd as (
         insert into person (name, born_on)
@@ -141,12 +130,8 @@ def check_every_set_of_uses():
       )
       insert into appearance select photo.id, crowd.id from photo, crowd;
       analyze person, item, appearance""")
-    body = {"kind": "photo", "title": "Speaker", "content": "speaker.jpg", "people": [person]}
-    item = call("POST", f"/projects/{project}/items", body)["id"]
-    placed = []
-    for uses in [uses for size in range(1, 5) for uses in combinations(USES, size)]:
-        site = send("POST", "/publications", {"title": "Site", "uses": uses, "ends_on": END})[1]["id"]
-        placed.append(send("POST", f"/publications/{site}/placements", {"item_id": item, "page": "1"})[1]["id"])
+    item = add_item(project, [person])
+    placed = [place(add_publication(uses), item) for uses in sets_of(USES)]
 
     affected = call("POST", f"/people/{person}/withdrawals", {})["affected"]
     assert [(entry["placement"]["id"], entry["replacements"]) for entry in affected] == [(id, []) for id in placed]
@@ -156,7 +141,7 @@ def check_upgrade():
     """Two copies start at once on the lists of 1,050 people, while the first one takes withdrawals.
 
     Each person withdrew, signed again, and was then placed. Only the odd ones waited two days."""
-    project = call("POST", "/projects", {"name": "Earlier"})["id"]
+    project = add_project("Earlier")
     run_sql(f"""
       insert into withdrawal (person_id, uses, withdrawn_on, recorded_by)
         select n, '{{print}}', '2021-01-01', 1 from generate_series(40001, 41050) n;
@@ -184,21 +169,11 @@ def check_upgrade():
     assert listed.split() == [f"{person}|{person}" for person in range(40002, 41051, 2)]
 
 
-def read_in_pages(path, field):
-    ids, after = [], ""
-    while after is not None:
-        page = call("GET", f"{path}?limit=100&after={after}")
-        ids += [entry["placement"]["id"] for entry in page[field]]
-        after = page.get("next")
-    return ids
-
-
 def check_longest_quotations():
     """Each entry has four of the longest quotations, so the list is too large for one reply."""
-    project, person = call("POST", "/projects", {"name": "Stories"})["id"], add_consenting()
-    body = {"kind": "quotation", "title": "Story", "content": "🌍" * 10_000}
+    project, person = add_project("Stories"), add_consenting()
     for people in [[20001], [20002], [20003], [person]]:
-        item = call("POST", f"/projects/{project}/items", {**body, "people": people})["id"]
+        item = add_item(project, people, "Story", "quotation", "🌍" * 10_000)
     run_sql("update placement set removed_at = now() where removed_at is null")
     run_sql(f"""insert into placement (id, publication_id, page, item_id, uses)
       select n, 1, n::text, {item}, '{{print}}' from generate_series(10001, 11500) n""")
@@ -207,8 +182,8 @@ def check_longest_quotations():
     # It's saved even though its reply can't be made.
     send("POST", f"/people/{person}/withdrawals", {})
     [withdrawal] = call("GET", f"/withdrawals?person_id={person}")["items"]
-    assert read_in_pages(f"/withdrawals/{withdrawal['id']}", "affected") == placed
-    assert read_in_pages("/flags", "items") == placed
+    for path, field in [(f"/withdrawals/{withdrawal['id']}", "affected"), ("/flags", "items")]:
+        assert placement_ids(entries(pages(path, limit=100), field)) == placed
 
 
 with running(PORT):

@@ -3,6 +3,7 @@
 import time
 from concurrent.futures import ThreadPoolExecutor
 
+from charity import placement_ids
 from serving import PORT, call, promptly, run_sql, running, send, wait_for_server
 
 RENEWAL = {"ends_on": "2999-12-31", "add_uses": ["web"]}
@@ -37,7 +38,7 @@ def check_large_report(photos, people_in_each):
     assert promptly("GET", f"{report}/{CHECK}") == {"blocked": [], "ask": []}
 
     checked = promptly("GET", f"{report}/{CHECK}&add_uses=name")
-    assert [entry["placement"]["id"] for entry in checked["blocked"]] == list(range(placement, placement + photos))
+    assert placement_ids(checked["blocked"]) == list(range(placement, placement + photos))
     assert checked["ask"] == [
         {"person_id": person + n, "uses": ["name"], "placements": 1} for n in range(photos * people_in_each)]
 
@@ -60,7 +61,7 @@ def check_race(delay, position):
         withdrawal = call("POST", f"/people/{person + position}/withdrawals", {"uses": ["web"]})["withdrawal"]
         status, reply = renewal.result()
 
-    listed = [entry["placement"]["id"] for entry in call("GET", f"/withdrawals/{withdrawal['id']}")["affected"]]
+    listed = placement_ids(call("GET", f"/withdrawals/{withdrawal['id']}")["affected"])
     print(f"          the renewal got {status}", flush=True)
     if status == 200:
         assert listed == [placement + position]

@@ -4,6 +4,7 @@ import random
 from unicodedata import combining, normalize
 from urllib.parse import quote
 
+from charity import END, add_item, add_project
 from serving import PORT, running, send, wait_for_server
 
 # Each character that Unicode can also store another way, and one Korean syllable in a hundred.
@@ -47,20 +48,13 @@ def respell(text):
     return "".join(chars)
 
 
-def post(path, body):
-    status, reply = send("POST", path, body)
-    assert status == 201, reply
-    return reply["id"]
-
-
 def add_titles(titles):
     """Returns a function that gives the positions of the titles that a word finds."""
-    project = post("/projects", {"name": str(rng.random())})
-    ids = [post(f"/projects/{project}/items", {"kind": "photo", "title": title, "content": "x.jpg", "people": []})
-           for title in titles]
+    project = add_project(str(rng.random()))
+    ids = [add_item(project, [], title) for title in titles]
 
     def find(word):
-        status, page = send("GET", f"/projects/{project}/search?use=print&through=2999-12-31&q={quote(word)}")
+        status, page = send("GET", f"/projects/{project}/search?use=print&through={END}&q={quote(word)}")
         assert status == 200 and "next" not in page, page
         assert all(entry["excerpt"] in entry["item"]["title"] for entry in page["cleared"])
         return {ids.index(entry["item"]["id"]) for entry in page["cleared"]}

@@ -2,12 +2,9 @@
 """Runs the built server on a large project, for each reason that its photos may be no replacement.
 
 Whatever the reason, and whichever uses are wanted, each list has to be whole and prompt."""
-from itertools import combinations
+from charity import END, USES, add_consenting, add_item, add_publication, place, replacement_ids, search, sets_of
+from serving import PORT, promptly, run_sql, running, wait_for_server
 
-from serving import PORT, call, promptly, run_sql, running, wait_for_server
-
-END = "2999-12-31"
-USES = ["print", "web", "fundraising", "name"]
 ALL = "{print,web,fundraising,name}"
 
 
@@ -62,39 +59,22 @@ def set_holdouts(records):
       analyze person, guardianship, consent, withdrawal, item, appearance""")
 
 
-def add_publication(uses):
-    return call("POST", "/publications", {"title": "Report", "uses": uses, "ends_on": END})["id"]
-
-
 def check_withdrawal(pages):
     """A new person is put on these pages, each a publication and its extra uses, and withdraws."""
-    person = call("POST", "/people", {"name": "Amina", "born_on": "1990-01-01"})["id"]
-    run_sql(forms(f"id = {person}"))
-    item = call("POST", "/projects/1/items", {"kind": "photo", "title": "Photo", "content": "x.jpg", "people": [person]})["id"]
-    placed = [
-        call("POST", f"/publications/{publication}/placements", {"item_id": item, "page": str(page), "extra_uses": uses})["id"]
-        for page, (publication, uses) in enumerate(pages)]
+    person = add_consenting()
+    item = add_item(1, [person])
+    placed = [place(publication, item, page, uses) for page, (publication, uses) in enumerate(pages)]
 
     affected = promptly("POST", f"/people/{person}/withdrawals", {})["affected"]
-    proposed = [(entry["placement"]["id"], [item["id"] for item in entry["replacements"]]) for entry in affected]
+    proposed = [(entry["placement"]["id"], replacement_ids(entry)) for entry in affected]
     assert proposed == [(placement, [4, 3, 2]) for placement in placed]
-
-
-def check_search(more):
-    cleared, after = [], ""
-    while after is not None:
-        page = promptly("GET", f"/projects/1/search?use={'&use='.join(USES)}&through={END}{more}&after={after}")
-        assert page["lacking_one"] == []
-        cleared += [entry["item"]["id"] for entry in page["cleared"]]
-        after = page.get("next")
-    assert cleared == [4, 3, 2, 1]
 
 
 def check_reason(records):
     set_holdouts(records)
-    check_withdrawal([(add_publication(uses), []) for size in range(1, 5) for uses in combinations(USES, size)])
-    check_search("")
-    check_search("&q=photo")
+    check_withdrawal([(add_publication(uses), []) for uses in sets_of(USES)])
+    assert search(1, USES) == ([4, 3, 2, 1], [])
+    assert search(1, USES, q="photo") == ([4, 3, 2, 1], [])
 
 
 def check_gallery():
@@ -103,7 +83,7 @@ def check_gallery():
     gallery = add_publication(["print"])
     run_sql(f"""insert into placement (publication_id, page, item_id, uses)
       select {gallery}, 'all', n, '{{print}}' from generate_series(5, 15004) n; analyze placement""")
-    check_withdrawal([(gallery, uses) for size in range(4) for uses in combinations(USES[1:], size)])
+    check_withdrawal([(gallery, uses) for uses in sets_of(USES[1:], smallest=0)])
 
 
 with running(PORT):
