@@ -156,17 +156,17 @@ All but "at most once" are triggers, so the role that runs the migrations has to
 - The other reasons for a lacking consent, refusing a form or a placement for its dates, and each role's rights.
 - That no other reply gives a name away. An editor's replies are compared in two worlds that differ only in two people's names.
 - That a placement which races a withdrawal or a change to who is in its item is either refused or listed, that a withdrawal which races such a change lists the placement, and that a retried withdrawal is recorded once. Also that a renewal which races a withdrawal is either refused or listed, and that it can't cross with a placement that its terms rule out.
-- Size: test/large.py runs the built server on 50,000 photos, 120,000 people, a withdrawal of 2,000 placements, and a correction that touches 1,000 withdrawals. It then adds 800 crowds that aren't cleared, 8,000 withdrawals by one person, two more copies that start at once on 1,050 people's lists while the first takes withdrawals, and a list that's too large for one reply. Its slowest request takes a few seconds. A start takes up to about 3 ms for each withdrawal of someone who is on a page that it doesn't list, which includes those who have agreed again.
+- Size: test/largest_inputs_and_races.py runs the built server on 50,000 photos, 120,000 people, a withdrawal of 2,000 placements, and a correction that touches 1,000 withdrawals. It then adds 800 crowds that aren't cleared, 8,000 withdrawals by one person, two more copies that start at once on 1,050 people's lists while the first takes withdrawals, and a list that's too large for one reply. Its slowest request takes a few seconds. A start takes up to about 3 ms for each withdrawal of someone who is on a page that it doesn't list, which includes those who have agreed again.
 - test/words.py searches for a word in 50,000 photos, in 50,000 whose people have withdrawn, in 800 crowds, and in 2,000 of the longest quotations. No index serves `q`, so a rare word reads the whole project. That takes up to a quarter of a second for 50,000 photos, up to 2 seconds if all their people have withdrawn, and 3 to 4 seconds for 50,000 of the longest quotations, which was measured by hand. A page of 100 excerpts from the longest quotations takes about a second.
 - test/renewal.py checks, renews and takes down a report of 2,000 placements, and one of 100 crowds of 1,000 people. Each request takes about a second at most. It also races renewals of 2,000 placements with withdrawals.
 - Projects in which next to nothing is cleared. A search, or a look for replacements, then reads the whole project once, however many placements and sets of uses there are. So its time grows with the number of items and of people in them. These were measured on four cores with Postgres 15, and the scripts fail if a request takes ten seconds.
 
 | Project | Requests | Time | Measured by |
 |-|-|-|-|
-| 10,000 photos of 40 people, whose forms end too soon or were withdrawn | A withdrawal, its list, the flags, a search | 0.1 s each | test/groups.py |
-| 20,000 photos of 30 children, whose guardian was removed | The flags with five placements, a renewal's check, a withdrawal, a search | 0.15 s each | test/groups.py |
-| The same | 16 requests for the flags at once, and a withdrawal among them | Under 1 s each | test/groups.py |
-| 15,000 photos of 30 people, of whom only the last lacks a consent, or which the publication has already | A withdrawal with up to 15 sets of uses, a search | 0.6 to 1.1 s | test/uncleared.py |
+| 10,000 photos of 40 people, whose forms end too soon or were withdrawn | A withdrawal, its list, the flags, a search | 0.1 s each | test/flags_among_group_photos.py |
+| 20,000 photos of 30 children, whose guardian was removed | The flags with five placements, a renewal's check, a withdrawal, a search | 0.15 s each | test/flags_among_group_photos.py |
+| The same | 16 requests for the flags at once, and a withdrawal among them | Under 1 s each | test/flags_among_group_photos.py |
+| 15,000 photos of 30 people, of whom only the last lacks a consent, or which the publication has already | A withdrawal with up to 15 sets of uses, a search | 0.6 to 1.1 s | test/replacements_far_back.py |
 | 50,000 photos of three people each, no two the same | A flagged placement, a search | 1 to 1.5 s | Hand |
 | 200,000 photos of ten, from 200,000 people | A flagged placement, a search | 1.3 to 2.1 s | Hand |
 | 50,000 photos of ten, all in one publication, and one of them flagged in 2,000 publications | The withdrawal, and the flags, which judge all 52,000 placements | 1.5 s and 5 s | Hand |

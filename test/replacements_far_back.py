@@ -1,5 +1,5 @@
 #!/usr/bin/env python3
-"""Runs the built server on a large project, for each reason that its photos may be no replacement.
+"""Has the built server find replacements behind 15,000 newer photos, for each reason that those may not do.
 
 Whatever the reason, and whichever uses are wanted, each list has to be whole and prompt."""
 from charity import END, USES, add_consenting, add_item, add_publication, place, replacement_ids, search, sets_of

@@ -1,5 +1,7 @@
 #!/usr/bin/env python3
-"""Runs the built server on a large archive, with the largest items, and with real races."""
+"""Sends the built server the largest items, withdrawals and corrections, in an archive of 50,000 photos.
+
+It also races withdrawals with placements, with a correction, and with copies that are starting."""
 import time
 from concurrent.futures import ThreadPoolExecutor
 from urllib.parse import quote

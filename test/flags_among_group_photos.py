@@ -1,5 +1,5 @@
 #!/usr/bin/env python3
-"""Runs the built server on two archives of group photos, of which none is cleared."""
+"""Times the flags, a withdrawal's list and a search, in two archives of group photos of which none is cleared."""
 import time
 from concurrent.futures import ThreadPoolExecutor
 from contextlib import contextmanager
