@@ -11,6 +11,8 @@ const usual_last_day: Str = "2029-12-31"
 pub const report_end: Str = "2030-12-31"
 pub const form_end: Str = "2035-12-31"
 
+// ## Callers
+
 fn with_token(name: Str, token: Str) -> TestClient {
   as_user(name).with_header("authorization", "Bearer {token}")
 }
@@ -22,6 +24,17 @@ pub fn add_account(name: Str, role: Str) -> TestClient {
   id = added(admin().post("/accounts", body))
   with_token(name, admin().post("/accounts/{id}/token", "").text_at("token"))
 }
+
+// A field worker and an editor, who start with one project.
+pub data Charity { worker: TestClient, editor: TestClient, project_id: Int }
+
+pub fn Charity.new() -> Charity {
+  worker = add_account("wanjiru", "field_worker")
+  project_id = added(worker.post("/projects", `{"name":"Wells"}`))
+  Charity { worker, editor: add_account("ed", "editor"), project_id }
+}
+
+// ## Replies
 
 // Returns the id of the row that a request has added.
 pub fn added(reply: Reply) -> Int {
@@ -37,19 +50,37 @@ pub fn expect_bad_field(reply: Reply, name: Str) {
   expect reply.status() == 400 and reply.text_at("field") == name
 }
 
+// Returns one number from each entry of a list in the reply.
+pub fn ints(reply: Reply, list: Str, field: Str) -> List<Int> {
+  List.filled_by(reply.int_at("{list}.size"), at => reply.int_at("{list}.{at}.{field}"))
+}
+
+pub fn texts(reply: Reply, list: Str, field: Str) -> List<Text> {
+  List.filled_by(reply.int_at("{list}.size"), at => reply.text_at("{list}.{at}.{field}"))
+}
+
+// Returns each entry of a list of lacking consents, as in "1 web withdrawn".
+pub fn gaps(reply: Reply, list: Str = "lacks") -> List<Text> {
+  (uses, reasons) = (texts(reply, list, "use"), texts(reply, list, "reason"))
+  people = ints(reply, list, "person_id")
+  List.filled_by(people.size, at => "{people[at]} {uses[at]} {reasons[at]}")
+}
+
+// ## Time and races
+
+// Time passes quickest while the server is off.
+pub fn skip_days(count: Int) {
+  kill()
+  wait(day * count)
+  start([])
+}
+
 // Sends both requests at once, and returns their replies.
 pub fn race(first: concurrent fn() -> Reply, second: concurrent fn() -> Reply) -> List<Reply> {
   simulate(only: [], () => tasks.map_index(2, at => if at == 0 { first() } else { second() }))
 }
 
-// A field worker and an editor, who start with one project.
-pub data Charity { worker: TestClient, editor: TestClient, project_id: Int }
-
-pub fn Charity.new() -> Charity {
-  worker = add_account("wanjiru", "field_worker")
-  project_id = added(worker.post("/projects", `{"name":"Wells"}`))
-  Charity { worker, editor: add_account("ed", "editor"), project_id }
-}
+// ## People and their forms
 
 pub fn Charity.add_person(self, name: Str, born_on: Str = "1990-05-05") -> Int {
   added(@worker.post("/people", json.object().put("name", name).put("born_on", born_on).finish()))
@@ -63,6 +94,14 @@ pub fn Charity.people_called(self, name: Str) -> List<Int> { ints(@look_up(name)
 
 pub fn Charity.add_guardian(self, child: Int, guardian: Int) -> Reply {
   @worker.put("/people/{child}/guardians/{guardian}", "")
+}
+
+pub fn Charity.remove_guardian(self, child: Int, guardian: Int) -> Reply {
+  @worker.delete("/people/{child}/guardians/{guardian}")
+}
+
+pub fn Charity.set_birth(self, person: Int, born_on: Str, name: Str = "Someone") -> Reply {
+  @worker.put("/people/{person}", json.object().put("name", name).put("born_on", born_on).finish())
 }
 
 pub fn Charity.send_consent(
@@ -81,6 +120,15 @@ pub fn Charity.send_consent(
     .put("evidence", "form 17")
   @worker.post("/people/{person}/consents", body.finish())
 }
+
+// Adds an adult who has agreed to these uses through that day.
+pub fn Charity.add_consenting(self, name: Str, uses: [Str], last_day: Str = usual_last_day) -> Int {
+  person = @add_person(name)
+  _ = added(@send_consent(person, uses, last_day: last_day))
+  person
+}
+
+// ## Items
 
 // An item's title and content.
 pub data Wording { title: Text = "At the well", content: Text = "wells/1.jpg" }
@@ -109,11 +157,12 @@ pub fn Charity.add_item(self, people: [Int], kind: Str = "photo") -> Int {
   added(@send_item(people, kind))
 }
 
-// Adds an adult who has agreed to these uses through that day.
-pub fn Charity.add_consenting(self, name: Str, uses: [Str], last_day: Str = usual_last_day) -> Int {
-  person = @add_person(name)
-  _ = added(@send_consent(person, uses, last_day: last_day))
-  person
+pub fn Charity.add_titled(self, title: Str, people: [Int] = []) -> Int {
+  added(@send_item(people, wording: Wording { title }))
+}
+
+pub fn Charity.set_people(self, item: Int, people: [Int]) -> Reply {
+  @worker.put("/items/{item}/people", json.object().put("people", people).finish())
 }
 
 pub const story = Wording { title: "Amina's story", content: "I, Amina, was ill" }
@@ -124,13 +173,11 @@ pub fn Charity.add_story(self) -> (Int, Int) {
   (amina, added(@send_item([amina], "quotation", story)))
 }
 
+// ## Searches
+
 pub fn Charity.search(self, uses: [Str], through: Str = "2027-12-31", more: Str = "") -> Reply {
   query = uses.map(use => "use={use}&").join("")
   @editor.get("/projects/{@project_id}/search?{query}through={through}{more}")
-}
-
-pub fn Charity.add_titled(self, title: Str, people: [Int] = []) -> Int {
-  added(@send_item(people, wording: Wording { title }))
 }
 
 pub fn Charity.search_for(self, q: Str, uses: [Str] = ["print"], more: Str = "") -> Reply {
@@ -148,15 +195,6 @@ pub fn Charity.pages_for(self, q: Str, uses: [Str] = ["print"]) -> List<Reply> {
   }
 }
 
-// Returns one number from each entry of a list in the reply.
-pub fn ints(reply: Reply, list: Str, field: Str) -> List<Int> {
-  List.filled_by(reply.int_at("{list}.size"), at => reply.int_at("{list}.{at}.{field}"))
-}
-
-pub fn texts(reply: Reply, list: Str, field: Str) -> List<Text> {
-  List.filled_by(reply.int_at("{list}.size"), at => reply.text_at("{list}.{at}.{field}"))
-}
-
 pub fn cleared(found: Reply) -> List<Int> { ints(found, "cleared", "item.id") }
 pub fn lacking_one(found: Reply) -> List<Int> { ints(found, "lacking_one", "item.id") }
 pub fn excerpts(found: Reply, list: Str = "cleared") -> List<Text> { texts(found, list, "excerpt") }
@@ -167,6 +205,8 @@ pub fn expect_lacking(found: Reply, reason: Str, wording: Wording) {
   expect found.text_at("lacking_one.0.lacks.reason") == reason
   expect wording_at(found, "lacking_one.0.item") == wording
 }
+
+// ## Publications and placements
 
 pub fn Charity.add_publication(self, uses: [Str], ends_on: Str = "2027-12-31") -> Int {
   body = json.object().put("title", "Impact report").put("uses", uses).put("ends_on", ends_on)
@@ -195,6 +235,22 @@ pub fn Charity.placed_items(self, publication: Int) -> List<Int> {
   ints(@editor.get("/publications/{publication}/placements"), "items", "item_id")
 }
 
+pub fn Charity.replace(self, placement: Int, item: Int) -> Reply {
+  @editor.post("/placements/{placement}/replacement", json.object().put("item_id", item).finish())
+}
+
+pub fn Charity.take_all_down(self, publication: Int) -> Reply {
+  @editor.delete("/publications/{publication}/placements")
+}
+
+pub fn Charity.show(self, placement: Int) -> Reply { @editor.get("/placements/{placement}") }
+
+pub fn Charity.status(self, placement: Int) -> Text { @show(placement).text_at("status") }
+
+pub fn Charity.flagged(self) -> List<Int> { ints(@editor.get("/flags"), "items", "placement.id") }
+
+// ## Renewals
+
 pub fn Charity.renew(self, publication: Int, ends_on: Str, add_uses: [Str] = []) -> Reply {
   body = json.object().put("ends_on", ends_on).put("add_uses", add_uses)
   @editor.post("/publications/{publication}/renewal", body.finish())
@@ -208,16 +264,7 @@ pub fn Charity.check_renewal(self, publication: Int, ends_on: Str, add_uses: [St
 
 pub fn blocked(checked: Reply) -> List<Int> { ints(checked, "blocked", "placement.id") }
 
-pub fn Charity.take_all_down(self, publication: Int) -> Reply {
-  @editor.delete("/publications/{publication}/placements")
-}
-
-// Time passes quickest while the server is off.
-pub fn skip_days(count: Int) {
-  kill()
-  wait(day * count)
-  start([])
-}
+// ## Withdrawals
 
 pub fn Charity.withdraw(self, person: Int, uses: [Str]) -> Reply {
   @worker.post("/people/{person}/withdrawals", json.object().put("uses", uses).finish())
@@ -230,32 +277,3 @@ pub fn Charity.withdraw_all(self, person: Int) -> Reply {
 pub fn affected(report: Reply) -> List<Int> { ints(report, "affected", "placement.id") }
 
 pub fn statuses(report: Reply) -> List<Text> { texts(report, "affected", "status") }
-
-pub fn Charity.replace(self, placement: Int, item: Int) -> Reply {
-  @editor.post("/placements/{placement}/replacement", json.object().put("item_id", item).finish())
-}
-
-pub fn Charity.set_people(self, item: Int, people: [Int]) -> Reply {
-  @worker.put("/items/{item}/people", json.object().put("people", people).finish())
-}
-
-pub fn Charity.set_birth(self, person: Int, born_on: Str, name: Str = "Someone") -> Reply {
-  @worker.put("/people/{person}", json.object().put("name", name).put("born_on", born_on).finish())
-}
-
-pub fn Charity.remove_guardian(self, child: Int, guardian: Int) -> Reply {
-  @worker.delete("/people/{child}/guardians/{guardian}")
-}
-
-pub fn Charity.show(self, placement: Int) -> Reply { @editor.get("/placements/{placement}") }
-
-pub fn Charity.status(self, placement: Int) -> Text { @show(placement).text_at("status") }
-
-// Returns each entry of a list of lacking consents, as in "1 web withdrawn".
-pub fn gaps(reply: Reply, list: Str = "lacks") -> List<Text> {
-  (uses, reasons) = (texts(reply, list, "use"), texts(reply, list, "reason"))
-  people = ints(reply, list, "person_id")
-  List.filled_by(people.size, at => "{people[at]} {uses[at]} {reasons[at]}")
-}
-
-pub fn Charity.flagged(self) -> List<Int> { ints(@editor.get("/flags"), "items", "placement.id") }
