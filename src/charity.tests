@@ -13,7 +13,7 @@ pub const form_end: Str = "2035-12-31"
 
 // ## Callers
 
-fn with_token(name: Str, token: Str) -> TestClient {
+pub fn with_token(name: Str, token: Str) -> TestClient {
   as_user(name).with_header("authorization", "Bearer {token}")
 }
 

@@ -1,6 +1,6 @@
 // Accounts and their tokens.
 import server/scenarios { anonymous }
-import ../charity { add_account, admin }
+import ../charity { add_account, added, admin, with_token }
 import ../main { with_server }
 
 with main
@@ -16,6 +16,19 @@ test "only an admin hands out tokens, and a new token ends the last one" {
 
     expect admin().post("/accounts/2/token", "").status() == 201
     expect ann.get("/projects").status() == 401
+  })
+}
+
+test "a request for a token is done again, even under the same key" {
+  with_server(() => {
+    id = added(admin().post("/accounts", `{"name":"ed","role":"editor"}`))
+    retrying = admin().with_header("idempotency-key", "k")
+    replies = List.filled_by(2, _ => retrying.post("/accounts/{id}/token", ""))
+    expect replies.map(reply => reply.status()) == [201, 201]
+
+    tokens = replies.map(reply => reply.text_at("token"))
+    expect tokens[0] != tokens[1]
+    expect tokens.map(token => with_token("ed", token).get("/projects").status()) == [401, 200]
   })
 }
 

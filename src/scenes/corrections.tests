@@ -1,5 +1,8 @@
 // Field workers' corrections, and what they do to the flags and to withdrawals' lists.
-import ../charity { Charity, added, affected, cleared, expect_not_cleared, ints, race, skip_days }
+import ../charity {
+  Charity, added, affected, cleared, expect_not_cleared, form_end, gaps, ints, race, report_end,
+  skip_days,
+}
 import ../main { with_server }
 
 with main
@@ -40,6 +43,26 @@ test "a consent stops counting if its giver turns out to be a child, or no guard
     flags = team.editor.get("/flags")
     expect flags.text_at("items.0.lacks.0.reason") == "wrong_giver"
     expect ints(flags, "items.0.replacements", "id") == [oldest]
+  })
+}
+
+test "a guardian's consent outlasts her own withdrawal, and counts while she's recorded" {
+  with_server(() => {
+    team = Charity()
+    amina = team.add_consenting("Amina", ["print"], form_end)
+    zawadi = team.add_person("Zawadi", "2018-01-01")
+    _ = team.add_guardian(zawadi, amina)
+    _ = added(team.send_consent(zawadi, ["print"], amina, last_day: form_end))
+    report = team.add_publication(["print"], report_end)
+    for person in [amina, zawadi] { _ = added(team.place(report, team.add_item([person]))) }
+
+    expect affected(team.withdraw_all(amina)) == [1] and team.status(2) == "cleared"
+
+    expect team.remove_guardian(zawadi, amina).status() == 204
+    expect team.status(2) == "flagged" and gaps(team.show(2)) == ["{zawadi} print wrong_giver"]
+
+    expect team.add_guardian(zawadi, amina).status() == 204
+    expect team.status(2) == "cleared" and team.flagged() == [1]
   })
 }
 

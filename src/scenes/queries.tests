@@ -36,6 +36,20 @@ test "a misspelled query parameter is refused, and changes nothing" {
   })
 }
 
+test "a search takes one end date, and a page has 1 to 100 entries" {
+  with_server(() => {
+    team = Charity()
+    expect_bad_field(team.search(["print"], report_end, "&through=2040-12-31"), "through")
+    for path in ["/flags", "/projects"] {
+      for limit in [0, 101] {
+        expect_bad_field(team.editor.get("{path}?limit={limit}"), "limit")
+      }
+
+      expect team.editor.get("{path}?limit=100").status() == 200
+    }
+  })
+}
+
 // Each name that some route takes, some that only a body or a path has, and some slips.
 const query_names: List<Text> = [
   "add_uses", "after", "ends_on", "kind", "limit", "name", "person_id", "q", "through", "use",

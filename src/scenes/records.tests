@@ -1,6 +1,6 @@
 // What field workers record: projects, people and their guardians, consent forms and items.
 import json
-import ../charity { Charity, ints }
+import ../charity { Charity, Wording, expect_bad_field, ints }
 import ../main { with_server }
 
 with main
@@ -56,6 +56,18 @@ test "a name is found as a word is, whatever its case, its outer spaces and its 
       person = team.add_person(name)
       expect team.people_called(name) == [person]
     }
+  })
+}
+
+test "the people who have a name come a page at a time" {
+  with_server(() => {
+    team = Charity()
+    for name in ["Amina Yusuf", "Ben", "Yusuf Ali", "Chloe", "YUSUF"] { _ = team.add_person(name) }
+
+    first = team.worker.get("/people?name=yusuf&limit=2")
+    second = team.worker.get("/people?name=yusuf&limit=2&after={first.text_at("next")}")
+    expect ints(first, "items", "id") == [1, 3] and ints(second, "items", "id") == [5]
+    expect not second.contains(`"next"`)
   })
 }
 
@@ -140,6 +152,21 @@ test "an item is refused unless it says who is in it" {
     expect team.worker.post("/projects/1/items", unsaid).status() == 400
     expect team.worker.post("/projects/1/items", unsaid.replace("}", `,"people":null}`)).status()
       == 400
+    expect team.worker.get("/projects/1/items").int_at("items.size") == 0
+  })
+}
+
+test "an item is refused if its title, its words or its crowd is too large" {
+  set_time_limit(2m)
+  with_server(() => {
+    team = Charity()
+    crowd = List.filled_by(1001, _ => team.add_person("Amina"))
+    expect_bad_field(team.send_item([], wording: Wording { title: "a".repeat(201) }), "title")
+    expect_bad_field(
+      team.send_item([1], "quotation", Wording { content: "a".repeat(10_001) }),
+      "content",
+    )
+    expect_bad_field(team.send_item(crowd), "people")
     expect team.worker.get("/projects/1/items").int_at("items.size") == 0
   })
 }

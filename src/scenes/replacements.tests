@@ -1,5 +1,7 @@
 // What's proposed in place of a flagged item, and swapping it in.
-import ../charity { Charity, added, expect_not_cleared, ints, statuses }
+import ../charity {
+  Charity, added, affected, expect_not_cleared, form_end, ints, report_end, statuses,
+}
 import ../main { with_server }
 
 with main
@@ -59,5 +61,26 @@ test "a replacement takes the old item's place, only if it's still cleared" {
     expect team.placed_items(site) == [photos[2]]
     expect statuses(team.editor.get("/withdrawals/1")) == ["removed"]
     expect team.replace(placement, photos[2]).status() == 404
+  })
+}
+
+test "a replacement has to be cleared for its page's extra uses, and keeps them" {
+  with_server(() => {
+    team = Charity()
+    amina = team.add_consenting("Amina", ["print", "fundraising"], form_end)
+    of_amina = team.add_item([amina])
+    of_ben = team.add_item([team.add_consenting("Ben", ["print"], form_end)])
+    of_chloe = team.add_item([team.add_consenting("Chloe", ["print", "fundraising"], form_end)])
+    publication = team.add_publication(["print"], report_end)
+    placement = added(team.place(publication, of_amina, "12", ["fundraising"]))
+
+    report = team.withdraw(amina, ["fundraising"])
+    expect affected(report) == [placement]
+    expect ints(report, "affected.0.replacements", "id") == [of_chloe]
+    expect_not_cleared(team.replace(placement, of_ben))
+
+    shown = team.show(added(team.replace(placement, of_chloe)))
+    expect shown.text_at("status") == "cleared" and shown.text_at("placement.page") == "12"
+    expect shown.json_at("placement.uses") == `["print","fundraising"]`
   })
 }

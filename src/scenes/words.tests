@@ -160,6 +160,23 @@ test "a word has 1 to 100 characters, without the spaces at its ends" {
   })
 }
 
+test "a word's limit counts an accent that's typed apart" {
+  with_server(() => {
+    team = Charity()
+    _ = team.add_titled("\u{e9}".repeat(100))
+    expect excerpts(team.search_for("e\u{301}".repeat(50))) == ["\u{e9}".repeat(70)]
+    expect team.search_for("e\u{301}".repeat(51)).status() == 400
+  })
+}
+
+test "a Thai tone mark is no accent" {
+  with_server(() => {
+    team = Charity()
+    _ = team.add_titled("\u{e44}\u{e21}\u{e48}")
+    expect excerpts(team.search_for("\u{e44}\u{e21}")) == ["\u{e44}\u{e21}\u{e48}"]
+  })
+}
+
 // ## What was withdrawn
 
 test "a word finds a withdrawn item only for another use, or once it's agreed to again" {
