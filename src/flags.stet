@@ -44,7 +44,7 @@ pub spec fn is_true_to(standing: Standing, people: People) -> Bool {
 pub fn assess(edit tx: Tx, placements: [Placement], today: Date) -> List<Standing> {
   claim if succeeds { result.map(standing => standing.placement) == placements }
   claim if succeeds {
-    last find_items returned found
+    last items.find_all returned found
       and last records.people_in returned loaded
       and every standing in result {
         found.has(standing.item)
@@ -53,7 +53,7 @@ pub fn assess(edit tx: Tx, placements: [Placement], today: Date) -> List<Standin
       }
   }
 
-  shown = find_items(edit tx, placements.map(placement => placement.item_id))
+  shown = items.find_all(edit tx, placements.map(placement => placement.item_id))
   by_id = Map.of(shown, item => (item.id, item))
   people = records.people_in(edit tx, shown)
 
@@ -61,10 +61,6 @@ pub fn assess(edit tx: Tx, placements: [Placement], today: Date) -> List<Standin
     item = by_id.get(placement.item_id) else panic("a foreign key keeps the item")
     standing_of(placement, item, people, today)
   })
-}
-
-fn find_items(edit tx: Tx, ids: [Int]) -> List<Item> {
-  tx.all<Item>("select * from {items.all()} where id = any({ids})")
 }
 
 fn standing_of(placement: Placement, item: Item, people: People, today: Date) -> Standing {
@@ -130,9 +126,9 @@ pub fn list(
   is_wanted: fn(Standing) -> Bool,
 ) -> Page<Standing> {
   var found = List<Standing>(), after = copy portion.after
+  limit = portion.limit else records.items_per_load
   loop {
-    page =
-      tx.page<Placement>(placements, "id", PageRequest { after, limit: portion.limit else 100 })
+    page = tx.page<Placement>(placements, "id", PageRequest { after, limit })
     found.append(
       assess(edit tx, page.items, fields.today()).filter(standing => is_wanted(standing))
     )
@@ -146,8 +142,7 @@ pub fn list(
 
 // The editors' list of what to act on, whether a withdrawal, a correction or the date is the cause.
 fn list_flagged(_: AnyRole, edit tx: Tx, portion: Portion) -> Page<Standing> {
-  in_use = publications.placements()
-    .where("not is_removed and (ends_on >= {fields.today()} or 'web' = any(uses))")
+  in_use = publications.current_or_overdue(fields.today())
   list(edit tx, in_use, portion, standing => standing.status is :flagged | :overdue)
 }
 

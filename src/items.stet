@@ -38,6 +38,11 @@ pub fn all() -> sql.Rows<Item> {
     """
 }
 
+// Returns the items that have these ids, newest first.
+pub fn find_all(edit tx: Tx, ids: [Int]) -> List<Item> {
+  tx.all<Item>("select * from {all()} where id = any({ids}) order by id desc")
+}
+
 // It's from the title if that has the phrase, and otherwise from a quotation's words.
 pub spec fn Item.has_excerpt(self, excerpt: Str, phrase: Phrase) -> Bool {
   if phrase.is_in(@title) {

@@ -69,6 +69,11 @@ pub fn placements() -> sql.Rows<Placement> {
     """
 }
 
+// The placements that still show their item: those that are up, apart from any that have ended.
+pub fn current_or_overdue(today: Date) -> sql.Rows<Placement> {
+  placements().where("not is_removed and (ends_on >= {today} or 'web' = any(uses))")
+}
+
 // `page` is a page's number or its address. `extra_uses` is for a page that goes further than the
 // rest of its publication, as by naming someone.
 data NewPlacement is Json { item_id: Int, page: Name, extra_uses: List<Use> = [] }

@@ -66,6 +66,9 @@ pub fn person(edit tx: Tx, id: Int) -> Person {
 pub type People { by_id: Map<Int, Person> }
   claim every id, person in @by_id { person.id == id }
 
+// Any item may be a crowd, so a caller gives `people_in` only this many at once.
+pub const items_per_load = 100
+
 pub fn people_in(edit tx: Tx, shown: [Item]) -> People {
   ids = Set.of(shown.flat_map(item => item.people))
   People { by_id: load_people(edit tx, ids.keys()) }

@@ -10,6 +10,7 @@ import ./clearance { Purpose }
 import ./consent { Use }
 import ./fields { Day }
 import ./flags { Standing }
+import ./items
 import ./publications { Placement, Publication }
 import ./records
 import ./visits { Visit }
@@ -18,9 +19,6 @@ pub fn add_routes(edit router: http.Router<Text>) {
   router.change("POST /publications/:id/renewal", renew)
   router.query("GET /publications/:id/renewal", check_renewal)
 }
-
-// Any item may be a crowd, so only this many placements' people are loaded at once.
-const batch_size = 100
 
 // Returns the publication on its new terms.
 fn extend(publication: Publication, ends_on: Date, add_uses: [Use], today: Date) -> Publication {
@@ -43,7 +41,7 @@ fn on_terms_of(renewed: Publication, placement: Placement) -> Placement {
 
 // The records that were read show its item as cleared for these uses, through that day.
 pub spec fn was_cleared(item_id: Int, uses: [Use], through: Date) -> Bool {
-  any flags.find_items returned shown {
+  any items.find_all returned shown {
     any item in shown {
       item.id == item_id
         and any records.people_in returned people { people.clears(item, Purpose { uses, through }) }
@@ -89,7 +87,7 @@ fn require_cleared(edit tx: Tx, placements: [Placement], today: Date) {
 
   var done = 0
   while done < placements.size {
-    batch = placements[done..].first_items(batch_size)
+    batch = placements[done..].first_items(records.items_per_load)
     if find_blocked(edit tx, batch, today).first() is some(blocked) {
       fail error.conflict(
         "placement {blocked.placement.id} isn't cleared on those terms",
@@ -144,7 +142,7 @@ fn check_renewal(_: AnyRole, edit tx: Tx, id: Int, wanted: Proposal) -> Obstacle
   placements = find_placements_up(edit tx, id).map(placement => on_terms_of(renewed, placement))
 
   var blocked = List<Standing>()
-  for batch in placements.chunks(batch_size) {
+  for batch in placements.chunks(records.items_per_load) {
     invariant every standing in blocked { respects_withdrawals(standing) }
 
     blocked.append(find_blocked(edit tx, batch, today))

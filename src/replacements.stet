@@ -13,9 +13,6 @@ import ./sieve
 const most_proposed = 3
 const first_batch_size = 20
 
-// Any item may be a crowd, so only this many items' people are loaded at once.
-const most_checked_at_once = 100
-
 // Where replacements are looked for.
 pub data Shelf { project_id: Int, kind: Kind }
 
@@ -45,8 +42,8 @@ pub fn propose(edit tx: Tx, needs: [Need]) -> Map<Need, List<Item>> {
   // A shortlist rests on verdicts, so each of its items is checked against the records themselves.
   var proposals = Map.of(needs, need => (need, List<Item>()))
   newest_first = Set.of(shortlists.values().join([])).keys().sorted().reversed()
-  for ids in newest_first.chunks(most_checked_at_once) {
-    found = tx.all<Item>("select * from {items.all()} where id = any({ids}) order by id desc")
+  for ids in newest_first.chunks(records.items_per_load) {
+    found = items.find_all(edit tx, ids)
     (people, in_use) = (records.people_in(edit tx, found), find_in_use(edit tx, ids))
     for need, shortlist in shortlists {
       edit proposed = proposals.get(need) else panic("each need has an entry")

@@ -165,10 +165,8 @@ fn find_people_with_unlisted(today: Date) -> List<Int> {
   db.all<Int>("""
     select distinct person_id
     from {access.withdrawals()} join {access.appearances()} using (person_id)
-      join {access.placements()} using (item_id)
-      join {access.publications()} on publication.id = publication_id
-    where removed_at is null and placement.uses && withdrawal.uses
-      and (ends_on >= {today} or 'web' = any(placement.uses))
+      join {publications.current_or_overdue(today)} using (item_id)
+    where placement.uses && withdrawal.uses
       and not exists (
         select 1 from {access.affected()}
         where affected.withdrawal_id = withdrawal.id and affected.placement_id = placement.id)
