@@ -39,6 +39,18 @@ fn on_terms_of(renewed: Publication, placement: Placement) -> Placement {
   Placement { ..placement, uses, ends_on: renewed.ends_on }
 }
 
+// A publication, and its placements that are up, as they would be once it's renewed.
+data Draft { publication: Publication, placements: List<Placement> }
+
+fn draft(edit tx: Tx, id: Int, ends_on: Date, add_uses: [Use], today: Date) -> Draft {
+  publication = extend(publications.find_publication(edit tx, id), ends_on, add_uses, today)
+  placements = find_placements_up(edit tx, publication.id)
+  Draft {
+    publication,
+    placements: placements.map(placement => on_terms_of(publication, placement)),
+  }
+}
+
 // The records that were read show its item as cleared for these uses, through that day.
 pub spec fn was_cleared(item_id: Int, uses: [Use], through: Date) -> Bool {
   any items.find_all returned shown {
@@ -69,13 +81,10 @@ fn renew(editor: Editor, edit tx: Tx, id: Int, wanted: Renewal) -> Publication {
   claim if succeeds { save_renewal(renewed: result) returned _ }
 
   today = fields.today()
-  renewed =
-    extend(publications.find_publication(edit tx, id), wanted.ends_on, wanted.add_uses, today)
-  placements =
-    find_placements_up(edit tx, renewed.id).map(placement => on_terms_of(renewed, placement))
-  require_cleared(edit tx, placements, today)
-  save_renewal(edit tx, editor, renewed)
-  renewed
+  renewed = draft(edit tx, id, wanted.ends_on, wanted.add_uses, today)
+  require_cleared(edit tx, renewed.placements, today)
+  save_renewal(edit tx, editor, renewed.publication)
+  renewed.publication
 }
 
 fn require_cleared(edit tx: Tx, placements: [Placement], today: Date) {
@@ -85,17 +94,18 @@ fn require_cleared(edit tx: Tx, placements: [Placement], today: Date) {
     }
   }
 
-  var done = 0
-  while done < placements.size {
-    batch = placements[done..].first_items(records.items_per_load)
+  for batch in placements.chunks(records.items_per_load) {
+    invariant every placement in placements {
+      was_cleared(placement.item_id, placement.uses, placement.ends_on)
+        or any later in _rest.remaining() { later.has(placement) }
+    }
+
     if find_blocked(edit tx, batch, today).first() is some(blocked) {
       fail error.conflict(
         "placement {blocked.placement.id} isn't cleared on those terms",
         code: "not_cleared",
       )
     }
-
-    done += batch.size
   }
 }
 
@@ -137,12 +147,10 @@ fn check_renewal(_: AnyRole, edit tx: Tx, id: Int, wanted: Proposal) -> Obstacle
   }
 
   today = fields.today()
-  renewed =
-    extend(publications.find_publication(edit tx, id), wanted.ends_on, wanted.add_uses, today)
-  placements = find_placements_up(edit tx, id).map(placement => on_terms_of(renewed, placement))
+  renewed = draft(edit tx, id, wanted.ends_on, wanted.add_uses, today)
 
   var blocked = List<Standing>()
-  for batch in placements.chunks(records.items_per_load) {
+  for batch in renewed.placements.chunks(records.items_per_load) {
     invariant every standing in blocked { respects_withdrawals(standing) }
 
     blocked.append(find_blocked(edit tx, batch, today))

@@ -135,11 +135,12 @@ pub fn complete_lists() {
   }
 
   found = find_people_with_unlisted(fields.today())
-  var done = 0
-  while done < found.size {
-    batch = found[done..].first_items(people_per_batch)
+  for batch in found.chunks(people_per_batch) {
+    invariant every person in found {
+      has_updated_lists_of(person) or any later in _rest.remaining() { later.has(person) }
+    }
+
     db.transaction(tx => update_lists(edit tx, batch))
-    done += batch.size
   }
 }
 
