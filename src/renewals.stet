@@ -110,7 +110,7 @@ fn require_cleared(edit tx: Tx, placements: [Placement], today: Date) {
 }
 
 // By the records that were read, asking for these consents would go against no withdrawal.
-spec fn respects_withdrawals(standing: Standing) -> Bool {
+spec fn is_safe_to_ask_about(standing: Standing) -> Bool {
   every gap in standing.lacks {
     gap.reason == :withdrawn or was_open_to(gap.person_id, gap.use)
   }
@@ -128,7 +128,7 @@ fn find_blocked(edit tx: Tx, batch: [Placement], today: Date) -> List<Standing> 
   }
 
   claim if succeeds {
-    every standing in result { respects_withdrawals(standing) }
+    every standing in result { is_safe_to_ask_about(standing) }
   }
 
   flags.assess(edit tx, batch, today).filter(standing => standing.status != :cleared)
@@ -151,7 +151,7 @@ fn check_renewal(_: AnyRole, edit tx: Tx, id: Int, wanted: Proposal) -> Obstacle
 
   var blocked = List<Standing>()
   for batch in renewed.placements.chunks(records.items_per_load) {
-    invariant every standing in blocked { respects_withdrawals(standing) }
+    invariant every standing in blocked { is_safe_to_ask_about(standing) }
 
     blocked.append(find_blocked(edit tx, batch, today))
   }

@@ -32,7 +32,7 @@ data NearMiss is Json { item: Item, excerpt: Text? = none, lacks: Gap }
 data Found is Json { cleared: List<Cleared>, lacking_one: List<NearMiss>, next: Text? }
 
 // The item's text is withheld, or else nobody in it has withdrawn what's being searched for.
-spec fn respects_withdrawals(item: Item, people: People, purpose: Purpose) -> Bool {
+spec fn hides_withdrawn_text(item: Item, people: People, purpose: Purpose) -> Bool {
   (item.title == "" and item.content == "") or not people.has_withdrawn_from(item, purpose)
 }
 
@@ -41,8 +41,8 @@ fn search(_: AnyRole, edit tx: Tx, id: Int, wanted: Wanted, words: Words, paging
   spec asked = Purpose { uses: wanted.use, through: wanted.through }
   claim if succeeds {
     last records.people_in returned loaded
-      and (every entry in result.cleared { respects_withdrawals(entry.item, loaded, asked) })
-      and every entry in result.lacking_one { respects_withdrawals(entry.item, loaded, asked) }
+      and (every entry in result.cleared { hides_withdrawn_text(entry.item, loaded, asked) })
+      and every entry in result.lacking_one { hides_withdrawn_text(entry.item, loaded, asked) }
   }
 
   // Nor does a search for a word give out such an item at all, or an excerpt of it.
@@ -171,8 +171,8 @@ fn sort_out(page: Page<Item>, people: People, purpose: Purpose, names: Map<Int, 
       .filter(item => people.count_lacking(item, purpose) == 1)
       .map(item => as_found(item, people, purpose))
 
-  claim every entry in result.cleared { respects_withdrawals(entry.item, people, purpose) }
-  claim every entry in result.lacking_one { respects_withdrawals(entry.item, people, purpose) }
+  claim every entry in result.cleared { hides_withdrawn_text(entry.item, people, purpose) }
+  claim every entry in result.lacking_one { hides_withdrawn_text(entry.item, people, purpose) }
 
   claim every entry in result.cleared { entry.excerpt is none }
   claim every entry in result.lacking_one { entry.excerpt is none }

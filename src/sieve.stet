@@ -40,13 +40,13 @@ pub fn Sieve.next_batch<V: Plain>(
   // A few people are often enough to rule out a crowd, so more are read only if they don't.
   var kept = List<(Int, V)>(), undecided = page.items.map(key => key.id), most = 2
   while not undecided.is_empty() {
-    casts = first_people(edit tx, undecided, most)
-    @judge_newcomers(edit tx, casts, judge)
+    samples = first_people(edit tx, undecided, most)
+    @judge_newcomers(edit tx, samples, judge)
     undecided.clear()
-    for cast in casts {
-      each = cast.people.map(id => @verdicts.get(id) else panic("a foreign key keeps the person"))
+    for sample in samples {
+      each = sample.people.map(id => @verdicts.get(id) else panic("a foreign key keeps the person"))
       verdict = combine(each) else continue
-      if cast.people.size < most { kept.push((cast.id, verdict)) } else { undecided.push(cast.id) }
+      if sample.people.size < most { kept.push((sample.id, verdict)) } else { undecided.push(sample.id) }
     }
 
     most *= 8
@@ -55,17 +55,17 @@ pub fn Sieve.next_batch<V: Plain>(
   kept.sorted_by(((id, _)) => -id)
 }
 
-fn Sieve.judge_newcomers<V: Plain>(edit self, edit tx: Tx, casts: [Cast], judge: fn(Person) -> V) {
-  newcomers = Set.of(casts.flat_map(cast => cast.people.filter(id => not @verdicts.has(id))))
+fn Sieve.judge_newcomers<V: Plain>(edit self, edit tx: Tx, samples: [Sample], judge: fn(Person) -> V) {
+  newcomers = Set.of(samples.flat_map(sample => sample.people.filter(id => not @verdicts.has(id))))
   for ids in newcomers.keys().chunks(most_people_at_once) {
     for id, person in records.load_people(edit tx, ids) { @verdicts[id] = judge(person) }
   }
 }
 
-data Cast is Row { id: Int, people: List<Int> }
+data Sample is Row { id: Int, people: List<Int> }
 
-fn first_people(edit tx: Tx, item_ids: [Int], most: Int) -> List<Cast> {
-  tx.all<Cast>("""
+fn first_people(edit tx: Tx, item_ids: [Int], most: Int) -> List<Sample> {
+  tx.all<Sample>("""
     select wanted.id, array(
       select person_id from {access.appearances()} where item_id = wanted.id order by 1 limit {most}) as people
     from unnest({item_ids}::bigint[]) as wanted (id)
