@@ -10,16 +10,22 @@ import ./consent { Person }
 import ./items { Item }
 import ./records
 
-// Batches begin small, since the newest items usually do. These bound the memory that one takes.
+// Batches begin small, since the newest items usually do, and each is larger than the last.
+const batch_growth = 4
+
+// Two people are enough to show that an item lacks two consents, which rules it out of any search.
+const first_sample_size = 2
+const sample_growth = 8
+
+// These bound the memory that a batch takes.
 const most_items_at_once = 2000
 const most_people_at_once = 10_000
 
-pub type Sieve<V> { verdicts: Map<Int, V>, batch: PageRequest? }
+// `next_page` is none once all of the rows have been read.
+pub type Sieve<V> { verdicts: Map<Int, V>, next_page: PageRequest? }
 
 // `first` is where to begin, and how many items to try first.
-pub fn start<V>(first: PageRequest) -> Sieve<V> { Sieve { verdicts: Map(), batch: first } }
-
-data Key is Row { id: Int }
+pub fn start<V>(first: PageRequest) -> Sieve<V> { Sieve { verdicts: Map(), next_page: first } }
 
 // Returns the ids in the next batch that `combine` keeps, each with its verdict on the whole item,
 // or none once all of the rows have been read. `combine` may be given just some of an item's
@@ -31,43 +37,80 @@ pub fn Sieve.next_batch<V: Plain>(
   judge: fn(Person) -> V,
   combine: fn([V]) -> V?,
 ) -> List<(Int, V)>? {
-  batch = try @batch.take()
-  page = tx.page<Key>(rows, "id desc", batch)
+  item_ids = try @next_ids(edit tx, rows)
+  @sift(edit tx, item_ids, judge, combine)
+}
+
+// ## Reading more items
+
+data Key is Row { id: Int }
+
+fn Sieve.next_ids<V>(edit self, edit tx: Tx, rows: sql.Rows<Item>) -> List<Int>? {
+  wanted = try @next_page.take()
+  page = tx.page<Key>(rows, "id desc", wanted)
   if page.next is not none {
-    @batch = PageRequest { after: page.next, limit: min(batch.limit * 4, most_items_at_once) }
+    limit = min(wanted.limit * batch_growth, most_items_at_once)
+    @next_page = PageRequest { after: page.next, limit }
   }
 
-  // A few people are often enough to rule out a crowd, so more are read only if they don't.
-  var kept = List<(Int, V)>(), undecided = page.items.map(key => key.id), most = 2
+  page.items.map(key => key.id)
+}
+
+// ## Reading more of each item's people
+
+// A few people are often enough to rule out a crowd. So this judges a sample of each item's people,
+// and takes a larger one only from the items that it leaves undecided.
+fn Sieve.sift<V: Plain>(
+  edit self,
+  edit tx: Tx,
+  take item_ids: List<Int>,
+  judge: fn(Person) -> V,
+  combine: fn([V]) -> V?,
+) -> List<(Int, V)> {
+  var kept = List<(Int, V)>(), undecided = item_ids, size = first_sample_size
   while not undecided.is_empty() {
-    samples = first_people(edit tx, undecided, most)
+    samples = take_samples(edit tx, undecided, size)
     @judge_newcomers(edit tx, samples, judge)
     undecided.clear()
     for sample in samples {
       each = sample.people.map(id => @verdicts.get(id) else panic("a foreign key keeps the person"))
       verdict = combine(each) else continue
-      if sample.people.size < most { kept.push((sample.id, verdict)) } else { undecided.push(sample.id) }
+
+      // A sample that came back short has all of the item's people. A full one may not.
+      has_everyone = sample.people.size < size
+      if has_everyone {
+        kept.push((sample.item_id, verdict))
+      } else {
+        undecided.push(sample.item_id)
+      }
     }
 
-    most *= 8
+    size *= sample_growth
   }
 
   kept.sorted_by(((id, _)) => -id)
 }
 
-fn Sieve.judge_newcomers<V: Plain>(edit self, edit tx: Tx, samples: [Sample], judge: fn(Person) -> V) {
+fn Sieve.judge_newcomers<V: Plain>(
+  edit self,
+  edit tx: Tx,
+  samples: [Sample],
+  judge: fn(Person) -> V,
+) {
   newcomers = Set.of(samples.flat_map(sample => sample.people.filter(id => not @verdicts.has(id))))
   for ids in newcomers.keys().chunks(most_people_at_once) {
     for id, person in records.load_people(edit tx, ids) { @verdicts[id] = judge(person) }
   }
 }
 
-data Sample is Row { id: Int, people: List<Int> }
+data Sample is Row { item_id: Int, people: List<Int> }
 
-fn first_people(edit tx: Tx, item_ids: [Int], most: Int) -> List<Sample> {
+// Returns the first `size` people in each item, or all of them if it has fewer.
+fn take_samples(edit tx: Tx, item_ids: [Int], size: Int) -> List<Sample> {
   tx.all<Sample>("""
-    select wanted.id, array(
-      select person_id from {access.appearances()} where item_id = wanted.id order by 1 limit {most}) as people
+    select wanted.id as item_id, array(
+      select person_id from {access.appearances()} where appearance.item_id = wanted.id
+      order by 1 limit {size}) as people
     from unnest({item_ids}::bigint[]) as wanted (id)
     """)
 }
