@@ -1,4 +1,8 @@
 // Proposes items to put in place of those that are no longer cleared.
+//
+// There's one search, which is built for speed and only tested, and gives each need a shortlist. A
+// proved check then judges each shortlisted item by the records, so that a slip in the search could
+// lose a replacement, but could never propose one that isn't cleared.
 import sql { Row }
 import time { Date }
 import server/db { PageRequest, Tx }
@@ -34,31 +38,33 @@ pub fn need_of(placement: Placement, item: Item) -> Need {
 // Returns, for each need, the newest items on its shelf that are cleared, and that its publication
 // doesn't have already.
 pub fn propose(edit tx: Tx, needs: [Need]) -> Map<Need, List<Item>> {
+  shortlists = find_shortlists(edit tx, needs)
+  check_shortlists(edit tx, shortlists)
+}
+
+// ## The search
+
+// The ids of the items that were found for each need, newest first.
+type Shortlists = Map<Need, List<Int>>
+
+fn find_shortlists(edit tx: Tx, needs: [Need]) -> Shortlists {
   var shortlists = Map.of(needs, need => (need, List<Int>()))
   for shelf, alike in shortlists.keys().group_by(need => need.shelf) {
     search_shelf(edit tx, shelf, alike, edit shortlists)
   }
 
-  // A shortlist rests on verdicts, so each of its items is checked against the records themselves.
-  var proposals = Map.of(needs, need => (need, List<Item>()))
-  newest_first = Set.of(shortlists.values().join([])).keys().sorted().reversed()
-  for ids in newest_first.chunks(records.items_per_load) {
-    found = items.find_all(edit tx, ids)
-    (people, in_use) = (records.people_in(edit tx, found), find_in_use(edit tx, ids))
-    for need, shortlist in shortlists {
-      edit proposed = proposals.get(need) else panic("each need has an entry")
-      top_up(edit proposed, need, found.filter(item => shortlist.has(item.id)), people, in_use)
-    }
-  }
-
-  proposals
+  shortlists
 }
 
-// For each use, the number of the last day through which some people have all agreed to it.
-data Cover { last_days: [Int; 4] }
+// For each use, the number of the last day through which some people have all agreed to it. Each is
+// at its use's position, `Int(use)`.
+data Cover { last_days: [Int; Use.all.size] }
+
+const never_covered = Int.min_value()
+const always_covered = Int.max_value()
 
 fn Cover.of(person: Person) -> Cover {
-  var last_days = [Int.min_value(); 4]
+  var last_days = [never_covered; Use.all.size]
   for use in Use.all {
     if person.last_day(use) is some(day) { last_days[Int(use)] = day.day_number() }
   }
@@ -67,7 +73,7 @@ fn Cover.of(person: Person) -> Cover {
 }
 
 fn Cover.shared_by(covers: [Cover]) -> Cover {
-  var last_days = [Int.max_value(); 4]
+  var last_days = [always_covered; Use.all.size]
   for cover in covers {
     for at, edit day in last_days { day = min(day, cover.last_days[at]) }
   }
@@ -80,7 +86,7 @@ fn Cover.meets(self, need: Need) -> Bool {
 }
 
 // A shelf with few cleared items is read to its end, so all of its needs share one pass.
-fn search_shelf(edit tx: Tx, shelf: Shelf, needs: [Need], edit shortlists: Map<Need, List<Int>>) {
+fn search_shelf(edit tx: Tx, shelf: Shelf, needs: [Need], edit shortlists: Shortlists) {
   rows = items.all().where("project_id = {shelf.project_id} and kind = {shelf.kind}")
   var unmet = copy needs, sifting = sieve.start<Cover>(PageRequest { limit: first_batch_size })
   while not unmet.is_empty() {
@@ -107,13 +113,23 @@ fn search_shelf(edit tx: Tx, shelf: Shelf, needs: [Need], edit shortlists: Map<N
   }
 }
 
-data InUse is Row { publication_id: Int, item_id: Int }
+// ## The check
 
-fn find_in_use(edit tx: Tx, item_ids: [Int]) -> Set<InUse> {
-  Set.of(tx.all<InUse>("""
-    select publication_id, item_id from {access.placements()}
-    where item_id = any({item_ids}) and removed_at is null
-    """))
+// Loads the shortlisted items and their people's records, and returns the items that pass.
+fn check_shortlists(edit tx: Tx, shortlists: Shortlists) -> Map<Need, List<Item>> {
+  var proposals = Map.of(shortlists.keys(), need => (need, List<Item>()))
+  newest_first = Set.of(shortlists.values().join([])).keys().sorted().reversed()
+  for ids in newest_first.chunks(records.items_per_load) {
+    found = items.find_all(edit tx, ids)
+    (people, in_use) = (records.people_in(edit tx, found), find_in_use(edit tx, ids))
+    for need, shortlist in shortlists {
+      edit proposed = proposals.get(need) else panic("each need has an entry")
+      shortlisted = found.filter(item => shortlist.has(item.id))
+      proposed.append(keep_suitable(shortlisted, need, people, in_use))
+    }
+  }
+
+  proposals
 }
 
 // The item is cleared for the page that's in need, and its publication doesn't have it already.
@@ -122,26 +138,30 @@ spec fn suits(item: Item, need: Need, people: People, in_use: Set<InUse>) -> Boo
     and not in_use.has(InUse { publication_id: need.publication_id, item_id: item.id })
 }
 
-// Adds the batch's first suitable items, until there are enough.
-fn top_up(
-  edit proposed: List<Item>,
+fn keep_suitable(
+  take shortlisted: List<Item>,
   need: Need,
-  batch: [Item],
   people: People,
   in_use: Set<InUse>,
-) {
-  claim every item in proposed {
-    (old proposed).has(item) or (batch.has(item) and suits(item, need, people, in_use))
-  }
-
-  claim proposed.size >= most_proposed or every item in batch {
-    if suits(item, need, people, in_use) { proposed.has(item) }
-  }
+) -> List<Item> {
+  claim result == (old shortlisted).filter(item => suits(item, need, people, in_use))
 
   purpose = Purpose { uses: copy need.uses, through: need.ends_on }
-  for item in batch {
-    if proposed.size >= most_proposed { return }
-    if in_use.has(InUse { publication_id: need.publication_id, item_id: item.id }) { continue }
-    if people.gaps(item, purpose).is_empty() { proposed.push(item) }
-  }
+  shortlisted.retain(item => {
+    not in_use.has(InUse { publication_id: need.publication_id, item_id: item.id })
+      and people.gaps(item, purpose).is_empty()
+  })
+
+  shortlisted
+}
+
+// ## Statements
+
+data InUse is Row { publication_id: Int, item_id: Int }
+
+fn find_in_use(edit tx: Tx, item_ids: [Int]) -> Set<InUse> {
+  Set.of(tx.all<InUse>("""
+    select publication_id, item_id from {access.placements()}
+    where item_id = any({item_ids}) and removed_at is null
+    """))
 }
