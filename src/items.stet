@@ -7,6 +7,7 @@ import server/http { Created }
 import server/row
 import server/verbs { Verbs }
 import ./access { FieldWorker }
+import ./excerpt { is_excerpt }
 import ./fields { Added, Name, Paging }
 import ./phrases { Phrase }
 import ./projects
@@ -46,9 +47,9 @@ pub fn find_all(edit tx: Tx, ids: [Int]) -> List<Item> {
 // It's from the title if that has the phrase, and otherwise from a quotation's words.
 pub spec fn Item.has_excerpt(self, excerpt: Str, phrase: Phrase) -> Bool {
   if phrase.is_in(@title) {
-    phrase.is_excerpt(excerpt, @title)
+    is_excerpt(excerpt, @title, phrase)
   } else {
-    @kind == :quotation and phrase.is_excerpt(excerpt, @content)
+    @kind == :quotation and is_excerpt(excerpt, @content, phrase)
   }
 }
 
@@ -61,8 +62,8 @@ pub fn Item.excerpt(self, phrase: Phrase) -> Text? {
   claim (result is not none) == @has(phrase)
   claim if result is some(excerpt) { @has_excerpt(excerpt, phrase) }
 
-  if phrase.excerpt(@title) is some(in_title) { return in_title }
-  if @kind == :quotation { phrase.excerpt(@content) } else { none }
+  if excerpt.cut(@title, phrase) is some(in_title) { return in_title }
+  if @kind == :quotation { excerpt.cut(@content, phrase) } else { none }
 }
 
 // Skips the items that certainly have no excerpt, so that a search needn't load them.

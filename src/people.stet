@@ -43,7 +43,7 @@ fn list_people(worker: FieldWorker, filter: NameFilter, paging: Paging) -> Page<
 
   phrase = Phrase(name)
   var page = db.page<Identity>(everyone.where("name ~ {phrase.pattern()}"), "id", paging.page())
-  page.items.retain(person => phrase.excerpt(person.name) is not none)
+  page.items.retain(person => phrase.matches(person.name))
   page
 }
 

@@ -3,6 +3,7 @@ import random
 import unicode
 import ../charity { Charity, cleared, excerpts }
 import ../main { with_server }
+import ../excerpt
 import ../model
 import ../phrases { Phrase }
 
@@ -45,7 +46,8 @@ test "a word finds every title that has it, and the same text as anyone's name" 
         parts = unicode.nfd(Text.from_chars(text)).char_list()
         q = Text.from_chars(parts[rng.below(3)..].first_items(1 + rng.below(3)))
         found = team.search_for(q)
-        expect excerpts(found) == titles.reversed().filter_map(title => Phrase(q).excerpt(title))
+        expect excerpts(found)
+          == titles.reversed().filter_map(title => excerpt.cut(title, Phrase(q)))
         for name in [q, " {unicode.nfc(unicode.upper(q))}\t"] {
           expect team.people_called(name) == cleared(found).reversed()
         }
