@@ -2,6 +2,7 @@
 // here reads the database. excerpt.stet cuts out what's found.
 import unicode
 import ./letters { spelled, splits_letter }
+import ./patterns
 
 pub type Typed = Text
   where 1 <= unicode.trim(it).char_count() <= 100, "must have 1 to 100 characters"
@@ -16,7 +17,7 @@ pub fn Phrase.new(typed: Str) -> Phrase {
 }
 
 // Returns a regular expression for Postgres, which matches every text that has the phrase.
-pub fn Phrase.pattern(self) -> Text { letters.pattern(@word) }
+pub fn Phrase.pattern(self) -> Text { patterns.for_word(@word) }
 
 // ## The rules
 
