@@ -9,7 +9,7 @@ import server/verbs { Verbs }
 import ./access { FieldWorker }
 import ./items { Cast, Item }
 import ./people { NewPerson }
-import ./withdrawals { has_updated_lists_of }
+import ./withdrawal_lists { has_updated_lists_of }
 
 pub fn add_routes(edit router: http.Router<Text>) {
   router.change("PUT /items/:id/people", correct_cast)
@@ -20,14 +20,14 @@ pub fn add_routes(edit router: http.Router<Text>) {
 data NewCast is Json { people: Cast }
 
 fn correct_cast(worker: FieldWorker, edit tx: Tx, id: Int, new: NewCast) {
-  claim if succeeds { withdrawals.update_lists returned _ }
+  claim if succeeds { withdrawal_lists.update_lists returned _ }
 
   item = error.found(tx.find<Item>(items.all(), id))
   tx.execute("delete from {access.appearances_for(worker)} where item_id = {id}")
   items.add_people(edit tx, worker, id, item.kind, new.people)
 
   // Someone who was overlooked may have withdrawn already.
-  withdrawals.update_lists(edit tx, new.people.filter(person => not item.people.has(person)))
+  withdrawal_lists.update_lists(edit tx, new.people.filter(person => not item.people.has(person)))
 }
 
 fn correct_person(worker: FieldWorker, edit tx: Tx, id: Int, new: NewPerson) {
@@ -42,7 +42,7 @@ fn correct_person(worker: FieldWorker, edit tx: Tx, id: Int, new: NewPerson) {
   // If they turn out to have been a child, what they signed for others stops counting too.
   wards =
     tx.all<Int>("select child_id from {access.guardianships_for(worker)} where guardian_id = {id}")
-  withdrawals.update_lists(edit tx, wards + [id])
+  withdrawal_lists.update_lists(edit tx, wards + [id])
 }
 
 // The consents that this guardian gave stop counting.
@@ -53,5 +53,5 @@ fn remove_guardian(worker: FieldWorker, edit tx: Tx, id: Int, guardian_id: Int) 
     delete from {access.guardianships_for(worker)}
     where child_id = {id} and guardian_id = {guardian_id}
     """)
-  withdrawals.update_lists(edit tx, [id])
+  withdrawal_lists.update_lists(edit tx, [id])
 }

@@ -25,6 +25,9 @@ import ./publications
 import ./records
 import ./renewals
 import ./search
+import ./withdrawal_lists
+import ./withdrawal_repair
+import ./withdrawal_reports
 import ./withdrawals
 
 // A placement is saved only if it's cleared for its uses, which include all of its publication's,
@@ -63,9 +66,13 @@ claim never uses access.placements_for except [
 // Withdrawals and their lists are only written by the functions whose claims say what's saved.
 claim never uses access.withdrawals_for except [withdrawals.save_withdrawal]
 claim never uses withdrawals.save_withdrawal except [withdrawals.withdraw]
-claim never uses access.affected_for_listing except [withdrawals.save_list]
-claim never uses withdrawals.save_list except [withdrawals.list_affected]
-claim never uses withdrawals.list_affected except [withdrawals.withdraw, withdrawals.update_lists]
+claim never uses access.affected_for_listing except [withdrawal_lists.save_list]
+claim never uses withdrawal_lists.save_list except [withdrawal_lists.list_affected]
+
+claim never uses withdrawal_lists.list_affected except [
+  withdrawals.withdraw,
+  withdrawal_lists.update_lists,
+]
 
 // A search only reads the names of people whose consent to be named stands today.
 claim before records.find_names(_, ids) inside search.search {
@@ -84,6 +91,7 @@ fn add_routes(edit router: http.Router<Text>) {
   publications.add_routes(edit router)
   renewals.add_routes(edit router)
   withdrawals.add_routes(edit router)
+  withdrawal_reports.add_routes(edit router)
   flags.add_routes(edit router)
   corrections.add_routes(edit router)
   router.health("/healthz", () => true)
@@ -95,7 +103,7 @@ fn main() {
   claim before db.open_from_settings(level, _) { db.all_serializable returned level }
 
   // Nobody is given a list that another version left short.
-  claim before http.serve { withdrawals.complete_lists returned _ }
+  claim before http.serve { withdrawal_repair.complete_lists returned _ }
 
   system.private_file_modes()  // so that this machine's other users can't read what it saves
   host = settings.host("HOST") else "127.0.0.1"
@@ -115,7 +123,7 @@ fn main() {
   // handler has checked is still true when it commits.
   var opened = db.open_from_settings(db.all_serializable())
   opened.migrate<database.Migrations>()
-  with Db = opened { withdrawals.complete_lists() }
+  with Db = opened { withdrawal_repair.complete_lists() }
 
   // Up to four cores serve requests. They share what's created above, and the database's
   // connections. Each has its own copy of anything that's created inside this call.
