@@ -15,6 +15,8 @@
 12. Nothing that I put in a request's query is silently ignored.
 
 ## Other rules
+These are the ones that README.md and its page of routes, docs/ROUTES.md, don't give.
+
 ### Forms and guardians
 - Days are UTC's. No date may be before 1900.
 - A child is anyone under 18 on the day of signing. Someone born on 29 February comes of age on 1 March.

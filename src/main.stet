@@ -1,7 +1,7 @@
 // A charity's service that finds the photos and quotations that may be published, and flags the
 // pages that a withdrawal affects. Any number of copies can share the database.
 //
-// NOTES.md lists the rules that must always hold, and README.md says what checks each.
+// NOTES.md lists the rules that must always hold, and README.md says what's proved and tested.
 
 import cores
 import keys
